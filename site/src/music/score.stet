@@ -1,0 +1,109 @@
+// The chart of who plays each bar, and how loudly. Bars and rows count from 0.
+import json { Json }
+import ./level { Level }
+
+// These limits keep a slip of the finger, or a strange file, from hanging the page.
+pub const max_bars = 2000
+pub const max_players = 60
+
+pub table Family | label: Str {
+  voices         | "Singers"
+  woodwinds      | "Woodwinds"
+  brass          | "Brass"
+  percussion     | "Percussion"
+  rhythm         | "Keys & guitars"
+  strings        | "Strings"
+}
+
+pub Family is Json
+
+// An instrument or a singer. Rules name one by its id, which outlasts a new name or a new row.
+pub data Player { key id: Int, name: Text, family: Family, levels: List<Level> }
+pub Player is Json
+
+pub fn Player.label(self) -> Text {
+  if @name.is_blank() { "Unnamed" } else { @name.trim() }
+}
+
+// A blank mark or tempo means that the bar has none.
+pub data Bar { mark: Text = "", tempo: Text = "" }
+pub Bar is Json
+
+pub fn Bar.has_mark(self) -> Bool { not @mark.is_blank() }
+pub fn Bar.changes_tempo(self) -> Bool { not @tempo.is_blank() }
+pub fn Bar.is_landmark(self) -> Bool { @has_mark() or @changes_tempo() }
+
+pub type Score { pub readonly bars: List<Bar>, pub readonly players: List<Player> }
+  claim 1 <= @bars.size <= max_bars
+  claim 1 <= @players.size <= max_players
+  claim every player in @players { player.levels.size == @bars.size }
+
+pub Score is Json
+
+// A silent score for one player.
+pub fn Score.new(bar_count: Int, name: Str, family: Family) -> Score {
+  require 1 <= bar_count <= max_bars
+
+  first = Player { id: 1, name, family, levels: List.filled(bar_count, Level.rest) }
+  Score { bars: List.filled(bar_count, Bar {}), players: [first] }
+}
+
+pub fn Score.level(self, row: Int, bar: Int) -> Level { @players[row].levels[bar] }
+
+pub fn Score.is_sounding(self, row: Int, bar: Int) -> Bool {
+  0 <= row < @players.size and 0 <= bar < @bars.size and @level(row, bar) != :rest
+}
+
+pub fn Score.row_of(self, id: Int) -> Int? { @players.find_where(player => player.id == id) }
+
+pub fn Score.set_level(edit self, row: Int, bar: Int, level: Level) {
+  @players[row].levels[bar] = level
+}
+
+pub fn Score.set_mark(edit self, bar: Int, mark: Str) { @bars[bar].mark = mark }
+pub fn Score.set_tempo(edit self, bar: Int, tempo: Str) { @bars[bar].tempo = tempo }
+
+// Adds silent bars before the bar `at`, unless the score would be too long.
+pub fn Score.insert_bars(edit self, at: Int, count: Int) {
+  require 0 <= at <= @bars.size and count >= 0
+
+  if count > max_bars - @bars.size { return }
+  @bars = spliced(@bars, at, at, List.filled(count, Bar {}))
+  for edit player in @players {
+    player.levels = spliced(player.levels, at, at, List.filled(count, Level.rest))
+  }
+}
+
+// Cuts the bars from every line, unless that would leave none.
+pub fn Score.remove_bars(edit self, from: Int, to: Int) {
+  require 0 <= from <= to <= @bars.size
+
+  if to - from == @bars.size { return }
+  @bars = spliced(@bars, from, to, [])
+  for edit player in @players { player.levels = spliced(player.levels, from, to, []) }
+}
+
+fn spliced<T: Copy>(items: [T], from: Int, to: Int, middle: [T]) -> List<T> {
+  items[..from] + middle + items[to..]
+}
+
+// Adds a silent line at the bottom, unless the score is full.
+pub fn Score.add_player(edit self, name: Str, family: Family) {
+  if @players.size == max_players { return }
+  var id = 1
+  while @row_of(id) is not none { id += 1 }
+  @players.push(Player { id, name, family, levels: List.filled(@bars.size, Level.rest) })
+}
+
+// The last player can't be removed.
+pub fn Score.remove_player(edit self, row: Int) {
+  if @players.size > 1 { _ = @players.remove(row) }
+}
+
+pub fn Score.move_player(edit self, from: Int, to: Int) {
+  player = @players.remove(from)
+  @players.insert(to, player)
+}
+
+pub fn Score.set_name(edit self, row: Int, name: Str) { @players[row].name = name }
+pub fn Score.set_family(edit self, row: Int, family: Family) { @players[row].family = family }
