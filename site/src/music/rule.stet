@@ -1,0 +1,79 @@
+// A copyist's rule: whose parts it's for, when they need a cue, and who makes a good source.
+import json { Json }
+import ./entrance { Entrance }
+import ./level { Level }
+import ./score { Family, Player, Score, max_bars, max_players }
+
+pub type BarCount = Int where 1 <= it <= max_bars, "Give a number from 1 to 2,000."
+pub type HeadCount = Int where 0 <= it <= max_players, "Give a number from 0 to 60."
+
+// The pit is everyone but the singers.
+pub type Group = pit | family(Family) | player(id: Int)
+pub Group is Json
+
+pub fn is_among(player: Player, groups: [Group]) -> Bool {
+  groups.any(group => match group {
+    :pit => player.family != :voices
+    :family(family) => player.family == family
+    :player(id) => player.id == id
+  })
+}
+
+// A clause about when an entrance needs a cue.
+pub type Condition =
+  | rest_of(BarCount)
+  | last_count_of(BarCount)
+  | tempo_change
+  | first_entrance
+  | exposed(others: HeadCount)
+  | enters_at(Level)
+
+pub Condition is Json
+
+// A clause that a source has to meet in every bar of its cue.
+pub type Requirement = at_least(Level) | not_covered | one_of(List<Group>) | none_of(List<Group>)
+pub Requirement is Json
+
+// A clause that chooses among the sources that qualify.
+pub type Preference = among(List<Group>) | loudest | own_family | fresh_entry | nearest | longest
+pub Preference is Json
+
+// A cue is `length` bars long if it can be, and may be cut down as far as `shortest`.
+pub data Rule {
+  key id: Int,
+  name: Text,
+  is_on: Bool = true,
+  parts: List<Group> = [:pit],
+  conditions: List<Condition> = [],
+  length: BarCount = 2,
+  shortest: BarCount = 1,
+  requirements: List<Requirement> = [],
+  preferences: List<Preference> = [],
+}
+
+pub Rule is Json
+
+pub fn Rule.label(self) -> Text {
+  if @name.is_blank() { "Unnamed rule" } else { @name.trim() }
+}
+
+// The two lengths are typed separately, so `shortest` may be the greater.
+pub fn Rule.fewest_bars(self) -> Int { min(@shortest, @length) }
+
+pub fn Rule.is_for(self, player: Player) -> Bool { @is_on and is_among(player, @parts) }
+
+pub fn Rule.asks_for_cue(self, score: Score, entrance: Entrance) -> Bool {
+  @is_for(score.players[entrance.row])
+    and @conditions.all(condition => condition.holds(score, entrance))
+}
+
+pub fn Condition.holds(self, score: Score, entrance: Entrance) -> Bool {
+  match self {
+    :rest_of(bars) => entrance.bars_rested() >= bars
+    :last_count_of(bars) => entrance.last_count(score) >= bars
+    :tempo_change => entrance.follows_tempo_change(score)
+    :first_entrance => entrance.rest_from == 0
+    :exposed(others) => entrance.others_sounding(score) <= others
+    :enters_at(level) => score.level(entrance.row, entrance.bar).loudness() >= level.loudness()
+  }
+}
