@@ -77,3 +77,18 @@ pub fn Condition.holds(self, score: Score, entrance: Entrance) -> Bool {
     :enters_at(level) => score.level(entrance.row, entrance.bar).loudness() >= level.loudness()
   }
 }
+
+// Takes the group out of every clause that names it.
+pub fn Rule.forget(edit self, gone: Group) {
+  @parts.retain(group => group != gone)
+  for edit requirement in @requirements {
+    match edit requirement {
+      :one_of(groups) | :none_of(groups) => groups.retain(group => group != gone)
+      else => {}
+    }
+  }
+
+  for edit preference in @preferences {
+    if edit preference is :among(groups) { groups.retain(group => group != gone) }
+  }
+}

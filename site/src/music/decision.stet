@@ -1,0 +1,73 @@
+// Decides what happens at one entrance.
+import json { Json }
+import ./audition { audition, longest_cue, obeys, qualifies }
+import ./cue { Cue }
+import ./entrance { Entrance }
+import ./rule { BarCount, Rule }
+import ./score { Score }
+
+// What a copyist has chosen by hand for one entrance, in place of the rules.
+pub type Choice = no_cue | source(id: Int, length: BarCount)
+pub Choice is Json
+
+// A `rule` is a position in the list of rules.
+pub type Outcome =
+  | not_needed
+  | by_rule(rule: Int, cue: Cue)
+  | no_source(rule: Int)
+  | by_hand(cue: Cue)
+  | declined
+
+pub fn Outcome.cue(self) -> Cue? {
+  match self {
+    :by_rule(_, cue) | :by_hand(cue) => cue
+    else => none
+  }
+}
+
+// A choice by hand comes first, but even that can't cue someone who is silent.
+pub fn decide(score: Score, rules: [Rule], entrance: Entrance, choice: Choice?) -> Outcome {
+  proved require entrance.is_in(score)
+
+  claim if result.cue() is some(cue) { cue.leads_into(entrance, score) }
+
+  if choice is some(:no_cue) { return :declined }
+  if choice is some(:source(id, length)) and score.row_of(id) is some(source) {
+    chosen = longest_cue(score, entrance, source, length, [])
+    if chosen.bar_count() > 0 { return :by_hand(chosen) }
+  }
+
+  follow_rules(score, rules, entrance)
+}
+
+// The first rule that both asks for a cue and finds a source gives the cue.
+fn follow_rules(score: Score, rules: [Rule], entrance: Entrance) -> Outcome {
+  proved require entrance.is_in(score)
+
+  claim match result {
+    :not_needed => every rule in rules { not rule.asks_for_cue(score, entrance) }
+    :no_source(at) => 0 <= at < rules.size
+      and rules[at].asks_for_cue(score, entrance)
+      and every i in 0..rules.size { not can_cue(rules[i], score, entrance) }
+    :by_rule(at, cue) => 0 <= at < rules.size
+      and rules[at].asks_for_cue(score, entrance)
+      and cue.leads_into(entrance, score)
+      and obeys(cue, rules[at], score)
+      and every i in 0..at { not can_cue(rules[i], score, entrance) }
+    else => false
+  }
+
+  var first_to_ask: Int? = none
+  for at, rule in rules {
+    if not rule.asks_for_cue(score, entrance) { continue }
+    if audition(score, rule, entrance).first() is some(best) { return :by_rule(at, best) }
+    if first_to_ask is none { first_to_ask = at }
+  }
+
+  :no_source(first_to_ask else return :not_needed)
+}
+
+spec fn can_cue(rule: Rule, score: Score, entrance: Entrance) -> Bool {
+  rule.asks_for_cue(score, entrance)
+    and any source in 0..score.players.size { qualifies(score, rule, entrance, source) }
+}

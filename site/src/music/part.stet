@@ -1,0 +1,52 @@
+// Applies a show's rules to one line of its score. The page gets every cue and measure from here.
+import ./cue { Cue }
+import ./decision { Outcome, decide }
+import ./entrance { Entrance, entrances }
+import ./layout { Measure, adds_up, hides_no_landmark, is_true_to, lay_out }
+import ./show { Show }
+
+pub data Decision { entrance: Entrance, outcome: Outcome }
+
+pub data Part { key row: Int, decisions: List<Decision>, measures: List<Measure> }
+
+pub fn part_for(show: Show, row: Int) -> Part {
+  require 0 <= row < show.score.players.size
+
+  claim adds_up(result.measures, show.score)
+  claim every measure in result.measures { is_true_to(measure, show.score, row) }
+  claim every measure in result.measures { hides_no_landmark(measure, show.score) }
+  claim every decision in result.decisions {
+    if decision.outcome.cue() is some(cue) { cue.leads_into(decision.entrance, show.score) }
+  }
+
+  var decisions = List<Decision>(), cues = List<Cue>()
+  for entrance in entrances(show.score, row) {
+    outcome = decide(show.score, show.rules, entrance, show.choice_at(row, entrance.bar))
+    if outcome.cue() is some(cue) { cues.push(cue) }
+    decisions.push(Decision { entrance, outcome })
+  }
+
+  Part { row, decisions, measures: lay_out(show.score, row, cues) }
+}
+
+pub fn all_parts(show: Show) -> List<Part> {
+  List.filled_by(show.score.players.size, row => part_for(show, row))
+}
+
+// How many of a part's bars are of each kind.
+pub data Tally { played: Int = 0, rested: Int = 0, cued: Int = 0 }
+
+pub fn Part.tally(self) -> Tally {
+  claim result.played + result.rested + result.cued == @measures.sum(it => it.to - it.from)
+
+  var tally = Tally {}
+  for measure in @measures {
+    match measure.content {
+      :played(_) => tally.played += measure.bar_count()
+      :rest => tally.rested += measure.bar_count()
+      :cued(_) => tally.cued += measure.bar_count()
+    }
+  }
+
+  tally
+}

@@ -1,0 +1,64 @@
+import ./rule { Rule }
+import ./sketch { sketch }
+
+const singers = Rule { id: 1, name: "", requirements: [:one_of([:family(:voices)])] }
+const loudest = Rule { id: 2, name: "", preferences: [:loudest] }
+const from_horn = Cue { source: 1, from: 3, to: 5 }
+
+fn quartet(rules: List<Rule>) -> Show {
+  score = sketch([
+    ("Oboe", :woodwinds, ".....4"),
+    ("Horn", :brass, "555555"),
+    ("Cello", :strings, ".22222"),
+    ("Mara", :voices, "4444.."),
+  ])
+  Show { title: "", score, rules }
+}
+
+fn oboe_outcome(show: Show) -> Outcome { part_for(show, 0).decisions[0].outcome }
+
+test "a rule that finds no source hands over to the next" {
+  expect oboe_outcome(quartet([])) == :not_needed
+  expect oboe_outcome(quartet([singers, singers])) == :no_source(0)
+  expect oboe_outcome(quartet([singers, loudest, loudest])) == :by_rule(1, from_horn)
+  expect part_for(quartet([loudest]), 0).tally() == Tally { played: 1, rested: 3, cued: 2 }
+}
+
+test "a choice by hand beats the rules, but only for the bars in which its source sounds" {
+  var show = quartet([loudest])
+  show.choose(0, 5, :source(3, 9))
+  expect oboe_outcome(show) == :by_hand(Cue { source: 2, from: 1, to: 5 })
+  show.choose(0, 5, :source(4, 9))
+  expect oboe_outcome(show) == :by_rule(0, from_horn)
+  show.choose(0, 5, :no_cue)
+  expect oboe_outcome(show) == :declined
+  show.choose(0, 5, none)
+  expect oboe_outcome(show) == :by_rule(0, from_horn)
+}
+
+test "a choice by hand follows its entrance through added and cut bars" {
+  var show = quartet([loudest])
+  show.choose(0, 5, :no_cue)
+  show.insert_bars(5, 3)
+  show.insert_bars(9, 1)
+  expect oboe_outcome(show) == :declined
+  show.remove_bars(6, 8)
+  expect oboe_outcome(show) == :declined
+  show.remove_bars(6, 7)
+  expect show.pins.is_empty()
+}
+
+test "a new player inherits nothing from one who was removed" {
+  var show = quartet([
+    Rule {
+      ..loudest,
+      parts: [:player(2), :pit],
+      requirements: [:none_of([:player(2)])],
+      preferences: [:among([:player(2)])],
+    },
+  ])
+  show.choose(0, 5, :source(2, 2))
+  show.remove_player(1)
+  expect show.pins.is_empty()
+  expect show.rules == [Rule { ..loudest, requirements: [:none_of([])], preferences: [:among([])] }]
+}

@@ -1,0 +1,53 @@
+// Everything that a copyist works on, and that's saved.
+import json { Json }
+import ./decision { Choice }
+import ./rule { Rule }
+import ./score { Score }
+
+// A choice by hand, for the entrance that the player with this id makes at this bar.
+pub data Pin { player: Int, bar: Int, choice: Choice }
+pub Pin is Json
+
+pub data Show { title: Text, score: Score, rules: List<Rule>, pins: List<Pin> = [] }
+pub Show is Json
+
+pub fn Show.choice_at(self, row: Int, bar: Int) -> Choice? {
+  id = @score.players[row].id
+  @pins.first_where(pin => pin.player == id and pin.bar == bar)?.choice
+}
+
+// With none, the entrance is left to the rules again.
+pub fn Show.choose(edit self, row: Int, bar: Int, choice: Choice?) {
+  player = @score.players[row].id
+  @pins.retain(pin => pin.player != player or pin.bar != bar)
+  if choice is some(chosen) { @pins.push(Pin { player, bar, choice: chosen }) }
+}
+
+// Choices by hand move along with their entrances.
+pub fn Show.insert_bars(edit self, at: Int, count: Int) {
+  size_before = @score.bars.size
+  @score.insert_bars(at, count)
+  @shift_pins(at, @score.bars.size - size_before)
+}
+
+pub fn Show.remove_bars(edit self, from: Int, to: Int) {
+  if to - from == @score.bars.size { return }
+  @score.remove_bars(from, to)
+  @pins.retain(pin => pin.bar < from or pin.bar >= to)
+  @shift_pins(to, from - to)
+}
+
+fn Show.shift_pins(edit self, from: Int, distance: Int) {
+  for edit pin in @pins {
+    if pin.bar >= from { pin.bar += distance }
+  }
+}
+
+// Every mention of the player goes too, since a new player may be given the same id.
+pub fn Show.remove_player(edit self, row: Int) {
+  if @score.players.size == 1 { return }
+  id = @score.players[row].id
+  @score.remove_player(row)
+  @pins.retain(pin => pin.player != id and not (pin.choice is :source(source, _) and source == id))
+  for edit rule in @rules { rule.forget(:player(id)) }
+}
