@@ -37,7 +37,9 @@ pub fn lay_out(score: Score, row: Int, cues: [Cue]) -> List<Measure> {
   var measures = List<Measure>()
   for bar in 0..score.bars.size {
     content = content_at(score, row, cues, bar)
-    continues_rest = content == :rest and measures.last()?.content == some(:rest)
+
+    // Keep this as `is`. In a page built by Stet 56, `== some(:rest)` is true of a played bar too.
+    continues_rest = content is :rest and measures.last()?.content is some(:rest)
     if continues_rest and not score.bars[bar].is_landmark() {
       measures[measures.size - 1].to = bar + 1
     } else {

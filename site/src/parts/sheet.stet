@@ -1,0 +1,69 @@
+// A part as it would lie on a music stand.
+import ../music/layout { Measure }
+import ../music/part { Part }
+import ../music/score { Score }
+import ../words/bars { bar_count, bar_numbers, bar_span }
+import ./staff { Staff }
+
+pub view Sheet(title: Str, score: Score, part: Part) {
+  live tally = part.tally()
+
+  <article class="sheet light">
+    <header>
+      <h3>{score.players[part.row].label()}</h3>
+      <p>{title}</p>
+    </header>
+    <div class="systems">
+      for i, measure in part.measures {
+        <MeasureOnStaff
+          score={score}
+          measure={measure}
+          is_new={i == 0 or part.measures[i - 1].content != measure.content}
+        />
+      }
+    </div>
+    <footer class="tally">
+      "{@tally.played} played + {@tally.rested} counted + {@tally.cued} cued = "
+      <strong>{bar_count(@tally.played + @tally.rested + @tally.cued)}</strong>
+    </footer>
+  </article>
+}
+
+// A dynamic or a source's name is only written where it `is_new`.
+view MeasureOnStaff(score: Score, measure: Measure, is_new: Bool) {
+  bar = score.bars[measure.from]
+  next = score.bars.get(measure.to)
+
+  <div
+    class="measure"
+    class.long={measure.bar_count() > 1}
+    role="img"
+    aria-label="{bar_span(measure.from, measure.to)}: {describe(measure, score)}"
+  >
+    <span class="landmarks">
+      if bar.has_mark() { <span class="mark">{bar.mark}</span> }
+      if bar.changes_tempo() { <span class="tempo">{bar.tempo}</span> }
+    </span>
+    <span class="above">
+      if measure.content == :rest { <span class="count">"{measure.bar_count()}"</span> }
+      if is_new and measure.content is :cued(source) {
+        <span class="source">{score.players[source].label()}</span>
+      }
+    </span>
+    <span class="barred" class.double={next?.is_landmark() else false} class.final={next is none}>
+      <Staff measure={measure}/>
+    </span>
+    <span class="below">
+      if is_new and measure.content is :played(level) { <span class="dynamic">{level.name}</span> }
+      <span class="numbers">{bar_numbers(measure.from, measure.to)}</span>
+    </span>
+  </div>
+}
+
+fn describe(measure: Measure, score: Score) -> Text {
+  match measure.content {
+    :played(level) => "play {level.name}"
+    :rest => "rest {measure.bar_count()}"
+    :cued(source) => "cue from {score.players[source].label()}"
+  }
+}
