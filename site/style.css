@@ -16,3 +16,10 @@
 .mark { padding: 0 4px; border: 1.5px solid; font: 700 0.85rem/1.15 var(--font-music) }
 .tempo { font: 700 0.85rem var(--font-music) }
 .dynamic { font-family: var(--font-music); font-style: italic; font-weight: 700 }
+
+.family-voices { --family: light-dark(#9c2760, #f08fbd) }
+.family-woodwinds { --family: light-dark(#1f6b3d, #7fd19c) }
+.family-brass { --family: light-dark(#8f5600, #efb750) }
+.family-percussion { --family: light-dark(#4a525c, #b3bcc8) }
+.family-rhythm { --family: light-dark(#54409e, #b7a6f7) }
+.family-strings { --family: light-dark(#99381b, #f29e7f) }

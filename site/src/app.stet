@@ -1,10 +1,11 @@
+import ./chart/chart { Chart }
 import ./desk
 import ./parts/sheet { Sheet }
+import ./selection
 
 view Page() {
   <main class="flow">
-    for part in desk.parts {
-      <Sheet title={desk.show.title} score={desk.score} part={part}/>
-    }
+    <Chart/>
+    <Sheet title={desk.show.title} score={desk.score} part={selection.part}/>
   </main>
 }

@@ -54,6 +54,11 @@ pub fn Score.is_sounding(self, row: Int, bar: Int) -> Bool {
   0 <= row < @players.size and 0 <= bar < @bars.size and @level(row, bar) != :rest
 }
 
+// The bars that have a rehearsal mark or a tempo change.
+pub fn Score.landmarks(self) -> List<Int> {
+  List.filled_by(@bars.size, at => Int(at)).filter(at => @bars[at].is_landmark())
+}
+
 pub fn Score.row_of(self, id: Int) -> Int? { @players.find_where(player => player.id == id) }
 
 pub fn Score.set_level(edit self, row: Int, bar: Int, level: Level) {

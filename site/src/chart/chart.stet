@@ -1,0 +1,90 @@
+// The chart of who plays each bar, in which the pointer and the keys select as in a spreadsheet.
+import extra/data_table/cells
+import ../desk
+import ../selection
+import ./lane { Lane, Ruler, Span }
+
+const ruler_lanes = 2
+
+pub view Chart() {
+  <div class="chart" style.--bars="{desk.score.bars.size}" style.--ruler="{ruler_lanes}">
+    <div class="names">
+      for row, player in desk.score.players key row {
+        <button
+          class="plain family-{player.family.name}"
+          aria-label="{player.label()} part"
+          aria-pressed={row == selection.cursor.line}
+          on.click={selection.go_to(row, selection.cursor.column)}
+        >
+          {player.label()}
+        </button>
+      }
+    </div>
+    <Grid/>
+  </div>
+}
+
+view Grid() {
+  var is_dragging = false
+
+  <div
+    id="grid"
+    role="application"
+    tabindex="0"
+    aria-label="Chart"
+    on.pointerdown={
+      // A finger that moves is scrolling, so it only selects once it's lifted.
+      @is_dragging = event.button == 0 and not event.touch
+      if @is_dragging { point_at(event, event.shift) }
+    }
+    on.pointermove={if @is_dragging { point_at(event, true) }}
+    on.pointerup={
+      if event.touch { point_at(event, false) }
+      @is_dragging = false
+    }
+    on.pointercancel={@is_dragging = false}
+    on.keydown={press(event)}
+  >
+    <Ruler score={desk.score}/>
+    for part in desk.parts { <Lane score={desk.score} part={part}/> }
+    for at in desk.score.landmarks() {
+      <Span class="landmark-line" from={at} to={at}/>
+    }
+    <Highlights/>
+  </div>
+}
+
+view Highlights() {
+  (block, cursor) = (selection.block, selection.cursor)
+
+  if selection.decision?.outcome.cue() is some(cue) {
+    <Span class="outline heard" from={cue.from} to={cue.to} style.--row="{cue.source}"/>
+  }
+  <Span
+    class="outline selected"
+    from={block.left}
+    to={block.right + 1}
+    style.--row="{block.top}"
+    style.--rows="{block.bottom - block.top + 1}"
+  />
+  <Span
+    id="cursor"
+    class="outline"
+    from={cursor.column}
+    to={cursor.column + 1}
+    style.--row="{cursor.line}"
+  />
+}
+
+fn point_at(event: PointerEvent, extend: Bool) {
+  (bars, lanes) = (desk.score.bars.size, ruler_lanes + desk.score.players.size)
+  bar = (event.x / event.width * F64(bars)).floor().to_int_clamped(0, bars)
+  lane = (event.y / event.height * F64(lanes)).floor().to_int_clamped(0, lanes)
+  selection.go_to(lane - ruler_lanes, bar, extend: extend)
+}
+
+fn press(event: KeyEvent) {
+  move = cells.move_for(event.key, event.ctrl or event.meta, false) else return
+  selection.step(move, event.shift)
+  event.prevent_default()
+}

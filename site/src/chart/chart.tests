@@ -1,0 +1,58 @@
+import test_tabs { BrowserTab, css, open_tab }
+import ../helpers { read_all }
+
+with test_tabs
+
+// The sample's chart is 56 bars across, and 14 lanes down if the ruler's are counted.
+fn cell_size(tab: BrowserTab) -> (F64, F64) {
+  grid = tab.bounding_box(css("#grid"))
+  (grid.width / 56.0, grid.height / 14.0)
+}
+
+fn point(tab: BrowserTab, row: Int, bar_number: Int) {
+  (width, height) = cell_size(tab)
+  tab.point_at(css("#grid"), (F64(bar_number) - 0.5) * width, (F64(row) + 2.5) * height)
+}
+
+// Measures which row an element is drawn in, and the numbers of its first and last bars.
+fn place_of(tab: BrowserTab, selector: Str) -> (Int, Int, Int) {
+  (width, height) = cell_size(tab)
+  (grid, box) = (tab.bounding_box(css("#grid")), tab.bounding_box(css(selector)))
+  left = box.x - grid.x
+  (
+    nearest((box.y - grid.y) / height) - 2,
+    nearest(left / width) + 1,
+    nearest((left + box.width) / width),
+  )
+}
+
+fn nearest(x: F64) -> Int { x.round().to_int_clamped(-99, 99) }
+
+test "music, cues and their sources are drawn at their own bars" {
+  tab = open_tab("/")
+  expect place_of(tab, ".lane:nth-child(6) .level-f") == (3, 49, 52)
+  expect place_of(tab, ".lane:nth-child(6) .cue") == (3, 41, 44)
+  expect read_all(tab, ".lane:nth-child(6) .span") == ["mp", "mp", "f", "ff", "Mara"]
+  expect place_of(tab, ".heard") == (0, 41, 44)
+  expect place_of(tab, ".lane .missing") == (10, 36, 36)
+  expect place_of(tab, ".landmark:nth-child(3)") == (-2, 17, 28)
+}
+
+test "a drag selects a block, even backward and past the edge, and ends when it's let go" {
+  tab = open_tab("/")
+  point(tab, 5, 10)
+  tab.pointer_down()
+  point(tab, 4, -3)
+  tab.pointer_up()
+  point(tab, 8, 20)
+  expect place_of(tab, ".selected") == (4, 1, 10)
+  expect read_all(tab, ".sheet h3") == ["Clarinet"]
+}
+
+test "the arrow keys move the selection, and stretch it with Shift" {
+  tab = open_tab("/")
+  tab.press_in(css("#grid"), "up")
+  tab.press("shift+left")
+  expect place_of(tab, ".selected") == (2, 44, 45)
+  expect read_all(tab, ".sheet h3") == ["Flute"]
+}

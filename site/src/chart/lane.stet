@@ -1,0 +1,52 @@
+// The rows of the chart. Everything in one is placed by its first bar and its number of bars.
+import ../music/level { runs }
+import ../music/part { Part }
+import ../music/score { Score }
+
+// The rehearsal marks, the tempos and the bar numbers.
+pub view Ruler(score: Score) {
+  live landmarks = score.landmarks()
+
+  bars = score.bars
+
+  <div class="lane">
+    for i, at in @landmarks key at {
+      <Span class="landmark" from={at} to={@landmarks.get(i + 1) else bars.size}>
+        if bars[at].has_mark() { <span class="mark">{bars[at].mark}</span> }
+        if bars[at].changes_tempo() { <span class="tempo">{bars[at].tempo}</span> }
+      </Span>
+    }
+  </div>
+  <div class="lane">
+    for group in 0..bars.size.ceil_div(4) {
+      <Span class="bar-number" from={group * 4} to={min(group * 4 + 4, bars.size)}>
+        "{group * 4 + 1}"
+      </Span>
+    }
+  </div>
+}
+
+// What one player plays, with their cues and any entrance that's missing one.
+pub view Lane(score: Score, part: Part) {
+  player = score.players[part.row]
+
+  <div class="lane ruled family-{player.family.name}">
+    for run in runs(player.levels) key run.from {
+      <Span class="run dynamic level-{run.level.name}" from={run.from} to={run.to}>
+        {run.level.name}
+      </Span>
+    }
+    for decision in part.decisions key decision.entrance.bar {
+      bar = decision.entrance.bar
+      if decision.outcome.cue() is some(cue) {
+        <Span class="cue" from={cue.from} to={cue.to}>{score.players[cue.source].label()}</Span>
+      } else if decision.outcome is :no_source(_) {
+        <Span class="missing" from={bar - 1} to={bar}>"!"</Span>
+      }
+    }
+  </div>
+}
+
+pub view Span(from: Int, to: Int, children: view(), ...span) {
+  <span class="span" style.--from="{from}" style.--count="{to - from}" ...>children()</span>
+}

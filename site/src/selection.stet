@@ -1,0 +1,42 @@
+// What's selected in the chart. The part and the entrance that are on show follow from it.
+import extra/data_table/cells { Block, Cell, Move }
+import ./desk
+
+// The page opens on the sample's longest rest, which ends at the oboe's bar 45.
+const opening = Cell { line: 3, column: 44 }
+
+var anchor = opening
+var reached = opening
+
+live last = Cell { line: desk.score.players.size - 1, column: desk.score.bars.size - 1 }
+
+// The score can shrink under the selection, as when a change is undone.
+pub live cursor = within(@reached, @last)
+pub live block = Block.between(within(@anchor, @last), @cursor)
+
+pub live part = desk.parts[@cursor.line]
+
+// This is the entrance that ends the cursor's rest, or else the one that began its phrase.
+pub live decision = @part.decisions.get(
+  @part.decisions.find_last_where(it => it.entrance.rest_from <= @cursor.column) else 0
+)
+
+fn within(cell: Cell, corner: Cell) -> Cell {
+  Cell { line: min(cell.line, corner.line), column: min(cell.column, corner.column) }
+}
+
+pub fn go_to(row: Int, bar: Int, extend: Bool = false) {
+  @reached = Cell { line: row.clamp(0, @last.line), column: bar.clamp(0, @last.column) }
+  if not extend { @anchor = @reached }
+}
+
+// Goes to a bar that may be out of sight.
+pub fn visit(row: Int, bar: Int, extend: Bool = false) {
+  go_to(row, bar, extend: extend)
+  Window.scroll_into_view("cursor")
+}
+
+pub fn step(move: Move, extend: Bool) {
+  next = @cursor.after(move, @last, 8)
+  visit(next.line, next.column, extend: extend)
+}
