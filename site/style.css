@@ -23,3 +23,8 @@
 .family-percussion { --family: light-dark(#4a525c, #b3bcc8) }
 .family-rhythm { --family: light-dark(#54409e, #b7a6f7) }
 .family-strings { --family: light-dark(#99381b, #f29e7f) }
+
+.heading { display: flex; flex-wrap: wrap; gap: 0.1rem 0.6rem; align-items: center }
+.heading h2 { margin: 0; font: 700 1.25rem var(--font-music) }
+.heading p { margin: 0 auto 0 0; color: var(--muted-foreground) }
+input.short { width: 3.2rem; padding-inline: 0.2rem; text-align: center }

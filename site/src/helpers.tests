@@ -10,3 +10,14 @@ pub fn open_show(show: Show) -> BrowserTab {
 
 // The texts of all the elements that match a selector.
 pub fn read_all(tab: BrowserTab, selector: Str) -> List<Text> { tab.texts(css(selector)) }
+
+pub fn enter(tab: BrowserTab, field: Str, text: Str) {
+  tab.type(field, text)
+  tab.press_in(field, "enter")
+}
+
+pub fn select(tab: BrowserTab, player: Str, first_bar: Int, last_bar: Int) {
+  tab.click("{player} part")
+  enter(tab, "From bar", "{first_bar}")
+  enter(tab, "To bar", "{last_bar}")
+}

@@ -1,6 +1,7 @@
 // What's selected in the chart. The part and the entrance that are on show follow from it.
 import extra/data_table/cells { Block, Cell, Move }
 import ./desk
+import ./music/level { Level }
 
 // The page opens on the sample's longest rest, which ends at the oboe's bar 45.
 const opening = Cell { line: 3, column: 44 }
@@ -39,4 +40,26 @@ pub fn visit(row: Int, bar: Int, extend: Bool = false) {
 pub fn step(move: Move, extend: Bool) {
   next = @cursor.after(move, @last, 8)
   visit(next.line, next.column, extend: extend)
+}
+
+// Selects these bars, both included, in the rows that are already selected.
+pub fn select_bars(first: Int, final: Int) {
+  (from_row, to_row) = (@anchor.line, @reached.line)
+  go_to(from_row, first)
+  visit(to_row, final, extend: true)
+}
+
+pub fn is_all(level: Level) -> Bool {
+  desk.score.players[@block.top..@block.bottom + 1].all(
+    player => player.levels[@block.left..@block.right + 1].all(it => it == level)
+  )
+}
+
+pub fn fill(level: Level) {
+  Block { top, bottom, left, right } = @block
+  desk.change(show => {
+    for row in top..=bottom {
+      for bar in left..=right { show.score.set_level(row, bar, level) }
+    }
+  })
 }

@@ -2,6 +2,7 @@
   --lane: 22px;
   --names: 6rem;
   --hairline: color-mix(in oklab, var(--foreground) 8%, transparent);
+  position: relative;
   display: flex;
   overflow-x: auto;
   scroll-padding-inline: calc(var(--names) + 5rem) 2rem;

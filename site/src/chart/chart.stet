@@ -21,6 +21,7 @@ pub view Chart() {
       }
     </div>
     <Grid/>
+    <CursorNews/>
   </div>
 }
 
@@ -54,6 +55,13 @@ view Grid() {
   </div>
 }
 
+// Tells a screen reader where the cursor is.
+view CursorNews() {
+  (player, bar) = (desk.score.players[selection.cursor.line], selection.cursor.column)
+
+  <p class="sr-only" role="status">"{player.label()}, bar {bar + 1}: {player.levels[bar].name}"</p>
+}
+
 view Highlights() {
   (block, cursor) = (selection.block, selection.cursor)
 
@@ -84,6 +92,7 @@ fn point_at(event: PointerEvent, extend: Bool) {
 }
 
 fn press(event: KeyEvent) {
+  if event.key is "Delete" | "Backspace" { return selection.fill(:rest) }
   move = cells.move_for(event.key, event.ctrl or event.meta, false) else return
   selection.step(move, event.shift)
   event.prevent_default()

@@ -1,0 +1,130 @@
+// The controls that edit what's selected in the chart.
+import icons { Icon }
+import widgets/menus
+import ../desk
+import ../music/level { Level }
+import ../music/rule { BarCount }
+import ../music/score { max_bars }
+import ../selection
+import ../words/bars { bar_count, bar_span }
+
+pub view ChartTools() {
+  <div class="tools">
+    <SelectedBars/>
+    <div class="segmented" role="group" aria-label="Dynamic">
+      for level in Level.all {
+        <button
+          class="small"
+          class.dynamic={level != :rest}
+          aria-pressed={selection.is_all(level)}
+          data-tip="Set the selected bars to {level.name}"
+          data-tip-keys="{level.loudness()}"
+          on.click={selection.fill(level)}
+        >
+          {level.name}
+        </button>
+      }
+    </div>
+    <Landmarks bar={selection.block.left} key={selection.block.left}/>
+  </div>
+}
+
+view SelectedBars() {
+  block = selection.block
+
+  <div class="group">
+    <strong class="selected-players">
+      if block.top == block.bottom {
+        {desk.score.players[block.top].label()}
+      } else {
+        "{block.bottom - block.top + 1} players"
+      }
+    </strong>
+    "bars"
+    <input
+      class="short"
+      inputmode="numeric"
+      aria-label="From bar"
+      value={block.left + 1}
+      on.change={selection.select_bars(value - 1, max(value - 1, block.right))}
+    />
+    "to"
+    <input
+      class="short"
+      inputmode="numeric"
+      aria-label="To bar"
+      value={block.right + 1}
+      on.change={selection.select_bars(min(block.left, value - 1), value - 1)}
+    />
+  </div>
+}
+
+view Landmarks(bar: Int) {
+  <div class="group">
+    "At bar {bar + 1}"
+    <input
+      class="mark-field"
+      aria-label="Rehearsal mark"
+      placeholder="Mark"
+      value={desk.score.bars[bar].mark}
+      on.input={desk.change(show => show.score.set_mark(bar, value), field: "mark {bar}")}
+    />
+    <input
+      class="tempo-field"
+      aria-label="Tempo change"
+      placeholder="Tempo change"
+      value={desk.score.bars[bar].tempo}
+      on.input={desk.change(show => show.score.set_tempo(bar, value), field: "tempo {bar}")}
+    />
+  </div>
+}
+
+pub view BarsPopover() {
+  var count: BarCount? = 4
+  live room = max_bars - desk.score.bars.size
+  live fits = @count is some(count) and count <= @room
+
+  fn insert(at: Int) {
+    added = @count else return
+    desk.change(show => show.insert_bars(at, added))
+    selection.select_bars(at, at + added - 1)
+    menus.close_popover()
+  }
+
+  fn cut(from: Int, to: Int) {
+    desk.change(show => show.remove_bars(from, to))
+    selection.select_bars(from, from)
+    menus.close_popover()
+  }
+
+  (left, right) = (selection.block.left, selection.block.right + 1)
+
+  <menus.Popover class="ghost small" popup_label="Add or cut bars">
+    view label() { <Icon name={icons.scissors}/> "Add or cut bars" }
+    <div class="stack">
+      <label>
+        "Silent bars to add"
+        <input inputmode="numeric" value={edit @count}/>
+      </label>
+      if not @fits {
+        <small role="alert">"There's room for {bar_count(@room)} more."</small>
+      }
+      <div class="row">
+        <button class="small" disabled={not @fits} on.click={insert(left)}>
+          "Before bar {left + 1}"
+        </button>
+        <button class="small" disabled={not @fits} on.click={insert(desk.score.bars.size)}>
+          "At the end"
+        </button>
+      </div>
+      <hr/>
+      <button
+        class="small"
+        disabled={right - left == desk.score.bars.size}
+        on.click={cut(left, right)}
+      >
+        "Cut {bar_span(left, right)} from every part"
+      </button>
+    </div>
+  </menus.Popover>
+}

@@ -1,0 +1,61 @@
+import test_tabs { css, open_tab }
+import ../helpers { enter, read_all, select }
+
+with test_tabs
+
+test "a cue shrinks, and then moves to someone else, as its source falls silent" {
+  tab = open_tab("/")
+  select(tab, "Mara", 41, 42)
+  tab.click("rest")
+  tab.click("Oboe part")
+  expect read_all(tab, ".sheet .source") == ["Mara"]
+  expect read_all(tab, ".tally") == ["16 played + 38 counted + 2 cued = 56 bars"]
+  select(tab, "Mara", 44, 44)
+  tab.press_in(css("#grid"), "delete")
+  tab.click("Oboe part")
+  expect read_all(tab, ".sheet .source") == ["Cello"]
+}
+
+test "a number key sets a dynamic, unless it's typed in a field" {
+  tab = open_tab("/")
+  tab.press_in("Title", "1")
+  expect tab.is_visible("Oboe, bar 45: mp")
+  tab.press_in(css("#grid"), "6")
+  expect read_all(tab, ".sheet .dynamic") == ["mp", "ff", "mp", "f", "ff"]
+}
+
+test "a new mark or tempo splits a rest, and clearing one joins it" {
+  tab = open_tab("/")
+  select(tab, "Oboe", 20, 22)
+  tab.type("Rehearsal mark", "B2")
+  select(tab, "Oboe", 28, 28)
+  tab.type("Tempo change", "accel.")
+  select(tab, "Oboe", 9, 9)
+  tab.type("Rehearsal mark", " ")
+  expect read_all(tab, ".count") == ["12", "3", "8", "1", "5", "3", "4"]
+}
+
+test "bars are added and cut" {
+  tab = open_tab("/")
+  select(tab, "Oboe", 10, 10)
+  tab.click("Add or cut bars")
+  tab.click("Before bar 10")
+  expect read_all(tab, ".count") == ["4", "12", "12", "5", "3", "4"]
+  select(tab, "Oboe", 3, 5)
+  tab.click("Add or cut bars")
+  tab.click("Cut bars 3–5 from every part")
+  expect read_all(tab, ".tally") == ["14 played + 39 counted + 4 cued = 57 bars"]
+}
+
+test "the score can't be emptied or overfilled" {
+  tab = open_tab("/")
+  select(tab, "Oboe", 0, 999)
+  enter(tab, "To bar", "998")
+  expect tab.value("To bar") == "56"
+  tab.click("Add or cut bars")
+  expect tab.is_disabled("Cut bars 1–56 from every part")
+  tab.type("Silent bars to add", "1945")
+  expect tab.is_disabled("At the end")
+  tab.type("Silent bars to add", "1944")
+  expect tab.is_enabled("At the end")
+}

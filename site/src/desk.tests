@@ -1,0 +1,41 @@
+import test_tabs { open_tab, role }
+import ./helpers { read_all }
+
+with test_tabs
+
+test "a burst of typing is one step of Undo" {
+  tab = open_tab("/")
+  tab.click("ff")
+  for typed in ["F", "Fi", "Fin"] { tab.type("Title", typed) }
+  tab.click("Undo")
+  expect tab.value("Title") == sample.title and tab.is_visible("Oboe, bar 45: ff")
+  tab.press("ctrl+z")
+  expect tab.is_visible("Oboe, bar 45: mp") and tab.is_disabled("Undo")
+  tab.click("Redo")
+  tab.reload()
+  expect tab.is_visible("Oboe, bar 45: ff")
+}
+
+test "the selection stays in the score when its bars are undone" {
+  tab = open_tab("/")
+  tab.click("Add or cut bars")
+  tab.click("At the end")
+  expect tab.value("From bar") == "57"
+  tab.click("Undo")
+  expect tab.value("From bar") == "56" and read_all(tab, ".tally strong") == ["56 bars"]
+}
+
+test "two tabs share the show, and neither can undo the other's work" {
+  (first, second) = (open_tab("/"), open_tab("/"))
+  first.click("ff")
+  second.type("Title", "Finale")
+  expect first.value("Title") == "Finale" and first.is_disabled("Undo")
+  expect second.is_visible("Oboe, bar 45: ff")
+}
+
+test "a damaged save is reported" {
+  tab = open_tab("/")
+  tab.store(:unsent, "show", "[")
+  tab.reload()
+  expect tab.has_text(role(:alert), "can't be read")
+}
