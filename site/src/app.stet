@@ -1,14 +1,37 @@
+import extra/panes { Pane, Panes }
 import widgets/tooltips { Tooltips }
 import ./chart/chart { Chart }
 import ./chart/tools { BarsPopover, ChartTools }
 import ./commands
 import ./desk
 import ./parts/sheet { Sheet }
+import ./rules/rule_list { RuleList }
 import ./selection
 import ./top_bar { TopBar }
 
+const columns = [
+  Pane { label: "Rules", size: 340, least: 300 },
+  Pane { label: "Score", least: 560 },
+]
+
+const wide_screen = "(min-width: 960px)"
+
+var is_wide = Window.matches_media(wide_screen)
+
+task follow_window {
+  loop {
+    await Window.wait_for(["resize"])
+    @is_wide = Window.matches_media(wide_screen)
+  }
+}
+
 view Page() {
-  <div class="app" on.keydown={commands.press(event)} on.focusout={desk.finish_typing()}>
+  <div
+    class="app"
+    class.paned={@is_wide}
+    on.keydown={commands.press(event)}
+    on.focusout={desk.finish_typing()}
+  >
     <TopBar/>
     if desk.is_unreadable {
       <p class="alert warning" role="alert">
@@ -16,7 +39,16 @@ view Page() {
       </p>
     }
     <main>
-      <Workspace/>
+      if @is_wide {
+        <Panes panes={columns}>
+          view pane(index) {
+            if index == 0 { <RuleList/> } else { <Workspace/> }
+          }
+        </Panes>
+      } else {
+        <Workspace/>
+        <RuleList/>
+      }
     </main>
     <Tooltips/>
   </div>

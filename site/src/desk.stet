@@ -2,6 +2,7 @@
 import storage
 import extra/undo { History }
 import ./music/part { all_parts }
+import ./music/rule { Rule }
 import ./music/sample { sample }
 import ./music/show { Show }
 
@@ -27,6 +28,11 @@ pub fn change(make_change: fn(edit Show), field: Text? = none) {
   if field is none or field != @last_field { @history.record(@show) }
   @last_field = field
   @saved.set(next)
+}
+
+pub fn change_rule(id: Int, make_change: fn(edit Rule), field: Text? = none) {
+  at = @show.rules.find_where(rule => rule.id == id) else return
+  change(next => make_change(edit next.rules[at]), field: field)
 }
 
 pub fn undo() {

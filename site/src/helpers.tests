@@ -11,9 +11,10 @@ pub fn open_show(show: Show) -> BrowserTab {
 // The texts of all the elements that match a selector.
 pub fn read_all(tab: BrowserTab, selector: Str) -> List<Text> { tab.texts(css(selector)) }
 
+// Fills in a field and leaves it. Enter won't do for that, since it opens a select's list.
 pub fn enter(tab: BrowserTab, field: Str, text: Str) {
   tab.type(field, text)
-  tab.press_in(field, "enter")
+  tab.press_in(field, "tab")
 }
 
 pub fn select(tab: BrowserTab, player: Str, first_bar: Int, last_bar: Int) {

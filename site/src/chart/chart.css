@@ -13,7 +13,7 @@
 }
 .chart:has(#grid:focus-visible) { outline: 2px solid var(--ring) }
 
-.names { position: sticky; left: 0; z-index: 1; flex: none; width: var(--names); padding-top: calc(var(--ruler) * var(--lane)); background: var(--card) }
+.names { position: sticky; left: 0; z-index: 2; flex: none; width: var(--names); padding-top: calc(var(--ruler) * var(--lane)); background: var(--card) }
 .names button {
   display: block;
   width: 100%;
@@ -32,6 +32,6 @@
 
 #grid { position: relative; flex: 1 0 calc(var(--bars) * 14px); cursor: cell; outline: none }
 .landmark-line { inset-block: var(--lane) 0; border-inline-start: 1px solid color-mix(in oklab, var(--foreground) 45%, transparent) }
-.outline { top: calc((var(--ruler) + var(--row)) * var(--lane)); height: calc(var(--rows, 1) * var(--lane)); border-radius: 3px; pointer-events: none }
+.outline { z-index: 1; top: calc((var(--ruler) + var(--row)) * var(--lane)); height: calc(var(--rows, 1) * var(--lane)); border-radius: 3px; pointer-events: none }
 .selected { border: 2px solid var(--foreground); background: color-mix(in oklab, var(--foreground) 8%, transparent) }
 .heard { border: 2px solid var(--cue); box-shadow: 0 0 7px var(--cue) }

@@ -32,7 +32,12 @@ pub view Lane(score: Score, part: Part) {
 
   <div class="lane ruled family-{player.family.name}">
     for run in runs(player.levels) key run.from {
-      <Span class="run dynamic level-{run.level.name}" from={run.from} to={run.to}>
+      <Span
+        class="run dynamic level-{run.level.name}"
+        class.single={run.to == run.from + 1}
+        from={run.from}
+        to={run.to}
+      >
         {run.level.name}
       </Span>
     }

@@ -50,3 +50,7 @@ pub fn Part.tally(self) -> Tally {
 
   tally
 }
+
+pub fn cues_from_rule(parts: [Part], rule: Int) -> Int {
+  parts.sum(part => part.decisions.count(it => it.outcome is :by_rule(giver, _) and giver == rule))
+}

@@ -57,7 +57,16 @@ pub fn Rule.label(self) -> Text {
   if @name.is_blank() { "Unnamed rule" } else { @name.trim() }
 }
 
-// The two lengths are typed separately, so `shortest` may be the greater.
+// Each of the two lengths pushes the other along, so that they don't contradict each other.
+pub fn Rule.set_length(edit self, length: BarCount) {
+  (@shortest, @length) = (min(@shortest, length), length)
+}
+
+pub fn Rule.set_shortest(edit self, shortest: BarCount) {
+  (@shortest, @length) = (shortest, max(shortest, @length))
+}
+
+// A file that was edited by hand may still have the two the wrong way round.
 pub fn Rule.fewest_bars(self) -> Int { min(@shortest, @length) }
 
 pub fn Rule.is_for(self, player: Player) -> Bool { @is_on and is_among(player, @parts) }

@@ -23,6 +23,14 @@ pub fn Show.choose(edit self, row: Int, bar: Int, choice: Choice?) {
   if choice is some(chosen) { @pins.push(Pin { player, bar, choice: chosen }) }
 }
 
+// Adds the rule at the end under an id of its own, and returns that.
+pub fn Show.add_rule(edit self, rule: Rule) -> Int {
+  var id = 1
+  while @rules.any(other => other.id == id) { id += 1 }
+  @rules.push(Rule { ..rule, id })
+  id
+}
+
 // Choices by hand move along with their entrances.
 pub fn Show.insert_bars(edit self, at: Int, count: Int) {
   size_before = @score.bars.size

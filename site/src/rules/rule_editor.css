@@ -1,0 +1,7 @@
+.editor { display: grid; grid-template-columns: minmax(0, 1fr); gap: 0.25rem }
+header { display: flex; align-items: center; justify-content: space-between; margin-top: 0.2rem }
+h4 { margin: 0.4rem 0 0; color: var(--cue); font-size: 0.76rem; font-weight: 700; letter-spacing: 0.06em; text-transform: uppercase }
+header h4 { margin: 0 }
+ul { display: grid; gap: 0.25rem; margin: 0; padding: 0; list-style: none; outline: none }
+li { display: flex; align-items: center; padding: 0.25rem 0.1rem 0.25rem 0.55rem; border-radius: var(--radius); background: var(--muted) }
+.phrase { display: flex; flex: 1; flex-wrap: wrap; gap: 0.2rem 0.3rem; align-items: center; min-width: 0; font: 1.02rem var(--font-music) }

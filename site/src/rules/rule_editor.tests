@@ -1,0 +1,91 @@
+import test_tabs { BrowserTab, open_tab, role }
+import ../helpers { enter, open_show, read_all }
+import ../music/sample { sample }
+import ../music/show { Show }
+
+with test_tabs
+
+fn open_new_rule() -> BrowserTab {
+  tab = open_show(Show { ..sample, rules: [] })
+  tab.click("Add a rule")
+  tab
+}
+
+fn add(tab: BrowserTab, noun: Str, clause: Str) {
+  tab.click("Add a {noun}")
+  tab.click(clause)
+}
+
+fn pick(tab: BrowserTab, field: Str, name: Str) {
+  tab.type(field, name.lower_ascii())
+  tab.click(role(:option, name))
+}
+
+test "a rule is built clause by clause, and the part follows each one" {
+  tab = open_new_rule()
+  expect read_all(tab, ".sheet .source") == ["Mara"]
+  add(tab, "requirement", "Is none of these…")
+  pick(tab, "Barred sources", "Singers")
+  expect read_all(tab, ".sheet .source") == ["Cello"]
+  add(tab, "preference", "These players…")
+  pick(tab, "Favorite sources", "Piano")
+  expect read_all(tab, ".sheet .source") == ["Cello"]
+  tab.click("Raise preference 2")
+  expect read_all(tab, ".sheet .source") == ["Piano"]
+  add(tab, "requirement", "Is loud enough")
+  expect read_all(tab, ".sheet .source").is_empty()
+  tab.type("Softest source", "p")
+  expect read_all(tab, ".sheet .source") == ["Cello"]
+  tab.click("Remove requirement 1")
+  expect read_all(tab, ".sheet .source") == ["Mara"]
+}
+
+test "each condition's number is its exact limit" {
+  // The oboe rests for 40 bars, the last 8 of them unbroken, and joins 4 others at mp.
+  (clause, field, passing, failing) = each(
+    ("The rest is long", "Bars of rest", "40", "41"),
+    ("The count since the last mark or tempo is long", "Bars in the last count", "8", "9"),
+    ("The entrance is exposed", "Others sounding", "4", "3"),
+    ("The entrance is loud", "Softest entrance", "mp", "mf"),
+  )
+  tab = open_new_rule()
+  tab.click("Remove condition 1")
+  add(tab, "condition", clause)
+  enter(tab, field, passing)
+  expect read_all(tab, ".sheet .source") == ["Mara"]
+  enter(tab, field, failing)
+  expect read_all(tab, ".sheet .source").is_empty()
+}
+
+test "a cue's two lengths push each other along, and nonsense changes neither" {
+  tab = open_new_rule()
+  enter(tab, "Fewest bars of cue", "5")
+  expect tab.value("Bars of cue") == "5"
+  enter(tab, "Bars of cue", "3")
+  expect tab.value("Fewest bars of cue") == "3"
+  for nonsense in ["0", "", "many", "99999"] { enter(tab, "Bars of cue", nonsense) }
+  expect read_all(tab, ".tally") == ["16 played + 37 counted + 3 cued = 56 bars"]
+  tab.focus("Rule name")
+  expect tab.value("Bars of cue") == "3"
+}
+
+test "singers get cues once a rule is for them" {
+  tab = open_new_rule()
+  tab.click("Tobias part")
+  expect read_all(tab, ".sheet .source").is_empty()
+  pick(tab, "Parts", "Singers")
+  expect read_all(tab, ".sheet .source") == ["Mara", "Mara", "Oboe"]
+}
+
+test "a copy of a rule is edited on its own, and a deleted rule comes back with Undo" {
+  tab = open_tab("/")
+  tab.click("Edit clauses of New tempo")
+  tab.click("Duplicate")
+  tab.type("Rule name", "Brass")
+  expect read_all(tab, ".rule h3") == ["Long rests", "New tempo", "Short reminders", "Brass"]
+  tab.click("Edit clauses of Long rests")
+  tab.click("Delete")
+  expect read_all(tab, ".rule h3") == ["New tempo", "Short reminders", "Brass"]
+  tab.click("Undo")
+  expect read_all(tab, ".rule h3")[0] == "Long rests"
+}
