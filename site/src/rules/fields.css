@@ -1,3 +1,3 @@
 select { width: auto }
-.groups { flex: 1 1 100%; min-width: 0; font: 0.95rem var(--font-sans) }
+.groups { font: 0.95rem var(--font-sans) }
 .groups :global(input) { width: 3rem; min-width: 3rem; flex-basis: 3rem }

@@ -75,7 +75,7 @@ pub view RuleEditor(rule: Rule) {
       />
     </div>
     <Clauses
-      title="From someone sounding, who"
+      title="From someone who"
       joiner="and"
       noun="requirement"
       clauses={rule.requirements}
