@@ -28,3 +28,12 @@
 .heading h2 { margin: 0; font: 700 1.25rem var(--font-music) }
 .heading p { margin: 0 auto 0 0; color: var(--muted-foreground) }
 input.short { width: 3.2rem; padding-inline: 0.2rem; text-align: center }
+
+/* The louder a line is, the more of its family's color it gets. */
+.level { background: color-mix(in oklab, var(--family) var(--strength, 0%), var(--card)) }
+.level-pp { --strength: 13% }
+.level-p { --strength: 25% }
+.level-mp { --strength: 39% }
+.level-mf { --strength: 54% }
+.level-f { --strength: 84%; color: var(--card) }
+.level-ff { --strength: 100%; color: var(--card) }

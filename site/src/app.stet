@@ -4,7 +4,7 @@ import ./chart/chart { Chart }
 import ./chart/tools { BarsPopover, ChartTools }
 import ./commands
 import ./desk
-import ./parts/sheet { Sheet }
+import ./parts/stand { Stand }
 import ./rules/rule_list { RuleList }
 import ./selection
 import ./top_bar { TopBar }
@@ -65,6 +65,6 @@ view Workspace() {
       <ChartTools/>
       <Chart/>
     </section>
-    <Sheet title={desk.show.title} score={desk.score} part={selection.part}/>
+    <Stand/>
   </div>
 }

@@ -14,15 +14,8 @@
 .lane > .landmark { inset-block: 1px 0 }
 .bar-number { padding-inline-start: 3px; color: var(--muted-foreground); font-size: 10px }
 
-/* The louder a line is, the more of its family's color it gets. */
-.run { padding-inline-start: 2px; font-size: 12px; background: color-mix(in oklab, var(--family) var(--strength), var(--card)) }
+.run { padding-inline-start: 2px; font-size: 12px }
 .run.single { justify-content: center; padding: 0; font-size: 10px }
-.level-pp { --strength: 13% }
-.level-p { --strength: 25% }
-.level-mp { --strength: 39% }
-.level-mf { --strength: 54% }
-.level-f { --strength: 84%; color: var(--card) }
-.level-ff { --strength: 100%; color: var(--card) }
 
 .cue { z-index: 1; justify-content: safe center; border: 1px dashed; border-radius: 9px 0 0 9px; background: var(--card); color: var(--cue); font: italic 700 11px var(--font-music) }
 .missing { justify-content: center; border-radius: 9px 0 0 9px; background: var(--trouble); color: var(--card); font-size: 12px; font-weight: 800 }

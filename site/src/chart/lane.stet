@@ -33,7 +33,7 @@ pub view Lane(score: Score, part: Part) {
   <div class="lane ruled family-{player.family.name}">
     for run in runs(player.levels) key run.from {
       <Span
-        class="run dynamic level-{run.level.name}"
+        class="run dynamic level level-{run.level.name}"
         class.single={run.to == run.from + 1}
         from={run.from}
         to={run.to}

@@ -14,8 +14,10 @@ header p { margin: 0; font-size: 1.05rem; font-style: italic }
 /* Each line of music is justified, as an engraver's is. The filler takes up the last line's slack. */
 .systems { display: flex; flex-wrap: wrap; row-gap: 0.3rem; margin-top: 0.5rem }
 .systems::after { content: ""; flex: 100 }
-.measure { display: grid; grid-template: 21px 18px 33px 20px / minmax(0, 1fr); flex: 1 0 auto; min-width: 62px; max-width: 100% }
-.measure.long { min-width: 96px }
+.measure { display: grid; grid-template: 21px 18px 33px 20px / minmax(0, 1fr); flex: 1 0 auto; min-width: 54px; max-width: 100%; padding: 0; gap: 0; align-items: stretch; border-radius: 0; font: inherit }
+.measure.long { min-width: 76px }
+.measure:hover { background: #f0c67422 }
+.measure.current { background: #f0c67455 }
 
 .landmarks, .above, .below { display: flex; gap: 5px; align-items: center; overflow: hidden; white-space: nowrap; line-height: 1.1 }
 .tempo { padding-inline-end: 6px }

@@ -5,7 +5,7 @@ import ../music/score { Score }
 import ../words/bars { bar_count, bar_numbers, bar_span }
 import ./staff { Staff }
 
-pub view Sheet(title: Str, score: Score, part: Part) {
+pub view Sheet(title: Str, score: Score, part: Part, current_bar: Int? = none, on.pick: Int) {
   live tally = part.tally()
 
   <article class="sheet light">
@@ -19,6 +19,8 @@ pub view Sheet(title: Str, score: Score, part: Part) {
           score={score}
           measure={measure}
           is_new={i == 0 or part.measures[i - 1].content != measure.content}
+          class.current={current_bar is some(bar) and measure.from <= bar < measure.to}
+          on.click={on.pick(measure.from)}
         />
       }
     </div>
@@ -29,16 +31,18 @@ pub view Sheet(title: Str, score: Score, part: Part) {
   </article>
 }
 
-// A dynamic or a source's name is only written where it `is_new`.
-view MeasureOnStaff(score: Score, measure: Measure, is_new: Bool) {
+// A dynamic or a source's name is only written where it `is_new`. Tab skips the measures, since the
+// chart's keys reach every bar.
+view MeasureOnStaff(score: Score, measure: Measure, is_new: Bool, ...button) {
   bar = score.bars[measure.from]
   next = score.bars.get(measure.to)
 
-  <div
-    class="measure"
+  <button
+    class="plain measure"
     class.long={measure.bar_count() > 1}
-    role="img"
+    tabindex="-1"
     aria-label="{bar_span(measure.from, measure.to)}: {describe(measure, score)}"
+    ...
   >
     <span class="landmarks">
       if bar.has_mark() { <span class="mark">{bar.mark}</span> }
@@ -57,7 +61,7 @@ view MeasureOnStaff(score: Score, measure: Measure, is_new: Bool) {
       if is_new and measure.content is :played(level) { <span class="dynamic">{level.name}</span> }
       <span class="numbers">{bar_numbers(measure.from, measure.to)}</span>
     </span>
-  </div>
+  </button>
 }
 
 fn describe(measure: Measure, score: Score) -> Text {

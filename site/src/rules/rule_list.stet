@@ -44,7 +44,7 @@ pub view RuleList() {
     >
       view row(rule) { <RuleCard rule={rule}/> }
     </Sortable>
-    <button on.click={add(new_rule)}><Icon name={icons.plus}/>"Add a rule"</button>
+    <button class="primary" on.click={add(new_rule)}><Icon name={icons.plus}/>"Add a rule"</button>
   </section>
 }
 

@@ -1,0 +1,135 @@
+// Says why the selected entrance got its cue, and lets the copyist overrule that.
+import icons { Icon }
+import ../desk
+import ../music/decision { Choice }
+import ../music/entrance { Entrance }
+import ../music/part { Decision }
+import ../selection
+import ../words/bars { bar_count }
+import ../words/reasons { Candidate, reasons_at, verdict }
+
+const bars_previewed = 4
+
+pub view Inspector() {
+  <section class="inspector" aria-label="Entrance">
+    if selection.decision is some(decision) {
+      <Heading entrance={decision.entrance}/>
+      <Explanation decision={decision}/>
+    } else {
+      <p class="muted">"This part never comes in after a rest, so it needs no cues."</p>
+    }
+  </section>
+}
+
+view Heading(entrance: Entrance) {
+  live bars = selection.part.decisions.map(decision => decision.entrance.bar)
+
+  <header>
+    <h3>
+      "Enters at bar {entrance.bar + 1}"
+      <small>"after resting for {bar_count(entrance.bars_rested())}"</small>
+    </h3>
+    <Jump label="Previous entrance" bar={@bars.filter(bar => bar < entrance.bar).max()}>
+      <Icon name={icons.chevron_left}/>
+    </Jump>
+    <Jump label="Next entrance" bar={@bars.filter(bar => bar > entrance.bar).min()}>
+      <Icon name={icons.chevron_right}/>
+    </Jump>
+  </header>
+}
+
+view Jump(label: Str, bar: Int?, children: view()) {
+  <button
+    class="ghost icon small"
+    aria-label={label}
+    disabled={bar is none}
+    on.click={selection.visit(selection.part.row, bar else return)}
+  >
+    children()
+  </button>
+}
+
+view Explanation(decision: Decision) {
+  live reasons = reasons_at(desk.show, decision.entrance.row, decision.entrance.bar)
+
+  found = @reasons else return
+
+  <p
+    class="verdict"
+    class.cued={decision.outcome.cue() is not none}
+    class.missing={decision.outcome is :no_source(_)}
+  >
+    {verdict(decision.outcome, desk.show)}
+  </p>
+  <ByHand decision={decision} key="{decision.entrance.row} {decision.entrance.bar}"/>
+  if found.candidates.is_empty() {
+    <p class="muted">
+      "Nobody is sounding in bar {decision.entrance.bar}, so there's nothing to cue."
+    </p>
+  }
+  <ul class="candidates" aria-label="Possible sources">
+    for candidate in found.candidates {
+      <CandidateRow candidate={candidate} decision={decision}/>
+    }
+  </ul>
+  <ol class="steps" aria-label="Rules tried">
+    for i, step in found.steps key i { <li>{step}</li> }
+  </ol>
+}
+
+view CandidateRow(candidate: Candidate, decision: Decision) {
+  (player, bar) = (desk.score.players[candidate.row], decision.entrance.bar)
+  is_used = decision.outcome.cue() is some(cue) and cue.source == candidate.row
+
+  <li class="family-{player.family.name}">
+    <div><strong>{player.label()}</strong> " " <small>{candidate.note}</small></div>
+    for at in max(bar - bars_previewed, 0)..bar {
+      level = player.levels[at]
+      <span class="dynamic level level-{level.name}">
+        if level != :rest { {level.name} }
+      </span>
+    }
+    <button
+      class="small"
+      aria-label="Use {player.label()} as the source"
+      disabled={is_used}
+      on.click={choose(decision.entrance, :source(player.id, candidate.length))}
+    >
+      if is_used { <Icon name={icons.check}/> } else { "Use" }
+    </button>
+  </li>
+}
+
+view ByHand(decision: Decision) {
+  entrance = decision.entrance
+  choice = desk.show.choice_at(entrance.row, entrance.bar)
+
+  <div class="by-hand" tabindex="-1">
+    if choice is some(:source(id, length)) {
+      if decision.outcome is :by_hand(_) {
+        "Up to"
+        <input
+          class="short"
+          inputmode="numeric"
+          aria-label="Bars of this cue"
+          value={length}
+          on.change={choose(entrance, :source(id, value))}
+        />
+        "bars"
+      } else {
+        <p class="missing">
+          "The source that you chose is silent in bar {entrance.bar}, so the rules decide."
+        </p>
+      }
+    }
+    if choice is not none {
+      <button class="link" on.click={choose(entrance, none)}>"Go back to the rules"</button>
+    } else if decision.outcome is not :not_needed {
+      <button class="link" on.click={choose(entrance, :no_cue)}>"Give no cue here"</button>
+    }
+  </div>
+}
+
+fn choose(entrance: Entrance, choice: Choice?) {
+  desk.change(show => show.choose(entrance.row, entrance.bar, choice))
+}

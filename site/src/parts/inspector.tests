@@ -1,0 +1,63 @@
+import test_tabs { css, open_tab }
+import ../helpers { enter, read_all, select }
+
+with test_tabs
+
+test "everyone who sounds before an entrance is listed, with how they fared" {
+  tab = open_tab("/")
+  expect tab.is_visible("after resting for 40 bars")
+  expect read_all(tab, ".verdict") == ["Cued from Mara in bars 41–44, by “Long rests”."]
+  expect read_all(tab, ".candidates li > div") == [
+    "Mara The rule's first choice",
+    "Cello The rule prefers singers",
+    "Clarinet Softer than p in bar 44",
+    "Piano Softer than p in bar 44",
+  ]
+  expect read_all(tab, ".candidates li:first-child .level") == ["p", "mp", "mp", "mp"]
+}
+
+test "the rules that were passed over say why" {
+  tab = open_tab("/")
+  tab.click("Horn part")
+  expect tab.is_disabled("Next entrance")
+  expect read_all(tab, ".steps li") == [
+    "“Long rests” only applies when the rest is at least 16 bars.",
+    "“New tempo” only applies when the rest is at least 12 bars.",
+    "“Short reminders” applies, and finds a source.",
+  ]
+  tab.click("Previous entrance")
+  expect read_all(tab, ".verdict") == ["Cued from Tobias in bars 17–20, by “Long rests”."]
+  expect read_all(tab, ".candidates li > div").has("Drums Drowned out in bar 20")
+  tab.click(css(".numbers", text: "47"))
+  expect read_all(tab, ".verdict") == ["Cued from Oboe in bars 45–46, by “Short reminders”."]
+}
+
+test "a source that's chosen by hand is dropped when it falls silent" {
+  tab = open_tab("/")
+  tab.click("Use Piano as the source")
+  enter(tab, "Bars of this cue", "30")
+  expect read_all(tab, ".verdict") == ["Cued from Piano in bars 37–44, by your choice."]
+  select(tab, "Piano", 44, 44)
+  tab.click("rest")
+  tab.click("Oboe part")
+  expect read_all(tab, ".sheet .source") == ["Mara"]
+  expect tab.is_visible("The source that you chose is silent in bar 44, so the rules decide.")
+}
+
+test "a cue is declined, and brought back" {
+  tab = open_tab("/")
+  tab.click("Give no cue here")
+  expect read_all(tab, ".tally") == ["16 played + 40 counted + 0 cued = 56 bars"]
+  tab.click("Go back to the rules")
+  expect read_all(tab, ".sheet .source") == ["Mara"]
+}
+
+test "an entrance that can't be cued says so, as does a part with no entrances" {
+  tab = open_tab("/")
+  select(tab, "Clarinet", 1, 56)
+  tab.click("rest")
+  expect tab.is_visible("This part never comes in after a rest, so it needs no cues.")
+  select(tab, "Violin", 37, 37)
+  expect read_all(tab, ".verdict") == ["“Long rests” asks for a cue, but no source qualifies."]
+  expect tab.is_visible("Nobody is sounding in bar 36, so there's nothing to cue.")
+}

@@ -1,0 +1,112 @@
+// Explains what happened at an entrance: what each rule made of it, and how each source fared.
+import ../music/audition { Objection, audition, deciding_preference, longest_cue, objection }
+import ../music/cue { Cue }
+import ../music/decision { Outcome, decide }
+import ../music/entrance { Entrance, entrances }
+import ../music/rule { BarCount, Rule }
+import ../music/score { Score }
+import ../music/show { Show }
+import ./bars { bar_span }
+import ./clauses { condition_words, preference_words }
+
+// This is the length of a cue that's chosen by hand where no rule asks for one.
+const usual_length = 2
+
+// Someone who sounds just before the entrance. Choosing them by hand asks for `length` bars.
+pub data Candidate { key row: Int, note: Text, length: BarCount }
+
+pub data Reasons { steps: List<Text>, candidates: List<Candidate> }
+
+pub fn verdict(outcome: Outcome, show: Show) -> Text {
+  match outcome {
+    :not_needed => "No rule asks for a cue here."
+    :by_rule(at, cue) => "{cue_words(cue, show.score)}, by “{show.rules[at].label()}”."
+    :no_source(at) => "“{show.rules[at].label()}” asks for a cue, but no source qualifies."
+    :by_hand(cue) => "{cue_words(cue, show.score)}, by your choice."
+    :declined => "You chose to give no cue here."
+  }
+}
+
+fn cue_words(cue: Cue, score: Score) -> Text {
+  "Cued from {score.players[cue.source].label()} in {bar_span(cue.from, cue.to)}"
+}
+
+// These are the rules' own reasons, whether or not a choice by hand has overruled them. Returns
+// none if the player has no entrance at this bar.
+pub fn reasons_at(show: Show, row: Int, bar: Int) -> Reasons? {
+  entrance = try entrances(show.score, row).first_where(it => it.bar == bar)
+  outcome = decide(show.score, show.rules, entrance, none)
+  tried = if outcome is :by_rule(at, _) { at + 1 } else { show.rules.size }
+  steps =
+    show.rules[..tried].map(rule => "“{rule.label()}” {rule_step(rule, show.score, entrance)}.")
+  candidates = match outcome {
+    :by_rule(at, _) | :no_source(at) => judged(show.score, show.rules[at], entrance)
+    else => rows_heard(show.score, entrance)
+      .map(it => Candidate { row: it, note: "", length: usual_length })
+  }
+
+  Reasons { steps, candidates }
+}
+
+fn rule_step(rule: Rule, score: Score, entrance: Entrance) -> Text {
+  proved require entrance.is_in(score)
+
+  if not rule.is_on { return "is switched off" }
+  if not rule.is_for(score.players[entrance.row]) { return "isn't for this part" }
+  if rule.conditions.first_where(it => not it.holds(score, entrance)) is some(unmet) {
+    return "only applies when {condition_words(unmet)}"
+  }
+
+  if audition(score, rule, entrance).is_empty() { return "applies, but finds no source" }
+  "applies, and finds a source"
+}
+
+fn rows_heard(score: Score, entrance: Entrance) -> List<Int> {
+  List
+    .filled_by(score.players.size, row => Int(row))
+    .filter(row => score.is_sounding(row, entrance.bar - 1))
+}
+
+// Those who qualify come first, in order of merit.
+fn judged(score: Score, rule: Rule, entrance: Entrance) -> List<Candidate> {
+  proved require entrance.is_in(score)
+
+  ranked = audition(score, rule, entrance)
+  var candidates = ranked.map(cue => Candidate {
+    row: cue.source,
+    note: placing(score, rule, entrance, cue, ranked[0]),
+    length: cue.bar_count(),
+  })
+
+  for row in rows_heard(score, entrance) {
+    if ranked.any(cue => cue.source == row) { continue }
+    bar = longest_cue(score, entrance, row, rule.length, rule.requirements).from - 1
+    reason =
+      objection(score, rule.requirements, row, bar) else panic("something cut this cue short")
+    candidates.push(Candidate { row, note: objection_words(reason, bar), length: rule.length })
+  }
+
+  candidates
+}
+
+fn placing(score: Score, rule: Rule, entrance: Entrance, cue: Cue, best: Cue) -> Text {
+  if cue == best { return "The rule's first choice" }
+  if deciding_preference(score, rule, entrance, cue, best) is some(preference) {
+    return "The rule prefers {preference_words(preference, score)}"
+  }
+
+  if cue.from > best.from {
+    "Ties, but its cue is shorter"
+  } else {
+    "Ties, but is lower in the score"
+  }
+}
+
+fn objection_words(reason: Objection, bar: Int) -> Text {
+  match reason {
+    :silent => "Silent in bar {bar + 1}"
+    :breaks(:at_least(level)) => "Softer than {level.name} in bar {bar + 1}"
+    :breaks(:not_covered) => "Drowned out in bar {bar + 1}"
+    :breaks(:one_of(_)) | :breaks(:none_of(_)) => "Not allowed as a source"
+  }
+}
