@@ -1,6 +1,8 @@
 import extra/panes { Pane, Panes }
+import widgets/toasts { ToastList }
 import widgets/tooltips { Tooltips }
 import ./chart/chart { Chart }
+import ./chart/players { PlayersButton }
 import ./chart/tools { BarsPopover, ChartTools }
 import ./commands
 import ./desk
@@ -51,6 +53,7 @@ view Page() {
       }
     </main>
     <Tooltips/>
+    <ToastList/>
   </div>
 }
 
@@ -60,6 +63,7 @@ view Workspace() {
       <header class="heading">
         <h2>"Who plays"</h2>
         <p>"Select some bars, then choose how loud they are."</p>
+        <PlayersButton/>
         <BarsPopover/>
       </header>
       <ChartTools/>

@@ -1,6 +1,7 @@
 // The show that's open. Every change to it goes through here, to be saved and to be undoable.
 import storage
 import extra/undo { History }
+import widgets/toasts
 import ./music/part { all_parts }
 import ./music/rule { Rule }
 import ./music/sample { sample }
@@ -27,7 +28,21 @@ pub fn change(make_change: fn(edit Show), field: Text? = none) {
   if next == @show { return }
   if field is none or field != @last_field { @history.record(@show) }
   @last_field = field
-  @saved.set(next)
+  save(next)
+}
+
+// Makes a change that loses work, and says so in a toast that can take it back.
+pub fn change_with_notice(notice: Str, make_change: fn(edit Show)) {
+  before = copy @show
+  change(make_change)
+  if @show != before { offer_undo(notice) }
+}
+
+// Any later change stops this, so that the toast's button can't undo something else.
+action offer_undo(notice: Text) {
+  restart if running
+
+  if await toasts.show_with_button(notice, "Undo that") { undo() }
 }
 
 pub fn change_rule(id: Int, make_change: fn(edit Rule), field: Text? = none) {
@@ -37,19 +52,25 @@ pub fn change_rule(id: Int, make_change: fn(edit Rule), field: Text? = none) {
 
 pub fn undo() {
   var next = copy @show
-  if @history.undo(edit next) { @saved.set(next) }
   finish_typing()
+  if @history.undo(edit next) { save(next) }
 }
 
 pub fn redo() {
   var next = copy @show
-  if @history.redo(edit next) { @saved.set(next) }
   finish_typing()
+  if @history.redo(edit next) { save(next) }
+}
+
+fn save(next: Show) {
+  @saved.set(next)
+  offer_undo.stop()
 }
 
 pub fn finish_typing() { @last_field = none }
 
 fn forget_history() {
   @history.clear()
+  offer_undo.stop()
   finish_typing()
 }

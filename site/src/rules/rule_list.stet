@@ -20,7 +20,7 @@ var open_rule: Int? = none
 fn add(rule: Rule) { desk.change(show => @open_rule = show.add_rule(rule)) }
 
 fn delete(id: Int) {
-  desk.change(show => show.rules.retain(rule => rule.id != id))
+  desk.change_with_notice("The rule was deleted.", show => show.rules.retain(rule => rule.id != id))
   @open_rule = none
 }
 
