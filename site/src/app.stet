@@ -6,7 +6,7 @@ import ./chart/players { PlayersButton }
 import ./chart/tools { BarsPopover, ChartTools }
 import ./commands
 import ./desk
-import ./parts/stand { Stand }
+import ./parts/results { Results }
 import ./rules/rule_list { RuleList }
 import ./selection
 import ./top_bar { TopBar }
@@ -69,6 +69,6 @@ view Workspace() {
       <ChartTools/>
       <Chart/>
     </section>
-    <Stand/>
+    <Results/>
   </div>
 }

@@ -54,3 +54,14 @@ pub fn Part.tally(self) -> Tally {
 pub fn cues_from_rule(parts: [Part], rule: Int) -> Int {
   parts.sum(part => part.decisions.count(it => it.outcome is :by_rule(giver, _) and giver == rule))
 }
+
+pub fn cue_count(parts: [Part]) -> Int {
+  parts.sum(part => part.decisions.count(it => it.outcome.cue() is not none))
+}
+
+// The entrances for which a rule asks for a cue, and no rule finds a source.
+pub fn without_source(parts: [Part]) -> List<Entrance> {
+  parts.flat_map(
+    part => part.decisions.filter(it => it.outcome is :no_source(_)).map(it => it.entrance)
+  )
+}

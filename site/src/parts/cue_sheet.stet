@@ -1,0 +1,43 @@
+import browser
+import icons { Icon }
+import extra/data_table { DataTable, column }
+import ../desk
+import ../words/cue_lines { CueLine, as_csv, cue_lines, no_source }
+
+pub view CueSheet(on.open: CueLine) {
+  live columns = [
+    column("part", "Part", filter: true),
+    column("bar", "Enters at"),
+    column("rest", "Bars of rest"),
+    column("source", "Source", filter: true),
+    column("span", "Cue", sortable: false),
+    column("reason", "Decided by"),
+  ]
+  live lines = cue_lines(desk.show, desk.parts)
+  live table = data_table.table(@lines, line => "{line.row} {line.bar}", @columns)
+
+  <div class="cue-sheet">
+    <DataTable table={@table} label="Cue sheet" empty="No entrance needs a cue yet.">
+      view cell(line, field) {
+        if field == "part" {
+          <button
+            class="link"
+            aria-label="Show {line.part} at bar {line.bar}"
+            on.click={on.open(line)}
+          >
+            {line.part}
+          </button>
+        } else if field == "source" and line.source == no_source {
+          <span class="badge danger">{no_source}</span>
+        } else {
+          "{@table.cell_text(line, field)}"
+        }
+      }
+      view buttons() {
+        <button on.click={Files.download(File([as_csv(@table.matching_rows())], "cue sheet.csv"))}>
+          <Icon name={icons.download}/>"Download these rows"
+        </button>
+      }
+    </DataTable>
+  </div>
+}

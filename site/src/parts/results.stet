@@ -1,0 +1,59 @@
+// What the rules have made of the chart, as one part or as a list of all the cues.
+import icons { Icon }
+import widgets/tabs { Panel, Tabs }
+import ../desk
+import ../music/part { cue_count, without_source }
+import ../selection
+import ./cue_sheet { CueSheet }
+import ./stand { Stand }
+
+table Result | label: Str {
+  part       | "Player's part"
+  cue_sheet  | "All cues"
+}
+
+var shown = Result.part
+
+live missing = without_source(desk.parts)
+
+fn open_part(row: Int, bar: Int) {
+  selection.visit(row, bar)
+  @shown = :part
+}
+
+fn open_next_missing() {
+  here = (Int(selection.cursor.line), Int(selection.cursor.column))
+  next = @missing.get(@missing.find_where(it => (it.row, it.bar) > here) else 0) else return
+  open_part(next.row, next.bar)
+}
+
+pub view Results() {
+  <div class="strip">
+    <Tabs
+      id="results"
+      aria-label="Results"
+      items={Result.all}
+      selected={@shown}
+      on.select={@shown = value}
+    >
+      view label(result) { {result.label} }
+    </Tabs>
+    <span class="summary">"{cue_count(desk.parts).with_noun("cue", "cues")} in all"</span>
+    if not @missing.is_empty() {
+      <button
+        class="ghost small trouble"
+        data-tip="Go to the next one"
+        on.click={open_next_missing()}
+      >
+        <Icon name={icons.circle_alert}/>
+        "{@missing.size.with_noun("entrance has", "entrances have")} no source"
+      </button>
+    }
+  </div>
+  <Panel id="results" class="results">
+    match @shown {
+      :part => <Stand/>
+      :cue_sheet => <CueSheet on.open={open_part(value.row, value.bar - 1)}/>
+    }
+  </Panel>
+}

@@ -1,0 +1,63 @@
+// The cue sheet, which a copyist works down while writing the cues into the real parts.
+import csv
+import fields
+import ../music/part { Decision, Part }
+import ../music/show { Show }
+import ./bars { bar_span }
+
+// `bar` is the entrance's number, which counts from 1.
+pub data CueLine {
+  row: Int,
+  part: Text,
+  bar: Int,
+  rest: Int,
+  source: Text,
+  span: Text,
+  reason: Text,
+}
+
+pub CueLine is fields.Fields
+
+pub const no_source = "No source"
+
+// Lists each entrance that has a cue, needs one, or was denied one by hand.
+pub fn cue_lines(show: Show, parts: [Part]) -> List<CueLine> {
+  parts.flat_map(part => part.decisions.filter_map(decision => line_for(show, decision)))
+}
+
+fn line_for(show: Show, decision: Decision) -> CueLine? {
+  entrance = decision.entrance
+  reason: Text = match decision.outcome {
+    :not_needed => return none
+    :by_rule(at, _) | :no_source(at) => show.rules[at].label()
+    :by_hand(_) | :declined => "Your choice"
+  }
+
+  var line = CueLine {
+    row: entrance.row,
+    part: show.score.players[entrance.row].label(),
+    bar: entrance.bar + 1,
+    rest: entrance.bars_rested(),
+    source: if decision.outcome is :declined { "No cue" } else { no_source },
+    span: "",
+    reason,
+  }
+
+  if decision.outcome.cue() is some(cue) {
+    line.source = show.score.players[cue.source].label()
+    line.span = bar_span(cue.from, cue.to)
+  }
+
+  line
+}
+
+pub fn as_csv(lines: [CueLine]) -> Text {
+  var sheet = csv.Writer.for_people(',')
+  sheet.write_row(["Part", "Enters at", "Bars of rest", "Source", "Cue", "Decided by"])
+  for line in lines {
+    sheet.write_row([line.part, "{line.bar}", "{line.rest}", line.source, line.span, line.reason])
+  }
+
+  // Excel only reads the file as UTF-8 if it begins with this mark.
+  "\u{feff}{sheet.take_text()}"
+}
