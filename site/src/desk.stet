@@ -5,7 +5,7 @@ import widgets/toasts
 import ./music/part { all_parts }
 import ./music/rule { Rule }
 import ./music/sample { sample }
-import ./music/show { Show }
+import ./music/show { Show, read_show }
 
 var history = History<Show>.new(max_steps: 100)
 
@@ -13,7 +13,13 @@ var history = History<Show>.new(max_steps: 100)
 var last_field: Text? = none
 
 // Once another tab has changed the show, an Undo here would erase its work.
-live saved = storage.slot("show", sample, area: :unsent, on.outside_change: forget_history())
+live saved = storage.slot(
+  "show",
+  sample,
+  from_text: read_show,
+  area: :unsent,
+  on.outside_change: forget_history(),
+)
 
 pub live show = @saved.value
 pub live score = @show.score

@@ -1,5 +1,6 @@
 import icons { Icon }
 import ./desk
+import ./files { FileButtons }
 
 pub view TopBar() {
   <header class="dark">
@@ -29,6 +30,7 @@ pub view TopBar() {
       >
         <Icon name={icons.redo_2}/>
       </button>
+      <FileButtons/>
     </div>
   </header>
 }

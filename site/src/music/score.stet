@@ -48,6 +48,14 @@ pub fn Score.new(bar_count: Int, name: Str, family: Family) -> Score {
   Score { bars: List.filled(bar_count, Bar {}), players: [first] }
 }
 
+// A silent score for the same players.
+pub fn Score.silenced(self, bar_count: Int) -> Score {
+  require 1 <= bar_count <= max_bars
+
+  players = @players.map(player => Player { ..player, levels: List.filled(bar_count, Level.rest) })
+  Score { bars: List.filled(bar_count, Bar {}), players }
+}
+
 pub fn Score.level(self, row: Int, bar: Int) -> Level { @players[row].levels[bar] }
 
 pub fn Score.is_sounding(self, row: Int, bar: Int) -> Bool {

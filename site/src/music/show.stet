@@ -11,6 +11,21 @@ pub Pin is Json
 pub data Show { title: Text, score: Score, rules: List<Rule>, pins: List<Pin> = [] }
 pub Show is Json
 
+// Returns none unless the text is a saved show, in which no two players or rules share an id.
+pub fn read_show(text: Str) -> Show? {
+  show = try json.try_decode<Show>(text)
+  if has_repeats(show.score.players.map(player => player.id)) { return none }
+  if has_repeats(show.rules.map(rule => rule.id)) { return none }
+  show
+}
+
+fn has_repeats(ids: [Int]) -> Bool { Set.of(ids).size < ids.size }
+
+// A silent chart for the next number, with the same players and rules.
+pub fn Show.next_number(self, bar_count: Int) -> Show {
+  Show { title: "New number", score: @score.silenced(bar_count), rules: @rules }
+}
+
 pub fn Show.choice_at(self, row: Int, bar: Int) -> Choice? {
   id = @score.players[row].id
   @pins.first_where(pin => pin.player == id and pin.bar == bar)?.choice
