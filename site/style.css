@@ -37,3 +37,5 @@ input.short { width: 3.2rem; padding-inline: 0.2rem; text-align: center }
 .level-mf { --strength: 54% }
 .level-f { --strength: 84%; color: var(--card) }
 .level-ff { --strength: 100%; color: var(--card) }
+
+@page { margin: 16mm }

@@ -3,3 +3,8 @@
 section { display: grid; grid-template-columns: minmax(0, 1fr); gap: 0.45rem }
 .paned { height: 100dvh }
 .paned main { flex: 1; min-height: 0 }
+
+@media print {
+  .app { display: block; height: auto; min-height: 0; background: none }
+  .app > :global(:not(.printout)) { display: none !important }
+}

@@ -6,6 +6,7 @@ import ./chart/players { PlayersButton }
 import ./chart/tools { BarsPopover, ChartTools }
 import ./commands
 import ./desk
+import ./parts/printout { Printout }
 import ./parts/results { Results }
 import ./rules/rule_list { RuleList }
 import ./selection
@@ -52,6 +53,7 @@ view Page() {
         <RuleList/>
       }
     </main>
+    <Printout/>
     <Tooltips/>
     <ToastList/>
   </div>

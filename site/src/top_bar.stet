@@ -1,6 +1,7 @@
 import icons { Icon }
 import ./desk
 import ./files { FileButtons }
+import ./parts/printout { PrintMenu }
 
 pub view TopBar() {
   <header class="dark">
@@ -31,6 +32,7 @@ pub view TopBar() {
         <Icon name={icons.redo_2}/>
       </button>
       <FileButtons/>
+      <PrintMenu/>
     </div>
   </header>
 }
