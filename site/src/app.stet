@@ -2,6 +2,7 @@ import extra/panes { Pane, Panes }
 import widgets/toasts { ToastList }
 import widgets/tooltips { Tooltips }
 import ./chart/chart { Chart }
+import ./chart/clipboard { paste }
 import ./chart/players { PlayersButton }
 import ./chart/tools { BarsPopover, ChartTools }
 import ./commands
@@ -33,6 +34,7 @@ view Page() {
     class="app"
     class.paned={@is_wide}
     on.keydown={commands.press(event)}
+    on.paste={if not event.in_text_field { paste(event.text) }}
     on.focusout={desk.finish_typing()}
   >
     <TopBar/>

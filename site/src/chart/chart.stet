@@ -2,6 +2,7 @@
 import extra/data_table/cells
 import ../desk
 import ../selection
+import ./clipboard
 import ./lane { Lane, Ruler, Span }
 
 const ruler_lanes = 2
@@ -93,6 +94,7 @@ fn point_at(event: PointerEvent, extend: Bool) {
 
 fn press(event: KeyEvent) {
   if event.key is "Delete" | "Backspace" { return selection.fill(:rest) }
+  if event.key == "c" and (event.ctrl or event.meta) { return clipboard.copy_selection() }
   move = cells.move_for(event.key, event.ctrl or event.meta, false) else return
   selection.step(move, event.shift)
   event.prevent_default()

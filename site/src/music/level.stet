@@ -9,6 +9,12 @@ pub const dynamics: List<Level> = [:pp, :p, :mp, :mf, :f, :ff]
 // A rest is 0, and each dynamic is one step louder than the one before.
 pub fn Level.loudness(self) -> Int { Int(self) }
 
+// Reads a cell of a spreadsheet, in which a rest may be left blank or written as a dash.
+pub fn read_level(cell: Str) -> Level? {
+  word = cell.trim().lower_ascii()
+  if word is "" | "-" { :rest } else { Level.from_name(word) }
+}
+
 // Neighboring bars at one level. As everywhere in this program, `to` is the bar after the last.
 pub data Run { from: Int, to: Int, level: Level }
 

@@ -1,0 +1,36 @@
+import test_tabs { css, open_tab }
+import ../helpers { read_all, select }
+
+with test_tabs
+
+test "bars are copied from one player to another" {
+  tab = open_tab("/")
+  select(tab, "Mara", 38, 42)
+  tab.press_in(css("#grid"), "ctrl+c")
+  select(tab, "Oboe", 9, 9)
+  tab.paste(css("#grid"), tab.copied() else "")
+  expect read_all(tab, ".sheet .dynamic") == ["mp", "p", "mp", "mp", "f", "ff"]
+  expect read_all(tab, ".count")[..3] == ["4", "1", "3"]
+}
+
+test "a block from a spreadsheet goes in from the selection's corner" {
+  tab = open_tab("/")
+  select(tab, "Violin", 55, 55)
+  tab.paste(css("#grid"), "\t PP\r\nmf\t-\r\n")
+  expect tab.is_visible("Violin, bar 55: rest")
+  for (key, cell) in [
+    ("right", "Violin, bar 56: pp"),
+    ("down", "Cello, bar 56: rest"),
+    ("left", "Cello, bar 55: mf"),
+  ] {
+    tab.press_in(css("#grid"), key)
+    expect tab.is_visible(cell)
+  }
+}
+
+test "a paste that doesn't fit, or can't be read, changes nothing" {
+  tab = open_tab("/")
+  select(tab, "Violin", 55, 55)
+  tab.paste(css("#grid"), each("p\tp\tp", "p\np\np", "p\tloud"))
+  expect tab.has_text(css(".toast"), "Nothing was pasted") and tab.is_disabled("Undo")
+}
