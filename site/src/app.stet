@@ -1,3 +1,4 @@
+import icons { Icon }
 import extra/panes { Pane, Panes }
 import widgets/toasts { ToastList }
 import widgets/tooltips { Tooltips }
@@ -69,6 +70,11 @@ view Workspace() {
         <p>"Select some bars, then choose how loud they are."</p>
         <PlayersButton/>
         <BarsPopover/>
+        if not @is_wide {
+          <button class="ghost small" on.click={Window.scroll_to("rules")}>
+            <Icon name={icons.arrow_down}/>"Rules"
+          </button>
+        }
       </header>
       <ChartTools/>
       <Chart/>

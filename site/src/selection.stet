@@ -6,6 +6,10 @@ import ./music/level { Level }
 // The page opens on the sample's longest rest, which ends at the oboe's bar 45.
 const opening = Cell { line: 3, column: 44 }
 
+// This is a bar's width in pixels, in a chart that's too long to show all at once.
+pub const narrowest_bar = 14
+const bars_of_lead_in = 10
+
 var anchor = opening
 var reached = opening
 
@@ -31,15 +35,20 @@ pub fn go_to(row: Int, bar: Int, extend: Bool = false) {
   if not extend { @anchor = @reached }
 }
 
-// Goes to a bar that may be out of sight.
+// Goes to a bar that may be out of sight, and scrolls the chart to it without moving the page.
 pub fn visit(row: Int, bar: Int, extend: Bool = false) {
   go_to(row, bar, extend: extend)
-  Window.scroll_into_view("cursor")
+  scroll_chart()
+}
+
+pub fn scroll_chart() {
+  Window.scroll("chart", max(@cursor.column - bars_of_lead_in, 0) * narrowest_bar, 0)
 }
 
 pub fn step(move: Move, extend: Bool) {
   next = @cursor.after(move, @last, 8)
-  visit(next.line, next.column, extend: extend)
+  go_to(next.line, next.column, extend: extend)
+  Window.scroll_into_view("cursor")
 }
 
 // Selects these bars, both included, in the rows that are already selected.

@@ -30,8 +30,12 @@
 }
 .names button[aria-pressed="true"] { background: color-mix(in oklab, var(--family) 18%, var(--card)); font-weight: 700 }
 
-#grid { position: relative; flex: 1 0 calc(var(--bars) * 14px); cursor: cell; outline: none }
+#grid { position: relative; flex: 1 0 calc(var(--bars) * var(--narrowest)); cursor: cell; outline: none }
 .landmark-line { inset-block: var(--lane) 0; border-inline-start: 1px solid color-mix(in oklab, var(--foreground) 45%, transparent) }
 .outline { z-index: 1; top: calc((var(--ruler) + var(--row)) * var(--lane)); height: calc(var(--rows, 1) * var(--lane)); border-radius: 3px; pointer-events: none }
 .selected { border: 2px solid var(--foreground); background: color-mix(in oklab, var(--foreground) 8%, transparent) }
 .heard { border: 2px solid var(--cue); box-shadow: 0 0 7px var(--cue) }
+
+@media (pointer: coarse) {
+  .chart { --lane: 28px }
+}

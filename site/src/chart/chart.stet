@@ -8,7 +8,14 @@ import ./lane { Lane, Ruler, Span }
 const ruler_lanes = 2
 
 pub view Chart() {
-  <div class="chart" style.--bars="{desk.score.bars.size}" style.--ruler="{ruler_lanes}">
+  <div
+    id="chart"
+    class="chart"
+    on.mount={selection.scroll_chart()}
+    style.--narrowest="{selection.narrowest_bar}px"
+    style.--bars="{desk.score.bars.size}"
+    style.--ruler="{ruler_lanes}"
+  >
     <div class="names">
       for row, player in desk.score.players key row {
         <button

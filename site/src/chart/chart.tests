@@ -56,3 +56,28 @@ test "the arrow keys move the selection, and stretch it with Shift" {
   expect place_of(tab, ".selected") == (2, 44, 45)
   expect read_all(tab, ".sheet h3") == ["Flute"]
 }
+
+test "a tap selects a bar" {
+  tab = open_tab("/")
+  (width, height) = cell_size(tab)
+  tab.finger_down(css("#grid"), 20.5 * width, 7.5 * height)
+  tab.finger_up()
+  expect place_of(tab, ".selected") == (5, 21, 21)
+}
+
+test "what's being typed stays with its own bar when the chart is clicked" {
+  tab = open_tab("/")
+  tab.click("Use Piano as the source")
+  (field, typed, counts) = each(
+    ("Bars of this cue", "7", "4 8 12 5 3 1"),
+    ("Rehearsal mark", "X", "4 8 12 5 3 4"),
+    ("From bar", "2", "4 8 12 5 3 4"),
+  )
+  tab.type(field, typed)
+  point(tab, 5, 21)
+  tab.pointer_down()
+  tab.pointer_up()
+  expect place_of(tab, ".selected") == (5, 21, 21)
+  tab.click("Oboe part")
+  expect read_all(tab, ".count").join(" ") == counts
+}

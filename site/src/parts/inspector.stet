@@ -29,6 +29,14 @@ view Heading(entrance: Entrance) {
       "Enters at bar {entrance.bar + 1}"
       <small>"after resting for {bar_count(entrance.bars_rested())}"</small>
     </h3>
+    <button
+      class="ghost icon small"
+      aria-label="Find in the part"
+      data-tip="Find in the part"
+      on.click={find_in_part(entrance)}
+    >
+      <Icon name={icons.locate}/>
+    </button>
     <Jump label="Previous entrance" bar={@bars.filter(bar => bar < entrance.bar).max()}>
       <Icon name={icons.chevron_left}/>
     </Jump>
@@ -36,6 +44,11 @@ view Heading(entrance: Entrance) {
       <Icon name={icons.chevron_right}/>
     </Jump>
   </header>
+}
+
+fn find_in_part(entrance: Entrance) {
+  selection.visit(entrance.row, entrance.bar)
+  Window.scroll_into_view("current-measure")
 }
 
 view Jump(label: Str, bar: Int?, children: view()) {

@@ -12,12 +12,12 @@ header p { margin: 0; font-size: 1.05rem; font-style: italic }
 .tally { margin-top: 0.6rem; text-align: end; font-size: 0.95rem }
 
 /* Each line of music is justified, as an engraver's is. The filler takes up the last line's slack. */
-.systems { display: flex; flex-wrap: wrap; row-gap: 0.3rem; margin-top: 0.5rem }
+.systems { display: flex; flex-wrap: wrap; row-gap: 0.55rem; margin-top: 0.5rem }
 .systems::after { content: ""; flex: 100 }
 .measure { display: grid; grid-template: 21px 18px 33px 20px / minmax(0, 1fr); flex: 1 0 auto; min-width: 54px; max-width: 100%; padding: 0; gap: 0; align-items: stretch; border-radius: 0; font: inherit; break-inside: avoid }
 .measure.long { min-width: 76px }
 .measure:hover { background: #f0c67422 }
-.measure.current { background: #f0c67455 }
+#current-measure { background: #f0c67455 }
 
 .landmarks, .above, .below { display: flex; gap: 5px; align-items: center; overflow: hidden; white-space: nowrap; line-height: 1.1 }
 .tempo { padding-inline-end: 6px }

@@ -15,11 +15,12 @@ pub view Sheet(title: Str, score: Score, part: Part, current_bar: Int? = none, o
     </header>
     <div class="systems">
       for i, measure in part.measures {
+        is_current = current_bar is some(bar) and measure.from <= bar < measure.to
         <MeasureOnStaff
           score={score}
           measure={measure}
           is_new={i == 0 or part.measures[i - 1].content != measure.content}
-          class.current={current_bar is some(bar) and measure.from <= bar < measure.to}
+          id={if is_current { "current-measure" } else { none }}
           on.click={on.pick(measure.from)}
         />
       }

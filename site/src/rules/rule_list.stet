@@ -25,7 +25,7 @@ fn delete(id: Int) {
 }
 
 pub view RuleList() {
-  <section aria-label="Cue rules">
+  <section id="rules" aria-label="Cue rules">
     <header class="heading">
       <h2>"Cue rules"</h2>
       <p>"At each entrance, the first rule that applies and finds a source gives the cue."</p>

@@ -1,0 +1,18 @@
+import test_tabs { css, open_tab }
+
+with test_tabs
+
+test "the page fits a phone, with the selected bar in view" {
+  tab = open_tab("/")
+  tab.resize(360, 740)
+  expect 0.0 < tab.bounding_box(css(".selected")).x < 340.0
+  tab.click("Rules")
+  expect tab.bounding_box(css("#rules")).y < 100.0
+  tab.click("Edit clauses of Long rests")
+  expect not tab.overflows_horizontally(css("html"))
+}
+
+test "clicking and typing at random breaks nothing" {
+  set_time_limit(5m)
+  open_tab("/").run_random_steps(80)
+}
