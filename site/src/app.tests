@@ -12,6 +12,15 @@ test "the page fits a phone, with the selected bar in view" {
   expect not tab.overflows_horizontally(css("html"))
 }
 
+test "the help opens and closes, and a key that it names does nothing behind it" {
+  tab = open_tab("/")
+  tab.click("Help")
+  expect tab.is_visible("How Cue Desk works")
+  tab.press("6")
+  tab.click("Close")
+  expect not tab.is_visible("How Cue Desk works") and tab.is_disabled("Undo")
+}
+
 test "clicking and typing at random breaks nothing" {
   set_time_limit(5m)
   open_tab("/").run_random_steps(80)

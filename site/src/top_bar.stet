@@ -1,6 +1,7 @@
 import icons { Icon }
 import ./desk
 import ./files { FileButtons }
+import ./help { HelpButton }
 import ./parts/printout { PrintMenu }
 
 pub view TopBar() {
@@ -33,6 +34,7 @@ pub view TopBar() {
       </button>
       <FileButtons/>
       <PrintMenu/>
+      <HelpButton/>
     </div>
   </header>
 }

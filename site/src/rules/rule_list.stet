@@ -28,7 +28,10 @@ pub view RuleList() {
   <section id="rules" aria-label="Cue rules">
     <header class="heading">
       <h2>"Cue rules"</h2>
-      <p>"At each entrance, the first rule that applies and finds a source gives the cue."</p>
+      <p>
+        "A cue shows a resting player what to listen for. "
+        "The first rule that applies and finds a source gives it."
+      </p>
     </header>
     if desk.show.rules.is_empty() {
       <p class="empty">"With no rules, the only cues are those you choose by hand."</p>
