@@ -26,7 +26,8 @@ pub view Sheet(title: Str, score: Score, part: Part, current_bar: Int? = none, o
       }
     </div>
     <footer class="tally">
-      "{@tally.played} played + {@tally.rested} counted + {@tally.cued} cued = "
+      "{@tally.played.with_commas()} played + {@tally.rested.with_commas()} counted + "
+      "{@tally.cued.with_commas()} cued = "
       <strong>{bar_count(@tally.played + @tally.rested + @tally.cued)}</strong>
     </footer>
   </article>

@@ -1,0 +1,33 @@
+import test_tabs
+import ./helpers { open_show, read_all }
+import ./music/level { dynamics }
+import ./music/sample { sample }
+import ./music/score { max_bars, max_players }
+import ./music/show { Show }
+
+// Everyone plays 16 bars in every 40, each starting at a different time.
+fn largest_show() -> Show {
+  var show = sample.next_number(max_bars)
+  while show.score.players.size < max_players { show.score.add_player("Extra", :strings) }
+  for bar in 0..max_bars {
+    if bar % 16 == 0 { show.score.set_mark(bar, "{bar + 1}") }
+    for row in 0..max_players {
+      if (bar + row * 3) % 40 < 16 {
+        show.score.set_level(row, bar, dynamics[row % dynamics.size])
+      }
+    }
+  }
+
+  show
+}
+
+test "the largest show can be edited" with test_tabs {
+  set_time_limit(5m)
+  tab = open_show(largest_show())
+  expect read_all(tab, ".tally") == ["800 played + 1,000 counted + 200 cued = 2,000 bars"]
+  tab.click("rest")
+  tab.click("Horn part")
+  tab.type("Title", "Act One")
+  tab.click("Oboe part")
+  expect read_all(tab, ".tally") == ["799 played + 1,001 counted + 200 cued = 2,000 bars"]
+}
