@@ -34,6 +34,13 @@ pub fn lay_out(score: Score, row: Int, cues: [Cue]) -> List<Measure> {
     }
   }
 
+  // None is made up.
+  claim every measure in result {
+    if measure.content is :cued(source) {
+      any cue in cues { cue.covers(measure.from) and cue.source == source }
+    }
+  }
+
   var measures = List<Measure>()
   for bar in 0..score.bars.size {
     content = content_at(score, row, cues, bar)

@@ -1,5 +1,4 @@
 // Applies a show's rules to one line of its score. The page gets every cue and measure from here.
-import ./cue { Cue }
 import ./decision { Outcome, decide }
 import ./entrance { Entrance, entrances }
 import ./layout { Measure, adds_up, hides_no_landmark, is_true_to, lay_out }
@@ -19,13 +18,28 @@ pub fn part_for(show: Show, row: Int) -> Part {
     if decision.outcome.cue() is some(cue) { cue.leads_into(decision.entrance, show.score) }
   }
 
-  var decisions = List<Decision>(), cues = List<Cue>()
+  // Each cue that's decided on is in the part, and no other is.
+  claim every measure in result.measures {
+    match measure.content {
+      :played(_) => true
+      :rest => every decision in result.decisions {
+        if decision.outcome.cue() is some(cue) {
+          every bar in measure.from..measure.to { not cue.covers(bar) }
+        }
+      }
+      :cued(source) => any decision in result.decisions {
+        decision.outcome.cue() is some(cue) and cue.covers(measure.from) and cue.source == source
+      }
+    }
+  }
+
+  var decisions = List<Decision>()
   for entrance in entrances(show.score, row) {
     outcome = decide(show.score, show.rules, entrance, show.choice_at(row, entrance.bar))
-    if outcome.cue() is some(cue) { cues.push(cue) }
     decisions.push(Decision { entrance, outcome })
   }
 
+  cues = decisions.filter_map(decision => decision.outcome.cue())
   Part { row, decisions, measures: lay_out(show.score, row, cues) }
 }
 

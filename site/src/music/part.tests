@@ -1,5 +1,6 @@
 import ./rule { Rule }
 import ./sketch { sketch }
+import ./cue { Cue }
 
 const singers = Rule { id: 1, name: "", requirements: [:one_of([:family(:voices)])] }
 const loudest = Rule { id: 2, name: "", preferences: [:loudest] }
