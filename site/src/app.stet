@@ -3,7 +3,7 @@ import extra/panes { Pane, Panes }
 import widgets/toasts { ToastList }
 import widgets/tooltips { Tooltips }
 import ./chart/chart { Chart }
-import ./chart/clipboard { paste }
+import ./chart/clipboard { copy_on_shortcut, paste }
 import ./chart/players { PlayersButton }
 import ./chart/tools { BarsPopover, ChartTools }
 import ./commands
@@ -64,7 +64,7 @@ view Page() {
 
 view Workspace() {
   <div class="workspace">
-    <section aria-label="Who plays">
+    <section aria-label="Who plays" on.keydown={copy_on_shortcut(event)}>
       <header class="heading">
         <h2>"Who plays"</h2>
         <p>"Select some bars, then choose how loud they are."</p>

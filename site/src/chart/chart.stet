@@ -2,7 +2,6 @@
 import extra/data_table/cells
 import ../desk
 import ../selection
-import ./clipboard
 import ./lane { Lane, Ruler, Span }
 
 const ruler_lanes = 2
@@ -96,12 +95,14 @@ fn point_at(event: PointerEvent, extend: Bool) {
   (bars, lanes) = (desk.score.bars.size, ruler_lanes + desk.score.players.size)
   bar = (event.x / event.width * F64(bars)).floor().to_int_clamped(0, bars)
   lane = (event.y / event.height * F64(lanes)).floor().to_int_clamped(0, lanes)
-  selection.go_to(lane - ruler_lanes, bar, extend: extend)
+
+  // The ruler picks a bar, and leaves the same part on show.
+  row = if lane < ruler_lanes { selection.cursor.line } else { lane - ruler_lanes }
+  selection.go_to(row, bar, extend: extend)
 }
 
 fn press(event: KeyEvent) {
   if event.key is "Delete" | "Backspace" { return selection.fill(:rest) }
-  if event.key == "c" and (event.ctrl or event.meta) { return clipboard.copy_selection() }
   move = cells.move_for(event.key, event.ctrl or event.meta, false) else return
   selection.step(move, event.shift)
   event.prevent_default()

@@ -57,6 +57,14 @@ test "the arrow keys move the selection, and stretch it with Shift" {
   expect read_all(tab, ".sheet h3") == ["Flute"]
 }
 
+test "a click on a rehearsal mark selects its bar in the same part" {
+  tab = open_tab("/")
+  point(tab, -2, 17)
+  tab.pointer_down()
+  tab.pointer_up()
+  expect place_of(tab, ".selected") == (3, 17, 17) and tab.value("Rehearsal mark") == "B"
+}
+
 test "a tap selects a bar" {
   tab = open_tab("/")
   (width, height) = cell_size(tab)

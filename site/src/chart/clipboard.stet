@@ -7,7 +7,13 @@ import ../music/level { read_level }
 import ../selection
 import ../words/bars { bar_span }
 
-pub action copy_selection() {
+pub fn copy_on_shortcut(event: KeyEvent) {
+  if event.key == "c" and (event.ctrl or event.meta) and not event.in_text_field {
+    copy_selection()
+  }
+}
+
+action copy_selection() {
   restart if running
 
   Block { top, bottom, left, right } = copy selection.block

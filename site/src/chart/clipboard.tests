@@ -13,6 +13,13 @@ test "bars are copied from one player to another" {
   expect read_all(tab, ".count")[..3] == ["4", "1", "3"]
 }
 
+test "bars can be copied straight after their dynamic is clicked" {
+  tab = open_tab("/")
+  tab.click("ff")
+  tab.press("ctrl+c")
+  expect tab.copied()?.trim() == "ff"
+}
+
 test "a block from a spreadsheet goes in from the selection's corner" {
   tab = open_tab("/")
   select(tab, "Violin", 55, 55)
