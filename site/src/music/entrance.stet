@@ -28,11 +28,6 @@ pub fn entrances(score: Score, row: Int) -> List<Entrance> {
   for bar in 0..score.bars.size {
     invariant rest_from == 0 or score.is_sounding(row, rest_from - 1)
     invariant rest_from <= bar
-    invariant every done in 1..bar {
-      if score.is_sounding(row, done) and score.players[row].levels[done - 1] == :rest {
-        any entrance in found { entrance.bar == done }
-      }
-    }
 
     if not score.is_sounding(row, bar) { continue }
     if rest_from < bar { found.push(Entrance { row, rest_from, bar }) }

@@ -38,6 +38,7 @@ pub view RuleEditor(rule: Rule) {
   <div class="editor">
     <h4>"Name"</h4>
     <input
+      id="rule-name-{rule.id}"
       aria-label="Rule name"
       value={rule.name}
       on.input={desk.change_rule(rule.id, it => it.name = value, field: "rule {rule.id}")}

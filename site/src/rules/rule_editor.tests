@@ -81,6 +81,7 @@ test "a copy of a rule is edited on its own, and a deleted rule comes back with 
   tab = open_tab("/")
   tab.click("Edit clauses of New tempo")
   tab.click("Duplicate")
+  expect tab.is_focused("Rule name")
   tab.type("Rule name", "Brass")
   expect read_all(tab, ".rule h3") == ["Long rests", "New tempo", "Short reminders", "Brass"]
   tab.click("Edit clauses of Long rests")

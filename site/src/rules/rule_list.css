@@ -1,4 +1,6 @@
 section { display: grid; grid-template-columns: minmax(0, 1fr); gap: 0.7rem; padding: 0.8rem 1rem 1.5rem }
+h2 { flex: 1 }
+.heading p { flex-basis: 100% }
 .rules { display: grid; grid-template-columns: minmax(0, 1fr); gap: 0.6rem }
 
 /* A card's drag handle sits in its heading, so that the clauses get the card's whole width. */

@@ -17,7 +17,10 @@ const new_rule = Rule {
 // The id of the rule that's open for editing.
 var open_rule: Int? = none
 
-fn add(rule: Rule) { desk.change(show => @open_rule = show.add_rule(rule)) }
+fn add(rule: Rule) {
+  desk.change(show => @open_rule = show.add_rule(rule))
+  if @open_rule is some(id) { Window.focus("rule-name-{id}") }
+}
 
 fn delete(id: Int) {
   desk.change_with_notice("The rule was deleted.", show => show.rules.retain(rule => rule.id != id))
@@ -28,6 +31,9 @@ pub view RuleList() {
   <section id="rules" aria-label="Cue rules">
     <header class="heading">
       <h2>"Cue rules"</h2>
+      <button class="primary small" on.click={add(new_rule)}>
+        <Icon name={icons.plus}/>"Add a rule"
+      </button>
       <p>
         "A cue shows a resting player what to listen for. "
         "The first rule that applies and finds a source gives it."
@@ -47,7 +53,6 @@ pub view RuleList() {
     >
       view row(rule) { <RuleCard rule={rule}/> }
     </Sortable>
-    <button class="primary" on.click={add(new_rule)}><Icon name={icons.plus}/>"Add a rule"</button>
   </section>
 }
 
