@@ -36,6 +36,8 @@ test "music, cues and their sources are drawn at their own bars" {
   expect place_of(tab, ".heard") == (0, 41, 44)
   expect place_of(tab, ".lane .missing") == (10, 36, 36)
   expect place_of(tab, ".landmark:nth-child(3)") == (-2, 17, 28)
+  expect read_all(tab, ".bar-number")[..3] == ["1", "5", "9"]
+  expect place_of(tab, ".bar-number:nth-child(3)") == (-1, 9, 12)
 }
 
 test "a drag selects a block, even backward and past the edge, and ends when it's let go" {

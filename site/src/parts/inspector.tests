@@ -32,6 +32,18 @@ test "the rules that were passed over say why" {
   expect read_all(tab, ".verdict") == ["Cued from Oboe in bars 45–46, by “Short reminders”."]
 }
 
+test "a source that ties, or comes in too late, is told apart from one that's outranked" {
+  tab = open_tab("/")
+  select(tab, "Trumpet", 53, 53)
+  expect read_all(tab, ".candidates li > div")[1] == "Tobias Ties, but is lower in the score"
+  tab.click("Previous entrance")
+  expect read_all(tab, ".candidates li > div")[1] == "Tobias Ties, but its cue is shorter"
+  select(tab, "Tobias", 27, 27)
+  tab.click("rest")
+  tab.click("Trumpet part")
+  expect read_all(tab, ".candidates li > div").has("Tobias Silent in bar 27")
+}
+
 test "a source that's chosen by hand is dropped when it falls silent" {
   tab = open_tab("/")
   tab.click("Use Piano as the source")

@@ -23,6 +23,13 @@ test "the oboe counts its forty bars between the landmarks, and then hears Mara"
   expect read_all(tab, ".sheet .tally") == ["16 played + 36 counted + 4 cued = 56 bars"]
 }
 
+test "a double barline comes before each landmark, and a final one ends the part" {
+  tab = open_tab("/")
+  expect read_all(tab, ".measure:has(.double) .numbers")
+    == ["5–8", "9–16", "17–28", "29–33", "34–36", "48"]
+  expect read_all(tab, ".measure:has(.final) .numbers") == ["56"]
+}
+
 // The page is compiled separately from the tests, so this checks that the two builds agree.
 test "the page draws the parts that the proved code lays out" {
   show = scrambled_sample(each(1, 2, 3))
