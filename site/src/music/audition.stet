@@ -9,7 +9,9 @@ import ./score { Score }
 pub fn audition(score: Score, rule: Rule, entrance: Entrance) -> List<Cue> {
   proved require entrance.is_in(score)
 
-  claim every cue in result { cue.leads_into(entrance, score) and obeys(cue, rule, score) }
+  claim every cue in result {
+    cue.leads_into(entrance, score) and obeys(cue, rule, score, entrance)
+  }
 
   // Nobody who qualifies is overlooked.
   claim every source in 0..score.players.size {
@@ -37,9 +39,23 @@ pub spec fn qualifies(score: Score, rule: Rule, entrance: Entrance, source: Int)
   every bar in from..entrance.bar { will_do(score, rule.requirements, source, bar) }
 }
 
-pub spec fn obeys(cue: Cue, rule: Rule, score: Score) -> Bool {
-  cue.to - cue.from <= rule.length
+pub spec fn obeys(cue: Cue, rule: Rule, score: Score, entrance: Entrance) -> Bool {
+  is_full_length(cue, rule.length, rule.requirements, score, entrance)
+    and (cue.to - cue.from >= min(rule.shortest, rule.length) or cue.from == entrance.rest_from)
     and every bar in cue.from..cue.to { will_do(score, rule.requirements, cue.source, bar) }
+}
+
+// The cue has the length that was asked for, unless the rest or its source goes no further back.
+pub spec fn is_full_length(
+  cue: Cue,
+  length: Int,
+  requirements: [Requirement],
+  score: Score,
+  entrance: Entrance,
+) -> Bool {
+  if cue.to - cue.from >= length { return cue.to - cue.from == length }
+  cue.from == entrance.rest_from
+    or (cue.from > 0 and not will_do(score, requirements, cue.source, cue.from - 1))
 }
 
 pub spec fn will_do(score: Score, requirements: [Requirement], source: Int, bar: Int) -> Bool {

@@ -1,6 +1,6 @@
 // Decides what happens at one entrance.
 import json { Json }
-import ./audition { audition, longest_cue, obeys, qualifies }
+import ./audition { audition, is_full_length, longest_cue, obeys, qualifies }
 import ./cue { Cue }
 import ./entrance { Entrance }
 import ./rule { BarCount, Rule }
@@ -30,6 +30,7 @@ pub fn decide(score: Score, rules: [Rule], entrance: Entrance, choice: Choice?) 
   proved require entrance.is_in(score)
 
   claim if result.cue() is some(cue) { cue.leads_into(entrance, score) }
+  claim result.is_due(score, rules, entrance, choice)
 
   if choice is some(:no_cue) { return :declined }
   if choice is some(:source(id, length)) and score.row_of(id) is some(source) {
@@ -44,18 +45,7 @@ pub fn decide(score: Score, rules: [Rule], entrance: Entrance, choice: Choice?) 
 fn follow_rules(score: Score, rules: [Rule], entrance: Entrance) -> Outcome {
   proved require entrance.is_in(score)
 
-  claim match result {
-    :not_needed => every rule in rules { not rule.asks_for_cue(score, entrance) }
-    :no_source(at) => 0 <= at < rules.size
-      and rules[at].asks_for_cue(score, entrance)
-      and every i in 0..rules.size { not can_cue(rules[i], score, entrance) }
-    :by_rule(at, cue) => 0 <= at < rules.size
-      and rules[at].asks_for_cue(score, entrance)
-      and cue.leads_into(entrance, score)
-      and obeys(cue, rules[at], score)
-      and every i in 0..at { not can_cue(rules[i], score, entrance) }
-    else => false
-  }
+  claim result.follows(rules, score, entrance)
 
   var first_to_ask: Int? = none
   for at, rule in rules {
@@ -65,6 +55,46 @@ fn follow_rules(score: Score, rules: [Rule], entrance: Entrance) -> Outcome {
   }
 
   :no_source(first_to_ask else return :not_needed)
+}
+
+// A choice by hand is honored unless its source is silent just before the entrance, and the rules
+// decide everything else.
+pub spec fn Outcome.is_due(
+  self,
+  score: Score,
+  rules: [Rule],
+  entrance: Entrance,
+  choice: Choice?,
+) -> Bool {
+  if choice is some(:no_cue) { return self is :declined }
+  if choice is some(:source(id, length))
+      and score.row_of(id) is some(source)
+      and score.is_sounding(source, entrance.bar - 1) {
+    return self is :by_hand(cue)
+      and cue.source == source
+      and cue.leads_into(entrance, score)
+      and is_full_length(cue, length, [], score, entrance)
+  }
+
+  @follows(rules, score, entrance)
+}
+
+// A cue comes from the first rule that can give one. "No source" names the first rule that asks,
+// and means that none can.
+spec fn Outcome.follows(self, rules: [Rule], score: Score, entrance: Entrance) -> Bool {
+  match self {
+    :not_needed => every rule in rules { not rule.asks_for_cue(score, entrance) }
+    :no_source(at) => 0 <= at < rules.size
+      and rules[at].asks_for_cue(score, entrance)
+      and every i in 0..at { not rules[i].asks_for_cue(score, entrance) }
+      and every i in 0..rules.size { not can_cue(rules[i], score, entrance) }
+    :by_rule(at, cue) => 0 <= at < rules.size
+      and rules[at].asks_for_cue(score, entrance)
+      and cue.leads_into(entrance, score)
+      and obeys(cue, rules[at], score, entrance)
+      and every i in 0..at { not can_cue(rules[i], score, entrance) }
+    else => false
+  }
 }
 
 spec fn can_cue(rule: Rule, score: Score, entrance: Entrance) -> Bool {

@@ -18,6 +18,12 @@ pub fn part_for(show: Show, row: Int) -> Part {
     if decision.outcome.cue() is some(cue) { cue.leads_into(decision.entrance, show.score) }
   }
 
+  // Each entrance is decided by its own choice by hand, or else by all of the show's rules.
+  claim every decision in result.decisions {
+    entrance = decision.entrance
+    decision.outcome.is_due(show.score, show.rules, entrance, show.choice_at(row, entrance.bar))
+  }
+
   // Each cue that's decided on is in the part, and no other is.
   claim every measure in result.measures {
     match measure.content {

@@ -25,6 +25,12 @@ test "a rule that finds no source hands over to the next" {
   expect part_for(quartet([loudest]), 0).tally() == Tally { played: 1, rested: 3, cued: 2 }
 }
 
+test "the last of many rules still gets its turn" {
+  off = Rule { ..loudest, is_on: false }
+  expect oboe_outcome(quartet(List.filled(40, singers) + [loudest])) == :by_rule(40, from_horn)
+  expect oboe_outcome(quartet(List.filled(40, off) + [singers, singers])) == :no_source(40)
+}
+
 test "a choice by hand beats the rules, but only for the bars in which its source sounds" {
   var show = quartet([loudest])
   show.choose(0, 5, :source(3, 9))

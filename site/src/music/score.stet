@@ -67,7 +67,14 @@ pub fn Score.landmarks(self) -> List<Int> {
   List.filled_by(@bars.size, at => Int(at)).filter(at => @bars[at].is_landmark())
 }
 
-pub fn Score.row_of(self, id: Int) -> Int? { @players.find_where(player => player.id == id) }
+pub fn Score.row_of(self, id: Int) -> Int? {
+  claim match result {
+    some(row) => 0 <= row < @players.size and @players[row].id == id
+    none => every player in @players { player.id != id }
+  }
+
+  @players.find_where(player => player.id == id)
+}
 
 pub fn Score.set_level(edit self, row: Int, bar: Int, level: Level) {
   @players[row].levels[bar] = level

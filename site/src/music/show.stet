@@ -27,6 +27,13 @@ pub fn Show.next_number(self, bar_count: Int) -> Show {
 }
 
 pub fn Show.choice_at(self, row: Int, bar: Int) -> Choice? {
+  require 0 <= row < @score.players.size
+
+  claim match result {
+    some(choice) => @pins.has(Pin { player: @score.players[row].id, bar, choice })
+    none => every pin in @pins { pin.player != @score.players[row].id or pin.bar != bar }
+  }
+
   id = @score.players[row].id
   @pins.first_where(pin => pin.player == id and pin.bar == bar)?.choice
 }
