@@ -13,13 +13,20 @@ pub spec fn Entrance.is_in(self, score: Score) -> Bool {
     and every bar in @rest_from..@bar { not score.is_sounding(@row, bar) }
 }
 
+// The player rests in the bar before this one, and plays in this one.
+pub spec fn comes_in_at(score: Score, row: Int, bar: Int) -> Bool {
+  own = score.players[row].levels
+  own[bar - 1] == :rest and own[bar] != :rest
+}
+
 // Returns every place where a player comes in after a rest, in order.
 pub fn entrances(score: Score, row: Int) -> List<Entrance> {
   require 0 <= row < score.players.size
 
   claim every entrance in result { entrance.row == row and entrance.is_in(score) }
+  claim every i in 1..result.size { result[i - 1].bar < result[i].rest_from }
   claim every bar in 1..score.bars.size {
-    if score.is_sounding(row, bar) and score.players[row].levels[bar - 1] == :rest {
+    if comes_in_at(score, row, bar) {
       any entrance in result { entrance.bar == bar }
     }
   }

@@ -17,13 +17,7 @@ pub fn lay_out(score: Score, row: Int, cues: [Cue]) -> List<Measure> {
   claim adds_up(result, score)
   claim every measure in result { is_true_to(measure, score, row) }
   claim every measure in result { hides_no_landmark(measure, score) }
-
-  // Rests are only split where they have to be.
-  claim every i in 1..result.size {
-    if result[i - 1].content == :rest and result[i].content == :rest {
-      score.bars[result[i].from].is_landmark()
-    }
-  }
+  claim splits_rests_only_at_landmarks(result, score)
 
   // No cue is left out.
   claim every measure in result {
@@ -90,5 +84,15 @@ pub spec fn is_true_to(measure: Measure, score: Score, row: Int) -> Bool {
 pub spec fn hides_no_landmark(measure: Measure, score: Score) -> Bool {
   every bar in measure.from + 1..measure.to {
     score.bars[bar].mark.is_blank() and score.bars[bar].tempo.is_blank()
+  }
+}
+
+// Two rests only stand side by side at a rehearsal mark or a tempo change.
+pub spec fn splits_rests_only_at_landmarks(measures: [Measure], score: Score) -> Bool {
+  every i in 1..measures.size {
+    if measures[i - 1].content == :rest and measures[i].content == :rest {
+      bar = score.bars[measures[i].from]
+      not bar.mark.is_blank() or not bar.tempo.is_blank()
+    }
   }
 }

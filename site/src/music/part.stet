@@ -1,7 +1,10 @@
 // Applies a show's rules to one line of its score. The page gets every cue and measure from here.
 import ./decision { Outcome, decide }
-import ./entrance { Entrance, entrances }
-import ./layout { Measure, adds_up, hides_no_landmark, is_true_to, lay_out }
+import ./entrance { Entrance, comes_in_at, entrances }
+import ./layout {
+  Measure, adds_up, hides_no_landmark, is_true_to, lay_out, splits_rests_only_at_landmarks,
+}
+import ./score { Score }
 import ./show { Show }
 
 pub data Decision { entrance: Entrance, outcome: Outcome }
@@ -11,36 +14,19 @@ pub data Part { key row: Int, decisions: List<Decision>, measures: List<Measure>
 pub fn part_for(show: Show, row: Int) -> Part {
   require 0 <= row < show.score.players.size
 
-  claim adds_up(result.measures, show.score)
-  claim every measure in result.measures { is_true_to(measure, show.score, row) }
-  claim every measure in result.measures { hides_no_landmark(measure, show.score) }
-  claim every decision in result.decisions {
-    if decision.outcome.cue() is some(cue) { cue.leads_into(decision.entrance, show.score) }
-  }
-
-  // Each entrance is decided by its own choice by hand, or else by all of the show's rules.
-  claim every decision in result.decisions {
-    entrance = decision.entrance
-    decision.outcome.is_due(show.score, show.rules, entrance, show.choice_at(row, entrance.bar))
-  }
-
-  // Each cue that's decided on is in the part, and no other is.
-  claim every measure in result.measures {
-    match measure.content {
-      :played(_) => true
-      :rest => every decision in result.decisions {
-        if decision.outcome.cue() is some(cue) {
-          every bar in measure.from..measure.to { not cue.covers(bar) }
-        }
-      }
-      :cued(source) => any decision in result.decisions {
-        decision.outcome.cue() is some(cue) and cue.covers(measure.from) and cue.source == source
-      }
-    }
-  }
+  claim result.row == row
+  claim result.is_laid_out_from(show.score)
+  claim result.covers_every_entrance(show.score)
+  claim result.is_decided_by(show)
+  claim result.shows_just_its_cues()
 
   var decisions = List<Decision>()
   for entrance in entrances(show.score, row) {
+    // The proof is much slower without this.
+    invariant every it in decisions {
+      it.outcome.is_due(show.score, show.rules, it.entrance, show.choice_at(row, it.entrance.bar))
+    }
+
     outcome = decide(show.score, show.rules, entrance, show.choice_at(row, entrance.bar))
     decisions.push(Decision { entrance, outcome })
   }
@@ -50,7 +36,64 @@ pub fn part_for(show: Show, row: Int) -> Part {
 }
 
 pub fn all_parts(show: Show) -> List<Part> {
+  claim result.size == show.score.players.size
+  claim every row, part in result {
+    part.row == row
+      and part.is_laid_out_from(show.score)
+      and part.covers_every_entrance(show.score)
+      and part.is_decided_by(show)
+      and part.shows_just_its_cues()
+  }
+
   List.filled_by(show.score.players.size, row => part_for(show, row))
+}
+
+spec fn Part.is_laid_out_from(self, score: Score) -> Bool {
+  adds_up(@measures, score)
+    and splits_rests_only_at_landmarks(@measures, score)
+    and every measure in @measures {
+      is_true_to(measure, score, @row) and hides_no_landmark(measure, score)
+    }
+}
+
+// There's one decision for each of the player's entrances, in order, and none for anything else.
+spec fn Part.covers_every_entrance(self, score: Score) -> Bool {
+  are_real = every it in @decisions { it.entrance.row == @row and it.entrance.is_in(score) }
+  are_in_order = every i in 1..@decisions.size {
+    @decisions[i - 1].entrance.bar < @decisions[i].entrance.rest_from
+  }
+
+  are_real and are_in_order and every bar in 1..score.bars.size {
+    if comes_in_at(score, @row, bar) {
+      any it in @decisions { it.entrance.bar == bar }
+    }
+  }
+}
+
+// Each entrance is decided by its own choice by hand, or else by all of the show's rules.
+spec fn Part.is_decided_by(self, show: Show) -> Bool {
+  every decision in @decisions {
+    Decision { entrance, outcome } = decision
+    outcome.is_due(show.score, show.rules, entrance, show.choice_at(@row, entrance.bar))
+      and if outcome.cue() is some(cue) { cue.leads_into(entrance, show.score) }
+  }
+}
+
+// Each cue that's decided on is in the part, and no other is.
+spec fn Part.shows_just_its_cues(self) -> Bool {
+  every measure in @measures {
+    match measure.content {
+      :played(_) => true
+      :rest => every decision in @decisions {
+        if decision.outcome.cue() is some(cue) {
+          every bar in measure.from..measure.to { not cue.covers(bar) }
+        }
+      }
+      :cued(source) => any decision in @decisions {
+        decision.outcome.cue() is some(cue) and cue.covers(measure.from) and cue.source == source
+      }
+    }
+  }
 }
 
 // How many of a part's bars are of each kind.
@@ -81,6 +124,18 @@ pub fn cue_count(parts: [Part]) -> Int {
 
 // The entrances for which a rule asks for a cue, and no rule finds a source.
 pub fn without_source(parts: [Part]) -> List<Entrance> {
+  claim every part in parts {
+    every it in part.decisions {
+      if it.outcome is :no_source(_) { result.has(it.entrance) }
+    }
+  }
+
+  claim every entrance in result {
+    any part in parts {
+      any it in part.decisions { it.entrance == entrance and it.outcome is :no_source(_) }
+    }
+  }
+
   parts.flat_map(
     part => part.decisions.filter(it => it.outcome is :no_source(_)).map(it => it.entrance)
   )

@@ -1,4 +1,5 @@
 import ./rule { Rule }
+import ./score { max_bars }
 import ./sketch { sketch }
 import ./cue { Cue }
 
@@ -29,6 +30,22 @@ test "the last of many rules still gets its turn" {
   off = Rule { ..loudest, is_on: false }
   expect oboe_outcome(quartet(List.filled(40, singers) + [loudest])) == :by_rule(40, from_horn)
   expect oboe_outcome(quartet(List.filled(40, off) + [singers, singers])) == :no_source(40)
+}
+
+test "an entrance after the longest rest there can be gets its cue" {
+  last = max_bars - 1
+  score = sketch([("Oboe", :woodwinds, ".".repeat(last) + "4"), ("Horn", :brass, "5".repeat(last))])
+  length = each(1, max_bars)
+  cue = Cue { source: 1, from: max(last - length, 0), to: last }
+  part = part_for(Show { title: "", score, rules: [Rule { ..loudest, length }] }, 0)
+  expect part.decisions.map(it => it.outcome) == [:by_rule(0, cue)]
+}
+
+test "a player who comes in at every other bar gets a cue each time" {
+  (oboe, horn) = (".4".repeat(max_bars / 2), "5.".repeat(max_bars / 2))
+  score = sketch([("Oboe", :woodwinds, oboe), ("Horn", :brass, horn)])
+  expect all_parts(Show { title: "", score, rules: [loudest] }).map(part => part.tally())
+    == [Tally { played: 1000, cued: 1000 }, Tally { played: 1000, rested: 1, cued: 999 }]
 }
 
 test "a choice by hand beats the rules, but only for the bars in which its source sounds" {
