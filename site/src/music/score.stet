@@ -87,6 +87,12 @@ pub fn Score.set_tempo(edit self, bar: Int, tempo: Str) { @bars[bar].tempo = tem
 pub fn Score.insert_bars(edit self, at: Int, count: Int) {
   require 0 <= at <= @bars.size and count >= 0
 
+  claim if count > max_bars - old @bars.size {
+    identical(self, old self)
+  } else {
+    @is_spliced_from(old self, at, at, count)
+  }
+
   if count > max_bars - @bars.size { return }
   @bars = spliced(@bars, at, at, List.filled(count, Bar {}))
   for edit player in @players {
@@ -98,9 +104,49 @@ pub fn Score.insert_bars(edit self, at: Int, count: Int) {
 pub fn Score.remove_bars(edit self, from: Int, to: Int) {
   require 0 <= from <= to <= @bars.size
 
+  claim if to - from == old @bars.size {
+    identical(self, old self)
+  } else {
+    @is_spliced_from(old self, from, to, 0)
+  }
+
   if to - from == @bars.size { return }
   @bars = spliced(@bars, from, to, [])
   for edit player in @players { player.levels = spliced(player.levels, from, to, []) }
+}
+
+// This is the score `before`, with `added` blank bars in place of those in from..to.
+pub spec fn Score.is_spliced_from(self, before: Score, from: Int, to: Int, added: Int) -> Bool {
+  0 <= from <= to <= before.bars.size
+    and added >= 0
+    and @bars.size == before.bars.size - (to - from) + added
+    and @has_players_of(before)
+    and every bar in 0..from { @repeats_bar(bar, before, bar) }
+    and every bar in from..from + added { @is_blank_at(bar) }
+    and every bar in to..before.bars.size { @repeats_bar(bar - to + from + added, before, bar) }
+}
+
+// The two have the same players in the same order, whatever they play.
+spec fn Score.has_players_of(self, other: Score) -> Bool {
+  @players.size == other.players.size and every row, player in @players {
+    Player { id, name, family, .. } = other.players[row]
+    player.id == id and player.name == name and player.family == family
+  }
+}
+
+// The bar has the other one's mark and tempo, and each row has the level that it has there.
+spec fn Score.repeats_bar(self, bar: Int, other: Score, other_bar: Int) -> Bool {
+  require 0 <= bar < @bars.size and 0 <= other_bar < other.bars.size
+  require @players.size == other.players.size
+
+  @bars[bar] == other.bars[other_bar]
+    and every row, player in @players { player.levels[bar] == other.players[row].levels[other_bar] }
+}
+
+spec fn Score.is_blank_at(self, bar: Int) -> Bool {
+  require 0 <= bar < @bars.size
+
+  @bars[bar] == Bar {} and every player in @players { player.levels[bar] == :rest }
 }
 
 fn spliced<T: Copy>(items: [T], from: Int, to: Int, middle: [T]) -> List<T> {

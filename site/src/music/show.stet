@@ -2,7 +2,7 @@
 import json { Json }
 import ./decision { Choice }
 import ./rule { Rule }
-import ./score { Score }
+import ./score { Score, max_bars }
 
 // A choice by hand, for the entrance that the player with this id makes at this bar.
 pub data Pin { player: Int, bar: Int, choice: Choice }
@@ -55,16 +55,47 @@ pub fn Show.add_rule(edit self, rule: Rule) -> Int {
 
 // Choices by hand move along with their entrances.
 pub fn Show.insert_bars(edit self, at: Int, count: Int) {
+  require 0 <= at <= @score.bars.size and count >= 0
+
+  claim if count > max_bars - old @score.bars.size {
+    identical(self, old self)
+  } else {
+    @is_spliced_from(old self, at, at, count)
+  }
+
   size_before = @score.bars.size
   @score.insert_bars(at, count)
   @shift_pins(at, @score.bars.size - size_before)
 }
 
 pub fn Show.remove_bars(edit self, from: Int, to: Int) {
+  require 0 <= from <= to <= @score.bars.size
+
+  claim if to - from == old @score.bars.size {
+    identical(self, old self)
+  } else {
+    @is_spliced_from(old self, from, to, 0)
+  }
+
   if to - from == @score.bars.size { return }
   @score.remove_bars(from, to)
   @pins.retain(pin => pin.bar < from or pin.bar >= to)
   @shift_pins(to, from - to)
+}
+
+// This is the show `before`, with `added` blank bars in place of those in from..to. Every other bar
+// keeps its choices by hand, and the new ones have none.
+spec fn Show.is_spliced_from(self, before: Show, from: Int, to: Int, added: Int) -> Bool {
+  @title == before.title
+    and @rules == before.rules
+    and @score.is_spliced_from(before.score, from, to, added)
+    and every row in 0..@score.players.size {
+      every bar in 0..from { @choice_at(row, bar) == before.choice_at(row, bar) }
+        and every bar in from..from + added { @choice_at(row, bar) is none }
+        and every bar in to..before.score.bars.size {
+          @choice_at(row, bar - to + from + added) == before.choice_at(row, bar)
+        }
+    }
 }
 
 fn Show.shift_pins(edit self, from: Int, distance: Int) {
