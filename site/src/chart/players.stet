@@ -25,7 +25,7 @@ view PlayersDialog(on.close) {
       id={player => player.id}
       name={player => player.label()}
       by_handle_only={true}
-      on.move={desk.change(show => show.score.move_player(value.from.index, value.to.index))}
+      on.move={desk.change(show => show.move_player(value.from.index, value.to.index))}
     >
       view row(player) { <PlayerRow player={player}/> }
     </Sortable>

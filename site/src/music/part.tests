@@ -1,5 +1,6 @@
 import ./rule { Rule }
 import ./score { max_bars }
+import ./show { Pin }
 import ./sketch { sketch }
 import ./cue { Cue }
 
@@ -85,4 +86,12 @@ test "a new player inherits nothing from one who was removed" {
   show.remove_player(1)
   expect show.pins.is_empty()
   expect show.rules == [Rule { ..loudest, requirements: [:none_of([])], preferences: [:among([])] }]
+}
+
+test "deleting a source doesn't uncover a second choice for the same entrance" {
+  var show = quartet([loudest])
+  show.choose(0, 5, :source(3, 2))
+  show.pins.push(Pin { player: 1, bar: 5, choice: :no_cue })
+  show.remove_player(2)
+  expect oboe_outcome(show) == :by_rule(0, from_horn)
 }

@@ -89,6 +89,8 @@ pub fn Condition.holds(self, score: Score, entrance: Entrance) -> Bool {
 
 // Takes the group out of every clause that names it.
 pub fn Rule.forget(edit self, gone: Group) {
+  claim @lacks_just(gone, old self)
+
   @parts.retain(group => group != gone)
   for edit requirement in @requirements {
     match edit requirement {
@@ -100,4 +102,29 @@ pub fn Rule.forget(edit self, gone: Group) {
   for edit preference in @preferences {
     if edit preference is :among(groups) { groups.retain(group => group != gone) }
   }
+}
+
+// This is the rule `before`, except that none of its clauses names the group.
+pub spec fn Rule.lacks_just(self, gone: Group, before: Rule) -> Bool {
+  self == Rule { ..before, parts: @parts, requirements: @requirements, preferences: @preferences }
+    and is_all_but(gone, @parts, before.parts)
+    and @requirements.size == before.requirements.size
+    and every at, now in @requirements {
+      match before.requirements[at] {
+        :one_of(groups) => now is :one_of(left) and is_all_but(gone, left, groups)
+        :none_of(groups) => now is :none_of(left) and is_all_but(gone, left, groups)
+        else => now == before.requirements[at]
+      }
+    }
+    and @preferences.size == before.preferences.size
+    and every at, now in @preferences {
+      match before.preferences[at] {
+        :among(groups) => now is :among(left) and is_all_but(gone, left, groups)
+        else => now == before.preferences[at]
+      }
+    }
+}
+
+spec fn is_all_but(gone: Group, left: [Group], groups: [Group]) -> Bool {
+  left == groups.filter(group => group != gone)
 }

@@ -38,6 +38,12 @@ pub type Score { pub readonly bars: List<Bar>, pub readonly players: List<Player
   claim 1 <= @players.size <= max_players
   claim every player in @players { player.levels.size == @bars.size }
 
+  // Rules and choices by hand name a player by id, so no two share one.
+  // allow(slow-guard): a claim above has already limited the number of players.
+  claim every row in 0..@players.size {
+    every above in 0..row { @players[above].id != @players[row].id }
+  }
+
 pub Score is Json
 
 // A silent score for one player.
@@ -155,6 +161,13 @@ fn spliced<T: Copy>(items: [T], from: Int, to: Int, middle: [T]) -> List<T> {
 
 // Adds a silent line at the bottom, unless the score is full.
 pub fn Score.add_player(edit self, name: Str, family: Family) {
+  spec size = old @players.size
+  claim @bars == old @bars and @players.size == min(size + 1, max_players)
+  claim @players[..size] == old @players
+  claim every added in @players[size..] {
+    added.name == name and added.family == family and every level in added.levels { level == :rest }
+  }
+
   if @players.size == max_players { return }
   var id = 1
   while @row_of(id) is not none { id += 1 }
@@ -163,12 +176,37 @@ pub fn Score.add_player(edit self, name: Str, family: Family) {
 
 // The last player can't be removed.
 pub fn Score.remove_player(edit self, row: Int) {
+  require 0 <= row < @players.size
+
+  claim @bars == old @bars
+  claim @players == if old @players.size == 1 { old @players } else { without(old @players, row) }
+
   if @players.size > 1 { _ = @players.remove(row) }
 }
 
 pub fn Score.move_player(edit self, from: Int, to: Int) {
+  require 0 <= from < @players.size and 0 <= to < @players.size
+
+  claim @is_reordered_from(old self, from, to)
+
   player = @players.remove(from)
   @players.insert(to, player)
+}
+
+// One player's whole line has moved from one row to another, and the others keep their order.
+pub spec fn Score.is_reordered_from(self, before: Score, from: Int, to: Int) -> Bool {
+  require 0 <= from < before.players.size and 0 <= to < before.players.size
+
+  @bars == before.bars
+    and @players.size == before.players.size
+    and @players[to] == before.players[from]
+    and without(@players, to) == without(before.players, from)
+}
+
+pub spec fn without(players: [Player], row: Int) -> [Player] {
+  require 0 <= row < players.size
+
+  players[..row] + players[row + 1..]
 }
 
 pub fn Score.set_name(edit self, row: Int, name: Str) { @players[row].name = name }

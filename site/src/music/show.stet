@@ -2,11 +2,17 @@
 import json { Json }
 import ./decision { Choice }
 import ./rule { Rule }
-import ./score { Score, max_bars }
+import ./score { Score, max_bars, without }
 
 // A choice by hand, for the entrance that the player with this id makes at this bar.
 pub data Pin { player: Int, bar: Int, choice: Choice }
 pub Pin is Json
+
+// The score has the pin's bar, and everyone that it names.
+fn Pin.belongs_in(self, score: Score) -> Bool {
+  if @choice is :source(id, _) and score.row_of(id) is none { return false }
+  0 <= @bar < score.bars.size and score.row_of(@player) is not none
+}
 
 pub data Show { title: Text, score: Score, rules: List<Rule>, pins: List<Pin> = [] }
 pub Show is Json
@@ -14,7 +20,6 @@ pub Show is Json
 // Returns none unless the text is a saved show, in which no two players or rules share an id.
 pub fn read_show(text: Str) -> Show? {
   show = try json.try_decode<Show>(text)
-  if has_repeats(show.score.players.map(player => player.id)) { return none }
   if has_repeats(show.rules.map(rule => rule.id)) { return none }
   show
 }
@@ -104,11 +109,89 @@ fn Show.shift_pins(edit self, from: Int, distance: Int) {
   }
 }
 
+// Each player's choices by hand go with them, to whichever row they're now in.
+pub fn Show.move_player(edit self, from: Int, to: Int) {
+  require 0 <= from < @score.players.size and 0 <= to < @score.players.size
+
+  claim @title == old @title and @rules == old @rules
+  claim @score.is_reordered_from(old @score, from, to)
+  claim every old_row, player in old @score.players {
+    @score.row_of(player.id) is some(row) and every bar in 0..@score.bars.size {
+      @choice_at(row, bar) == (old self).choice_at(old_row, bar)
+    }
+  }
+
+  @score.move_player(from, to)
+}
+
 // Every mention of the player goes too, since a new player may be given the same id.
 pub fn Show.remove_player(edit self, row: Int) {
+  require 0 <= row < @score.players.size
+
+  claim if old @score.players.size == 1 {
+    identical(self, old self)
+  } else {
+    @lacks_just(row, old self)
+  }
+
   if @score.players.size == 1 { return }
   id = @score.players[row].id
   @score.remove_player(row)
-  @pins.retain(pin => pin.player != id and not (pin.choice is :source(source, _) and source == id))
+  @drop_stray_pins()
   for edit rule in @rules { rule.forget(:player(id)) }
+}
+
+// Of two pins for one entrance only the first counts, so the second goes even if the first does.
+fn Show.drop_stray_pins(edit self) {
+  claim identical(self, Show { ..old self, pins: @pins })
+  claim every pin in @pins { pin.belongs_in(@score) }
+  claim every row in 0..@score.players.size { @keeps_choices(row, old self, row) }
+
+  var seen = Set<(Int, Int)>(), kept = List<Pin>()
+  for at, pin in @pins {
+    invariant every player: Int {
+      every bar: Int {
+        first = @pins[..at].first_where(it => it.player == player and it.bar == bar)
+        now = kept.first_where(it => it.player == player and it.bar == bar)
+        seen.has((player, bar)) == (first is not none)
+          and if first is some(it) and it.belongs_in(@score) { now == first } else { now is none }
+      }
+    }
+
+    if not seen.has((pin.player, pin.bar)) and pin.belongs_in(@score) { kept.push(pin) }
+    seen.add((pin.player, pin.bar))
+  }
+
+  @pins = kept
+}
+
+// This is the show `before`, without one player, the choices of them as a source, or their place in
+// any rule.
+spec fn Show.lacks_just(self, gone: Int, before: Show) -> Bool {
+  require 0 <= gone < before.score.players.size
+
+  id = before.score.players[gone].id
+  @title == before.title
+    and @score.bars == before.score.bars
+    and @score.players == without(before.score.players, gone)
+    and @rules.size == before.rules.size
+    and every at, rule in @rules { rule.lacks_just(:player(id), before.rules[at]) }
+    and every pin in @pins { pin.belongs_in(@score) }
+    and every row in 0..@score.players.size {
+      @keeps_choices(row, before, if row < gone { row } else { row + 1 })
+    }
+}
+
+// The row has the choices by hand that `old_row` had, except for those whose source has gone.
+spec fn Show.keeps_choices(self, row: Int, before: Show, old_row: Int) -> Bool {
+  require 0 <= row < @score.players.size and 0 <= old_row < before.score.players.size
+
+  every bar in 0..@score.bars.size {
+    choice = before.choice_at(old_row, bar)
+    if choice is some(:source(id, _)) and @score.row_of(id) is none {
+      @choice_at(row, bar) is none
+    } else {
+      @choice_at(row, bar) == choice
+    }
+  }
 }
