@@ -87,6 +87,20 @@ pub fn Condition.holds(self, score: Score, entrance: Entrance) -> Bool {
   }
 }
 
+// Every group that the rule names, in any clause.
+pub fn Rule.groups(self) -> List<Group> {
+  var named = @parts
+  for requirement in @requirements {
+    if requirement is :one_of(groups) | :none_of(groups) { named.extend(groups) }
+  }
+
+  for preference in @preferences {
+    if preference is :among(groups) { named.extend(groups) }
+  }
+
+  named
+}
+
 // Takes the group out of every clause that names it.
 pub fn Rule.forget(edit self, gone: Group) {
   claim @lacks_just(gone, old self)

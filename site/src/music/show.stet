@@ -18,9 +18,18 @@ pub data Show { title: Text, score: Score, rules: List<Rule>, pins: List<Pin> = 
 pub Show is Json
 
 // Returns none unless the text is a saved show, in which no two players or rules share an id.
+// A file that was edited by hand may name a player or a bar that it hasn't got. That mention is
+// dropped, or the next player to be added could inherit it.
 pub fn read_show(text: Str) -> Show? {
-  show = try json.try_decode<Show>(text)
+  var show = try json.try_decode<Show>(text)
   if has_repeats(show.rules.map(rule => rule.id)) { return none }
+  show.drop_stray_pins()
+  for edit rule in show.rules {
+    for group in rule.groups() {
+      if group is :player(id) and show.score.row_of(id) is none { rule.forget(group) }
+    }
+  }
+
   show
 }
 

@@ -1,0 +1,52 @@
+import ./sketch { sketch }
+
+const trio = Show {
+  title: "Trio",
+  score: sketch([("Oboe", :woodwinds, "..4"), ("Horn", :brass, "555"), ("Mara", :voices, ".3.")]),
+  rules: [Rule { id: 1, name: "", parts: [:player(1)], requirements: [:none_of([:player(3)])] }],
+  pins: [Pin { player: 1, bar: 2, choice: :source(2, 1) }],
+}
+
+fn reopened(show: Show) -> Show {
+  read_show(json.encode(show)) else panic("a show that was saved can be read")
+}
+
+test "a show reads back as it was saved" { expect reopened(trio) == trio }
+
+test "a file in which two rules share an id isn't read" {
+  expect read_show(json.encode(Show { ..trio, rules: trio.rules + trio.rules })) is none
+}
+
+test "bars can be added to a file that has a choice outside its score" {
+  stray = Pin { player: 1, bar: each(Int.max_value(), 3, -1), choice: :no_cue }
+  var show = reopened(Show { ..trio, pins: [stray] + trio.pins })
+  show.insert_bars(0, 1)
+  expect show.pins.map(pin => pin.bar) == [3]
+}
+
+test "a new player inherits nothing from a file that names someone who isn't in it" {
+  rule = Rule {
+    id: 1,
+    name: "",
+    parts: [:player(4), :player(2)],
+    requirements: [:one_of([:player(5), :pit]), :none_of([:player(6)])],
+    preferences: [:among([:player(7)])],
+  }
+
+  pins: List<Pin> = [
+    Pin { player: 4, bar: 2, choice: :no_cue },
+    Pin { player: 1, bar: 2, choice: :source(4, 1) },
+  ]
+
+  var show = reopened(Show { ..trio, rules: [rule], pins })
+  show.score.add_player("Harp", :strings)
+  expect show.score.players[3].id == 4 and show.pins.is_empty()
+  expect show.rules == [
+    Rule {
+      ..rule,
+      parts: [:player(2)],
+      requirements: [:one_of([:pit]), :none_of([])],
+      preferences: [:among([])],
+    },
+  ]
+}
