@@ -8,11 +8,18 @@ import ./chart/players { PlayersButton }
 import ./chart/tools { BarsPopover, ChartTools }
 import ./commands
 import ./desk
+import ./music/score { Score }
+import ./music/show { Show }
 import ./parts/printout { Printout }
 import ./parts/results { Results }
 import ./rules/rule_list { RuleList }
 import ./selection
 import ./top_bar { TopBar }
+
+// No handler changes the score's shape without bringing the choices by hand along.
+claim never uses Score.insert_bars except [Show.insert_bars]
+claim never uses Score.remove_bars except [Show.remove_bars]
+claim never uses Score.remove_player except [Show.remove_player]
 
 const columns = [
   Pane { label: "Rules", size: 340, least: 300 },

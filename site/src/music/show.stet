@@ -54,6 +54,17 @@ pub fn Show.choice_at(self, row: Int, bar: Int) -> Choice? {
 
 // With none, the entrance is left to the rules again.
 pub fn Show.choose(edit self, row: Int, bar: Int, choice: Choice?) {
+  require 0 <= row < @score.players.size
+
+  claim identical(self, Show { ..old self, pins: @pins })
+  claim @choice_at(row, bar) == choice
+  claim every other_row in 0..@score.players.size {
+    every other_bar in 0..@score.bars.size {
+      (other_row == row and other_bar == bar)
+        or @choice_at(other_row, other_bar) == (old self).choice_at(other_row, other_bar)
+    }
+  }
+
   player = @score.players[row].id
   @pins.retain(pin => pin.player != player or pin.bar != bar)
   if choice is some(chosen) { @pins.push(Pin { player, bar, choice: chosen }) }
