@@ -1,10 +1,190 @@
-// Checks whole parts against a slow, plain copyist that shares none of their code.
+// Checks whole parts against a slow, plain copyist that shares their types and none of their code.
+import ./cue { Cue }
+import ./decision { Outcome }
+import ./entrance { Entrance }
+import ./layout { Content, Measure }
 import ./level { Level }
-import ./part { part_for }
-import ./rule { Rule }
-import ./score { Score }
+import ./part { Decision, Part, all_parts }
+import ./random_shows { random_show }
+import ./rule { Condition, Group, Preference, Requirement, Rule }
+import ./score { Bar, Player, Score }
 import ./show { Show }
 import ./sketch { sketch }
+
+fn copied_by_hand(show: Show) -> List<Part> {
+  List.filled_by(show.score.players.size, row => copy_part(show, row))
+}
+
+fn copy_part(show: Show, row: Int) -> Part {
+  var contents = List<Content>(), decisions = List<Decision>(), rested = 0
+  for bar, level in show.score.players[row].levels {
+    contents.push(if level is :rest { :rest } else { :played(level) })
+    if level is not :rest and rested > 0 {
+      entrance = Entrance { row, rest_from: bar - rested, bar }
+      outcome = chosen_by_hand(show, entrance) else chosen_by_rules(show, entrance)
+      decisions.push(Decision { entrance, outcome })
+      if outcome is :by_hand(cue) | :by_rule(_, cue) {
+        for cued in cue.from..cue.to { contents[cued] = :cued(cue.source) }
+      }
+    }
+
+    rested = if level is :rest { rested + 1 } else { 0 }
+  }
+
+  Part { row, decisions, measures: with_barlines(contents, show.score.bars) }
+}
+
+// A barline follows every bar, except for a rest that leads into a plain rest.
+fn with_barlines(contents: [Content], bars: [Bar]) -> List<Measure> {
+  var measures = List<Measure>(), from = 0
+  for bar, content in contents {
+    next = bar + 1
+    if content is :rest and contents.get(next) is some(:rest) and is_plain(bars[next]) { continue }
+    measures.push(Measure { from, to: next, content })
+    from = next
+  }
+
+  measures
+}
+
+fn is_plain(bar: Bar) -> Bool { (bar.mark + bar.tempo).trim() == "" }
+
+fn chosen_by_hand(show: Show, entrance: Entrance) -> Outcome? {
+  players = show.score.players
+  pin = try show.pins.first_where(
+    it => it.player == players[entrance.row].id and it.bar == entrance.bar
+  )
+  :source(id, length) = pin.choice else return :declined
+  cues = possible_cues(show.score, entrance, length, [])
+  :by_hand(try cues.first_where(cue => players[cue.source].id == id))
+}
+
+fn chosen_by_rules(show: Show, entrance: Entrance) -> Outcome {
+  var outcome = Outcome.not_needed
+  for at, rule in show.rules {
+    if not rule.is_on or not belongs(show.score.players[entrance.row], rule.parts) { continue }
+    if not rule.conditions.all(it => applies(it, show.score, entrance)) { continue }
+    if winner(rule, show.score, entrance) is some(cue) { return :by_rule(at, cue) }
+    if outcome is :not_needed { outcome = :no_source(at) }
+  }
+
+  outcome
+}
+
+// Each preference in turn strikes out all but its favorites.
+fn winner(rule: Rule, score: Score, entrance: Entrance) -> Cue? {
+  var cues = possible_cues(score, entrance, rule.length, rule.requirements)
+  cues.retain(cue => {
+    length = cue.to - cue.from
+    length >= rule.shortest or length == rule.length or cue.from == entrance.rest_from
+  })
+
+  for preference in rule.preferences {
+    best = cues.map(cue => merit(preference, cue, score, entrance.row)).max()
+    cues.retain(cue => merit(preference, cue, score, entrance.row) == best)
+  }
+
+  try cues.first()
+}
+
+// Each source's longest cue. The longer ones come first, and then those higher in the score.
+fn possible_cues(score: Score, entrance: Entrance, most: Int, needs: [Requirement]) -> List<Cue> {
+  var cues = List<Cue>()
+  for from in entrance.rest_from..entrance.bar {
+    for source in 0..score.players.size {
+      var is_possible = entrance.bar - from <= most and not cues.any(cue => cue.source == source)
+      for bar in from..entrance.bar {
+        if not is_clear(score.players[source], bar, needs, score) { is_possible = false }
+      }
+
+      if is_possible { cues.push(Cue { source, from, to: entrance.bar }) }
+    }
+  }
+
+  cues
+}
+
+table volume(level: Level) -> Int {
+  :rest => 0
+  :pp   => 1
+  :p    => 2
+  :mp   => 3
+  :mf   => 4
+  :f    => 5
+  :ff   => 6
+}
+
+fn belongs(player: Player, groups: [Group]) -> Bool {
+  groups.has(:player(player.id))
+    or groups.has(:family(player.family))
+    or (groups.has(:pit) and player.family is not :voices)
+}
+
+fn applies(condition: Condition, score: Score, entrance: Entrance) -> Bool {
+  Entrance { row, rest_from, bar } = entrance
+  player = score.players[row]
+  match condition {
+    :rest_of(count) => rest_from + count <= bar
+    :last_count_of(count) =>
+      rest_from + count <= bar and score.bars[bar - count + 1..bar].all(is_plain)
+    :tempo_change => {
+      latest = score.bars[..bar + 1].find_last_where(it => it.tempo.trim() != "") else 0
+      latest > 0 and latest >= rest_from
+    }
+    :first_entrance => player.levels[..bar].all(level => level is :rest)
+    :exposed(others) =>
+      score.players.count(it => it.id != player.id and it.levels[bar] is not :rest) <= others
+    :enters_at(level) => volume(player.levels[bar]) >= volume(level)
+  }
+}
+
+fn is_clear(source: Player, bar: Int, needs: [Requirement], score: Score) -> Bool {
+  heard = volume(source.levels[bar])
+  heard > 0 and needs.all(need => match need {
+    :at_least(level) => heard >= volume(level)
+    :not_covered => not score.players.any(other => volume(other.levels[bar]) - heard >= 2)
+    :one_of(groups) => belongs(source, groups)
+    :none_of(groups) => not belongs(source, groups)
+  })
+}
+
+fn merit(preference: Preference, cue: Cue, score: Score, row: Int) -> Int {
+  source = score.players[cue.source]
+  match preference {
+    :among(groups) => point_if(belongs(source, groups))
+    :loudest => volume(source.levels[cue.to - 1])
+    :own_family => point_if(source.family == score.players[row].family)
+    :fresh_entry => point_if(cue.from == 0 or source.levels[cue.from - 1] is :rest)
+    :nearest => min(row, cue.source) - max(row, cue.source)
+    :longest => cue.to - cue.from
+  }
+}
+
+fn point_if(is_earned: Bool) -> Int {
+  if is_earned { 1 } else { 0 }
+}
+
+test "every part of a made-up show matches one that's copied by hand" (seed: u64) {
+  show = random_show(seed)
+  expect all_parts(show) == copied_by_hand(show)
+}
+
+test "the made-up shows reach every outcome, and the last of their rules" {
+  var outcomes = List<Outcome>()
+  for seed in 0..300 {
+    show = random_show(u64(seed))
+    parts = copied_by_hand(show)
+    expect all_parts(show) == parts
+    for part in parts { outcomes += part.decisions.map(it => it.outcome) }
+  }
+
+  expect outcomes.count(it => it is :not_needed) > 100
+  expect outcomes.count(it => it is :no_source(_)) > 100
+  expect outcomes.count(it => it is :by_rule(_, _)) > 500
+  expect outcomes.count(it => it is :by_hand(_)) > 100
+  expect outcomes.count(it => it is :declined) > 100
+  expect outcomes.any(it => it is :by_rule(5, _))
+}
 
 type Few = Int where 1 <= it <= 4
 
@@ -28,39 +208,7 @@ fn score_of(columns: [Column]) -> Score {
   score
 }
 
-// Writes a word for each bar: "play", "rest", or the name of the source that's cued.
-fn copied_by_hand(score: Score, style: Style) -> List<Text> {
-  own = score.players[0].levels
-  var words: List<Text> = own.map(level => if level == :rest { "rest" } else { "play" })
-  var rested = 0
-  for bar, level in own {
-    if level != :rest and rested >= style.rest {
-      (name, length) = best_source(score, style, bar, rested)
-      for cued in bar - length..bar { words[cued] = name }
-    }
-
-    rested = if level == :rest { rested + 1 } else { 0 }
-  }
-
-  words
-}
-
-// Tries every cue in order of merit, and takes the first that's allowed.
-fn best_source(score: Score, style: Style, bar: Int, rested: Int) -> (Text, Int) {
-  longest = min(style.length, rested)
-  for last_level in reverse Level.all {
-    for length in reverse min(style.shortest, longest)..longest + 1 {
-      for player in score.players {
-        heard = player.levels[bar - length..bar]
-        is_clear = heard.all(level => level != :rest and Int(level) >= Int(style.softest))
-        if is_clear and heard.last() == last_level { return (player.name, length) }
-      }
-    }
-  }
-
-  ("", 0)
-}
-
+// Unlike a seed, these inputs shrink to a small example when they fail.
 test "a part matches one that's copied by hand" (columns: List<Column>, style: Style) {
   score = score_of(columns)
   rule = Rule {
@@ -73,16 +221,6 @@ test "a part matches one that's copied by hand" (columns: List<Column>, style: S
     preferences: [:loudest],
   }
 
-  var words = List<Text>()
-  for measure in part_for(Show { title: "", score, rules: [rule] }, 0).measures {
-    for _ in measure.from..measure.to {
-      words.push(match measure.content {
-        :played(_) => "play"
-        :rest => "rest"
-        :cued(source) => score.players[source].name
-      })
-    }
-  }
-
-  expect words == copied_by_hand(score, style)
+  show = Show { title: "", score, rules: [rule] }
+  expect all_parts(show) == copied_by_hand(show)
 }
