@@ -18,7 +18,7 @@ pub view Staff(measure: Measure) {
 
 view Slashes() {
   for beat in beats {
-    <svg x="{beat}%"><path d="M-6.5 24h3.5l9.5-15h-3.5z"/></svg>
+    <svg class="slash" x="{beat}%"><path d="M-6.5 24h3.5l9.5-15h-3.5z"/></svg>
   }
 }
 
@@ -32,11 +32,11 @@ view CueNotes(bar: Int) {
 }
 
 view WholeRest() {
-  <svg x="50%"><rect x="-6" y="8.5" width="12" height="4.5"/></svg>
+  <svg class="rest" x="50%"><rect x="-6" y="8.5" width="12" height="4.5"/></svg>
 }
 
 view LongRest() {
-  <rect x="14%" y="13" width="72%" height="7"/>
+  <rect class="rest" x="14%" y="13" width="72%" height="7"/>
   <rect x="14%" y="8" width="1.2" height="17"/>
   <rect x="86%" y="8" width="1.2" height="17"/>
 }
