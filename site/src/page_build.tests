@@ -1,8 +1,9 @@
 // The page is compiled apart from the tests, and its build has been wrong where the code was proved
 // (see music/layout.stet). So these compare what the page does with what the tests' build does.
+import json
 import random
 import test_tabs { BrowserTab, css }
-import ./helpers { open_show, read_all }
+import ./helpers { open_show, read_all, select }
 import ./music/layout { Content, Measure }
 import ./music/level { Level, dynamics }
 import ./music/part { Part, all_parts }
@@ -23,6 +24,59 @@ test "the page draws the parts that the proved code lays out, under the sample's
 test "the page draws the parts that the proved code lays out, under any rules and choices" {
   set_time_limit(5m)
   expect_drawn(random_show(u64(each(0..24))))
+}
+
+test "the page adds and cuts bars as the proved code does" {
+  var show = sample_with_choices()
+  tab = open_show(show)
+  select(tab, "Oboe", 10, 12)
+  tab.click("Add or cut bars")
+  tab.click("Before bar 10")
+  show.insert_bars(9, 4)
+  expect saved_by(tab) == show
+  select(tab, "Oboe", 20, 22)
+  tab.click("Add or cut bars")
+  tab.click("Cut bars 20–22 from every part")
+  show.remove_bars(19, 22)
+  expect saved_by(tab) == show
+  tab.click("Add or cut bars")
+  tab.click("At the end")
+  show.insert_bars(57, 4)
+  expect saved_by(tab) == show
+  for _ in 0..3 { tab.click("Undo") }
+  expect saved_by(tab) == sample_with_choices()
+}
+
+test "the page moves, deletes and adds players as the proved code does" {
+  var show = sample_with_choices()
+  tab = open_show(show)
+  tab.click("Players")
+  for (from, key, to) in [(1, "down", 3), (11, "up", 9)] {
+    tab.press_in(css(".players > li:nth-child({from + 1}) > button"), "space")
+    for pressed in [key, key, "space"] { tab.press(pressed) }
+    show.move_player(from, to)
+    expect saved_by(tab) == show
+  }
+
+  tab.click("Delete Flute")
+  show.remove_player(1)
+  expect saved_by(tab) == show
+  tab.click("Add a player")
+  show.score.add_player("", :woodwinds)
+  expect saved_by(tab) == show
+}
+
+fn saved_by(tab: BrowserTab) -> Show? { json.try_decode<Show>(try tab.stored(:unsent, "show")) }
+
+// Every bar and every player has a choice by hand, and a rule names the flute.
+fn sample_with_choices() -> Show {
+  var show = sample
+  for bar in 0..56 {
+    show.choose(bar % 12, bar, if bar % 5 == 0 { :no_cue } else { :source(bar % 7 + 1, 2) })
+  }
+
+  show.rules[0].preferences.push(:among([:pit, :player(3), :player(4)]))
+  show
 }
 
 fn scrambled_sample(seed: u64) -> Show {
