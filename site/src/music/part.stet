@@ -36,6 +36,8 @@ pub fn part_for(show: Show, row: Int) -> Part {
 }
 
 pub fn all_parts(show: Show) -> List<Part> {
+  // A panic here would blank the page, and again after a reload, since the show is saved by then.
+  claim never panics
   claim result.size == show.score.players.size
   claim every row, part in result {
     part.row == row
