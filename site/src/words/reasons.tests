@@ -1,0 +1,36 @@
+import ../music/part { all_parts }
+import ../music/random_shows { random_show }
+
+// The explanation runs the rules again by itself, so it could drift away from the part.
+test "an explanation agrees with what the rules put in the part" (seed: u64) {
+  show = random_show(seed)
+  for part in all_parts(Show { ..show, pins: [] }) {
+    for decision in part.decisions {
+      bar = decision.entrance.bar
+      Reasons { steps, candidates } = reasons_at(show, part.row, bar) else panic("it's an entrance")
+      for row, player in show.score.players {
+        is_heard = player.levels[bar - 1] is not :rest
+        expect candidates.count(it => it.row == row) == if is_heard { 1 } else { 0 }
+      }
+
+      giver = steps.find_where(step => step.ends_with("and finds a source."))
+      asker = steps.find_where(step => step.ends_with("but finds no source."))
+      match decision.outcome {
+        :by_rule(at, cue) => {
+          expect giver == at and steps.size == at + 1
+          expect candidates[0] == Candidate {
+            row: cue.source,
+            note: "The rule's first choice",
+            length: cue.to - cue.from,
+          }
+        }
+        :no_source(at) => {
+          expect giver is none and asker == at and steps.size == show.rules.size
+        }
+        else => {
+          expect giver is none and asker is none and steps.size == show.rules.size
+        }
+      }
+    }
+  }
+}
