@@ -28,13 +28,33 @@ These are **proved** for every chart and every set of rules, in site/src/music:
 - A grouped rest never runs across a rehearsal mark or a tempo change, and two rests only stand side by side where there is one.
 - Every part adds up to exactly the score's number of bars, in order, with no gap or overlap.
 - A part never shows a rest or a cue where its player plays, nor the other way round. It shows just the cues that were decided on.
-- When the rules decide an entrance, the cue comes from the first one that applies and has a source that qualifies. "No source" is only reported when none has. What each clause means is only tested.
+- Every player has a part, and it has exactly one decision for each of their entrances.
+- A choice by hand is honored, unless its source is silent in the bar before the entrance.
+- The rules decide every other entrance. Its cue comes from the first of the show's rules that applies and has a source that qualifies. It has "No source" just when some rule applies, and none that applies has a source. What each clause means is only tested.
+- A cue has the length that was asked for, unless the rest is shorter or its source doesn't qualify any further back. It's only under its rule's minimum if it fills the whole rest.
+- Working out the parts never panics.
 
-The proofs are about calls that return, and don't show that nothing panics.
+These are **proved** of editing, for every show:
 
-These are **only tested**: the meaning of each clause, the ranking of sources, the exact length of a cue, that a choice by hand is honored, the explanations, editing, Undo, saving, files, and all that's drawn. The printout's styles are tested, but not its page breaks. It hasn't been tried with a screen reader.
+- Adding or cutting bars keeps every other level, mark, tempo and choice by hand with its own bar and player. New bars are blank. It's only refused if it would leave no bars, or over 2,000.
+- Moving a player takes their levels and choices by hand along. The others keep theirs, and their order.
+- Deleting a player removes their line, their choices by hand, the choices of them as a source, and their name from the rules. The rest of the show stays as it was.
+- A new player is silent, and the rest of the chart stays as it was. No two players share an id.
+- Choosing by hand at one entrance changes the choice at no other.
 
-A proof also trusts the compiler. Stet 56 got one comparison wrong in the page's build (see the comment in music/layout.stet), so a test checks the page's parts against those from the tests' own build.
+The compiler **checks** that no control adds or cuts bars, or deletes a player, by a call that would leave the choices by hand behind.
+
+**Where the proofs stop.** The first list is claimed of `all_parts`, which gives the page its parts, and says nothing of how they're drawn. Its claims ask the code itself whether a rule applies and whether a source meets a clause, and don't say which of the qualifying sources wins. The second list doesn't show that a control passes on the bars or the row that you selected, or that an edit never panics.
+
+These are **only tested**:
+
+- Whose parts a rule is for, its switch, the meaning of each clause, and the ranking of sources. music/plain_model.tests has a second, plain copyist, which has to agree on every decision and measure of hundreds of made-up shows. Those have up to 32 bars, 6 players and 6 rules.
+- Setting a level, a mark or a tempo, and that a new player inherits no choices. music/edits.tests compares runs of edits with a plain chart.
+- The explanations, the cue sheet, editing names and rules, pasting, Undo, saving, files, and all that's drawn. The printout's styles are tested, but not its page breaks. It hasn't been tried with a screen reader.
+
+These are **checked at run time**, whenever a file or a saved show is read: its limits, that its lines are all of one length, and that no two players or rules share an id.
+
+A proof also trusts the compiler, and Stet 56 got one comparison wrong in the page's build (see the comment in music/layout.stet). So page_build.tests compares the page with the tests' own build. For 27 shows it reads back the cue sheet and each measure: its bars, whether it's played, rested or cued, and its dynamic or source. It also compares what's saved after bars are added and cut, and after players are moved, deleted and added.
 
 ## What was decided where the brief is silent
 
@@ -45,6 +65,8 @@ A proof also trusts the compiler. Stet 56 got one comparison wrong in the page's
 - A tempo on the bar of the entrance counts as a change during the rest. The opening tempo doesn't.
 - Singers have parts, but "all instruments" leaves them out.
 - A choice by hand belongs to its bar. It waits unused while its source is silent, or while there's no entrance there.
+- A mark, a tempo or a choice by hand is cut along with its bar.
+- A file that was edited by hand may name a bar or a player that it hasn't got, or have a second choice for one entrance. Those are dropped when it's opened.
 - A show has up to 2,000 bars and 60 players. At that size an edit can take over a second, so chart a long show a number at a time. New can carry over the players and the rules.
 
 ## The code
