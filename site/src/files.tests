@@ -41,3 +41,12 @@ test "a new number keeps the players and the rules, and can be undone" {
   tab.click("Undo that")
   expect read_all(tab, ".tally strong") == ["56 bars"]
 }
+
+test "a file with a choice far outside its score opens, and takes more bars" {
+  tab = open_tab("/")
+  stray = show.Pin { player: 1, bar: Int.max_value(), choice: :no_cue }
+  choose_file(tab, json.encode(Show { ..blank, pins: [stray] }))
+  tab.click("Add or cut bars")
+  tab.click("At the end")
+  expect read_all(tab, ".count") == ["36"]
+}
