@@ -1,7 +1,10 @@
 // A number only reaches the show when its field is left, so the page mustn't remove the field
 // first.
-import test_tabs { css, open_tab }
-import ./helpers { read_all }
+import json
+import test_tabs { BrowserTab, css, open_tab }
+import ./helpers { open_show, read_all }
+import ./music/sample { sample }
+import ./music/show { Show }
 
 with test_tabs
 
@@ -20,4 +23,47 @@ test "a rule's number is kept when a tablet is turned" {
   tab.type("Bars of cue", "7")
   tab.resize(800, 1280)
   expect read_all(tab, ".sentence")[0].contains("cue 2 to 7 bars")
+}
+
+type Leaving = tap_chart | click_chart | tap_measure | tap_name | tap_results | tap_done | turn
+
+fn leave(tab: BrowserTab, way: Leaving, is_wide: Bool) {
+  match way {
+    :tap_chart => tab.tap(css("#grid"))
+    :click_chart => tab.click(css("#grid"))
+    :tap_measure => tab.tap(css(".numbers", text: "1"))
+    :tap_name => tab.tap("Horn part")
+    :tap_results => tab.tap("All cues")
+    :tap_done => tab.tap("Done")
+    :turn => set_wide(tab, not is_wide)
+  }
+}
+
+fn set_wide(tab: BrowserTab, is_wide: Bool) {
+  if is_wide { tab.resize(1280, 950) } else { tab.resize(950, 1280) }
+}
+
+// Gives what's saved after 7 is typed in a field, and the field is left in some way.
+fn saved_after(show: Show, field: Str, is_wide: Bool, leave_field: fn(BrowserTab)) -> Text? {
+  tab = open_show(show)
+  set_wide(tab, is_wide)
+  tab.click("Edit clauses of Long rests")
+  tab.type(field, "7")
+  leave_field(tab)
+  saved = tab.stored(:unsent, "show")
+  tab.close()
+  saved
+}
+
+test "however a field is left, the show is as if Tab had been pressed" {
+  set_time_limit(5m)
+  (field, is_wide) = (each("Bars of this cue", "Bars of rest", "Rehearsal mark"), each(true, false))
+  var show = sample
+  show.choose(3, 44, :source(10, 2))
+  expected = saved_after(show, field, is_wide, tab => tab.press("tab"))
+  expect expected != json.encode(show)
+  losing = Leaving.all.filter(
+    way => saved_after(show, field, is_wide, tab => leave(tab, way, is_wide)) != expected
+  )
+  expect losing == []
 }
