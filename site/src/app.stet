@@ -33,6 +33,11 @@ var is_wide = Window.matches_media(wide_screen)
 task follow_window {
   loop {
     await Window.wait_for(["resize"])
+    if Window.matches_media(wide_screen) == @is_wide { continue }
+
+    // The other layout draws every field afresh, so a number that's being typed is entered first.
+    Window.focus("main")
+    await next_draw()
     @is_wide = Window.matches_media(wide_screen)
   }
 }
@@ -51,7 +56,7 @@ view Page() {
         "The show that was saved here can't be read, so this is the sample."
       </p>
     }
-    <main>
+    <main id="main" tabindex="-1">
       if @is_wide {
         <Panes panes={columns}>
           view pane(index) {

@@ -59,7 +59,9 @@ test "however a field is left, the show is as if Tab had been pressed" {
   set_time_limit(5m)
   (field, is_wide) = (each("Bars of this cue", "Bars of rest", "Rehearsal mark"), each(true, false))
   var show = sample
-  show.choose(3, 44, :source(10, 2))
+
+  // A cue of 8 bars takes as many measures as one of 7, so nothing moves from under a finger.
+  show.choose(3, 44, :source(10, 8))
   expected = saved_after(show, field, is_wide, tab => tab.press("tab"))
   expect expected != json.encode(show)
   losing = Leaving.all.filter(

@@ -34,23 +34,27 @@ pub view Chart() {
 
 view Grid() {
   var is_dragging = false
+  var is_finger = false
 
+  // allow(a11y): the arrow keys select whatever a click can.
   <div
     id="grid"
     role="application"
     tabindex="0"
     aria-label="Chart"
     on.pointerdown={
-      // A finger that moves is scrolling, so it only selects once it's lifted.
+      @is_finger = event.touch
       @is_dragging = event.button == 0 and not event.touch
       if @is_dragging { point_at(event, event.shift) }
     }
     on.pointermove={if @is_dragging { point_at(event, true) }}
-    on.pointerup={
-      if event.touch { point_at(event, false) }
-      @is_dragging = false
-    }
+    on.pointerup={@is_dragging = false}
     on.pointercancel={@is_dragging = false}
+    on.click={
+      // A finger that moves is scrolling, so only a tap selects. Its click comes after any field
+      // has been left, so the new selection can't remove one that still holds a typed number.
+      if @is_finger { point_at(event, false) }
+    }
     on.keydown={press(event)}
   >
     <Ruler score={desk.score}/>
