@@ -41,3 +41,10 @@ test "a paste that doesn't fit, or can't be read, changes nothing" {
   tab.paste(css("#grid"), each("p\tp\tp", "p\np\np", "p\tloud"))
   expect tab.has_text(css(".toast"), "Nothing was pasted") and tab.is_disabled("Undo")
 }
+
+test "a bar that's clicked in the part is copied" {
+  tab = open_tab("/")
+  tab.click(css(".numbers", text: "53"))
+  tab.press("ctrl+c")
+  expect tab.copied()?.trim() == "ff"
+}
