@@ -48,3 +48,26 @@ test "a bar that's clicked in the part is copied" {
   tab.press("ctrl+c")
   expect tab.copied()?.trim() == "ff"
 }
+
+test "wherever the focus is, bars can be copied just when they can be pasted" {
+  (clicked, is_heard) = each(
+    (css("h1"), true),
+    (css("#grid"), true),
+    ("Oboe part", true),
+    (css(".numbers", text: "45"), true),
+    ("Find in the part", true),
+    ("All cues", true),
+    ("Use Long rests", true),
+    ("Title", false),
+    ("Rehearsal mark", false),
+    ("Help", false),
+  )
+  tab = open_tab("/")
+  tab.click(clicked)
+  tab.press("ctrl+c")
+  expect tab.count(css(".toast"), showing: "Copied bar") == if is_heard { 1 } else { 0 }
+  before = read_all(tab, ".run")
+  tab.set_clipboard("pp")
+  tab.press("ctrl+v")
+  expect (read_all(tab, ".run") != before) == is_heard
+}
