@@ -46,7 +46,10 @@ view Page() {
   <div
     class="app"
     class.paned={@is_wide}
-    on.keydown={commands.press(event)}
+    on.keydown={
+      commands.press(event)
+      copy_on_shortcut(event)
+    }
     on.paste={if not event.in_text_field { paste(event.text) }}
     on.focusout={desk.finish_typing()}
   >
@@ -76,7 +79,7 @@ view Page() {
 
 view Workspace() {
   <div class="workspace">
-    <section aria-label="Who plays" on.keydown={copy_on_shortcut(event)}>
+    <section id="who-plays" aria-label="Who plays">
       <header class="heading">
         <h2>"Who plays"</h2>
         <p>"Select some bars, then choose how loud they are."</p>

@@ -1,6 +1,8 @@
 // Copies bars within the chart, or to and from a spreadsheet that has a row for each player.
+import browser
 import extra/data_table/cells { Block }
 import extra/data_table/clipboard_text
+import widgets/shortcuts
 import widgets/toasts
 import ../desk
 import ../music/level { read_level }
@@ -8,9 +10,12 @@ import ../selection
 import ../words/bars { bar_span }
 
 pub fn copy_on_shortcut(event: KeyEvent) {
-  if event.key == "c" and (event.ctrl or event.meta) and not event.in_text_field {
-    copy_selection()
-  }
+  if shortcuts.keys_of(event) is not some("mod+c") or event.in_text_field { return }
+
+  // Words that are highlighted are left for the browser to copy, unless the chart is in use.
+  has_words = document.get_selection()?.to_string() is some(words) and not words.is_empty()
+  is_in_chart = not Window.find("#who-plays:focus-within", "id").is_empty()
+  if is_in_chart or not has_words { copy_selection() }
 }
 
 action copy_selection() {

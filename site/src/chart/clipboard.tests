@@ -67,7 +67,17 @@ test "wherever the focus is, bars can be copied just when they can be pasted" {
   tab.press("ctrl+c")
   expect tab.count(css(".toast"), showing: "Copied bar") == if is_heard { 1 } else { 0 }
   before = read_all(tab, ".run")
-  tab.set_clipboard("pp")
-  tab.press("ctrl+v")
+  tab.paste(if tab.count(css(":focus")) == 0 { clicked } else { css(":focus") }, "pp")
   expect (read_all(tab, ".run") != before) == is_heard
+}
+
+test "highlighted words are left to the browser, until the chart is clicked" {
+  tab = open_tab("/")
+  tab.point_at(css(".verdict"), 10.0, 8.0)
+  tab.double_click(css(".verdict"))
+  tab.press("ctrl+c")
+  expect tab.count(css(".toast")) == 0
+  tab.click(css("#grid"))
+  tab.press("ctrl+c")
+  expect tab.count(css(".toast"), showing: "Copied bar") == 1
 }
