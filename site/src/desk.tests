@@ -39,3 +39,12 @@ test "a damaged save is reported" {
   tab.reload()
   expect tab.has_text(role(:alert), "can't be read")
 }
+
+test "the browser asks before work that couldn't be saved is left" {
+  tab = open_tab("/")
+  tab.set_storage_full(true)
+  tab.click("ff")
+  tab.click("Dismiss")
+  tab.reload()
+  expect tab.browser_messages() == ["Leave site?"]
+}
