@@ -1,5 +1,6 @@
-import test_tabs { open_tab, role }
-import ./helpers { read_all }
+import test_tabs { css, open_tab, role }
+import ./helpers { enter, open_show, read_all }
+import ./music/sample { blank }
 
 with test_tabs
 
@@ -47,4 +48,30 @@ test "the browser asks before work that couldn't be saved is left" {
   tab.click("Dismiss")
   tab.reload()
   expect tab.browser_messages() == ["Leave site?"]
+}
+
+type Act = retitle | undo | redo
+data Step { act: Act, is_full: Bool }
+
+test "a reload keeps the work, or else the browser asks first" (steps: [Step; 4]) {
+  set_time_limit(2m)
+  tab = open_show(blank)
+  var has_failed = false
+  for at, step in steps {
+    tab.set_storage_full(step.is_full)
+    before = tab.value("Title")
+    match step.act {
+      :retitle => enter(tab, "Title", "{at}")
+      :undo => tab.press_in(css("#grid"), "ctrl+z")
+      :redo => tab.press_in(css("#grid"), "ctrl+shift+z")
+    }
+
+    if tab.value("Title") != before { has_failed = step.is_full }
+  }
+
+  title = tab.value("Title")
+  tab.reload()
+  was_asked = tab.browser_messages() == ["Leave site?"]
+  expect was_asked or tab.value("Title") == title
+  expect has_failed or not was_asked
 }
