@@ -1,4 +1,5 @@
 // The show that's open. Every change to it goes through here, to be saved and to be undoable.
+import router
 import storage
 import extra/undo { History }
 import widgets/toasts
@@ -27,6 +28,13 @@ pub live parts = all_parts(@show)
 pub live is_unreadable = @saved.is_unreadable
 pub live can_undo = @history.can_undo()
 pub live can_redo = @history.can_redo()
+
+// The notice of a failed save can be dismissed, and the work is then only in this tab.
+task guard_unsaved_work {
+  run while @saved.has_failed
+
+  await router.ask_before_leaving("Your latest changes couldn't be saved. Leave without them?")
+}
 
 pub fn change(make_change: fn(edit Show), field: Text? = none) {
   var next = copy @show

@@ -51,22 +51,23 @@ test "the browser asks before work that couldn't be saved is left" {
 }
 
 type Act = retitle | undo | redo
-data Step { act: Act, is_full: Bool }
 
-test "a reload keeps the work, or else the browser asks first" (steps: [Step; 4]) {
+test "a reload keeps the work, or else the browser asks first" {
   set_time_limit(2m)
   tab = open_show(blank)
+  enter(tab, "Title", "Act One")
   var has_failed = false
-  for at, step in steps {
-    tab.set_storage_full(step.is_full)
+  for at in 0..2 {
+    is_full = each(false, true)
+    tab.set_storage_full(is_full)
     before = tab.value("Title")
-    match step.act {
+    match each(Act.all) {
       :retitle => enter(tab, "Title", "{at}")
       :undo => tab.press_in(css("#grid"), "ctrl+z")
       :redo => tab.press_in(css("#grid"), "ctrl+shift+z")
     }
 
-    if tab.value("Title") != before { has_failed = step.is_full }
+    if tab.value("Title") != before { has_failed = is_full }
   }
 
   title = tab.value("Title")
