@@ -1,3 +1,4 @@
+import json
 import test_tabs { css, open_tab, role }
 import ./helpers { enter, open_show, read_all }
 import ./music/sample { blank }
@@ -75,4 +76,12 @@ test "a reload keeps the work, or else the browser asks first" {
   was_asked = tab.browser_messages() == ["Leave site?"]
   expect was_asked or tab.value("Title") == title
   expect has_failed or not was_asked
+}
+
+test "a tab that has missed another's save doesn't erase it" {
+  tab = open_tab("/")
+  tab.store(:unsent, "show", json.encode(blank), is_heard: false)
+  tab.click("ff")
+  tab.reload()
+  expect tab.value("Title") == blank.title
 }
