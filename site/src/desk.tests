@@ -85,3 +85,27 @@ test "a tab that has missed another's save doesn't erase it" {
   tab.reload()
   expect tab.value("Title") == blank.title
 }
+
+type Attempt = set_level | rename | switch_rule | cut | start_anew | undo | redo
+
+test "whatever is done in a tab that's behind, it catches up and saves nothing" {
+  tab = open_tab("/")
+  for level in ["ff", "pp", "Undo"] { tab.click(level) }
+  newer = json.encode(blank)
+  tab.store(:unsent, "show", newer, is_heard: false)
+  match each(Attempt.all) {
+    :set_level => tab.click("p")
+    :rename => tab.press_in("Title", "x")
+    :switch_rule => tab.click("Use New tempo")
+    :cut => for label in ["Add or cut bars", "Cut bar 45 from every part"] { tab.click(label) }
+    :start_anew => for label in ["New", "Sample show"] { tab.click(label) }
+    :undo => tab.click("Undo")
+    :redo => tab.click("Redo")
+  }
+
+  expect tab.stored(:unsent, "show") == newer and tab.value("Title") == blank.title
+  expect tab.is_disabled("Undo") and tab.is_disabled("Redo")
+  expect read_all(tab, ".toast").size == 1 and tab.has_text(css(".toast"), "Another tab")
+  tab.click("ff")
+  expect tab.stored(:unsent, "show") != newer and tab.is_enabled("Undo")
+}
