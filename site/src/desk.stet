@@ -37,6 +37,7 @@ task guard_unsaved_work {
 }
 
 pub fn change(make_change: fn(edit Show), field: Text? = none) {
+  if catch_up() { return }
   var next = copy @show
   make_change(edit next)
   if next == @show { return }
@@ -47,6 +48,7 @@ pub fn change(make_change: fn(edit Show), field: Text? = none) {
 
 // Makes a change that loses work, and says so in a toast that can take it back.
 pub fn change_with_notice(notice: Str, make_change: fn(edit Show)) {
+  if catch_up() { return }
   before = copy @show
   change(make_change)
   if @show != before { offer_undo(notice) }
@@ -65,12 +67,14 @@ pub fn change_rule(id: Int, make_change: fn(edit Rule), field: Text? = none) {
 }
 
 pub fn undo() {
+  if catch_up() { return }
   var next = copy @show
   finish_typing()
   if @history.undo(edit next) { save(next) }
 }
 
 pub fn redo() {
+  if catch_up() { return }
   var next = copy @show
   finish_typing()
   if @history.redo(edit next) { save(next) }
@@ -79,6 +83,16 @@ pub fn redo() {
 fn save(next: Show) {
   @saved.set(next)
   offer_undo.stop()
+}
+
+// Takes in any save that this tab hasn't heard of yet, and returns true if there was one. Whatever
+// was being done was aimed at the older show, so it mustn't go ahead.
+fn catch_up() -> Bool {
+  shown = copy @show
+  @saved.read_again()
+  if @show == shown { return false }
+  toasts.show("Another tab had changed the show, so that wasn't done.", kind: :warning)
+  true
 }
 
 pub fn finish_typing() { @last_field = none }

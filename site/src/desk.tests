@@ -51,6 +51,20 @@ test "the browser asks before work that couldn't be saved is left" {
   expect tab.browser_messages() == ["Leave site?"]
 }
 
+test "edits that couldn't be saved build on each other, and are saved once there's room" {
+  tab = open_tab("/")
+  earlier: Text? = each(none, json.encode(sample), "[")
+  tab.store(:unsent, "show", earlier)
+  tab.set_storage_full(true)
+  enter(tab, "Title", "Finale")
+  tab.click("ff")
+  tab.set_storage_full(false)
+  tab.click("Use New tempo")
+  tab.reload()
+  expect tab.value("Title") == "Finale" and tab.is_visible("Oboe, bar 45: ff")
+  expect not tab.is_checked("Use New tempo") and tab.browser_messages().is_empty()
+}
+
 type Act = retitle | undo | redo
 
 test "a reload keeps the work, or else the browser asks first" {
