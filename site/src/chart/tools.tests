@@ -59,3 +59,13 @@ test "the score can't be emptied or overfilled" {
   tab.type("Silent bars to add", "1944")
   expect tab.is_enabled("At the end")
 }
+
+test "a cut that takes a mark and a tempo says so, and can be taken back" {
+  tab = open_tab("/")
+  select(tab, "Oboe", 15, 18)
+  tab.click("Add or cut bars")
+  tab.click("Cut bars 15–18 from every part")
+  expect tab.is_visible("Cut bars 15–18, along with 1 rehearsal mark and 1 tempo change.")
+  tab.click("Undo that")
+  expect read_all(tab, ".sheet .tempo").has("Con moto")
+}
