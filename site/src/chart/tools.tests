@@ -69,3 +69,15 @@ test "a cut that takes a mark and a tempo says so, and can be taken back" {
   tab.click("Undo that")
   expect read_all(tab, ".sheet .tempo").has("Con moto")
 }
+
+test "a cut reports just the marks and tempos that have gone from the part" {
+  (first, last) = each((1, 8), (2, 8), (9, 9), (10, 17), (18, 33), (34, 34), (2, 56))
+  tab = open_tab("/")
+  select(tab, "Oboe", first, last)
+  tab.click("Add or cut bars")
+  tab.click(css("button", showing: "from every part"))
+  for (kind, before, noun) in [("mark", 5, "rehearsal mark"), ("tempo", 5, "tempo change")] {
+    gone = before - read_all(tab, ".sheet .{kind}").size
+    expect tab.count(css(".toast"), showing: " {gone} {noun}") == if gone > 0 { 1 } else { 0 }
+  }
+}
