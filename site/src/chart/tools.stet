@@ -6,7 +6,7 @@ import ../music/level { Level }
 import ../music/rule { BarCount }
 import ../music/score { max_bars }
 import ../selection
-import ../words/bars { bar_count, bar_span }
+import ../words/bars { bar_count, bar_span, cut_words }
 
 pub view ChartTools() {
   <div class="tools">
@@ -92,7 +92,7 @@ pub view BarsPopover() {
   }
 
   fn cut(from: Int, to: Int) {
-    desk.change(show => show.remove_bars(from, to))
+    desk.change_with_notice(cut_words(desk.score, from, to), show => show.remove_bars(from, to))
     selection.select_bars(from, from)
     menus.close_popover()
   }

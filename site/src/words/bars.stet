@@ -1,4 +1,5 @@
 // Wording for places in the score. People count bars from 1.
+import ../music/score { Score }
 
 pub fn bar_count(count: Int) -> Text { count.with_noun("bar", "bars") }
 
@@ -13,3 +14,14 @@ pub fn bar_span(from: Int, to: Int) -> Text {
 
 expect bar_span(0, 1) == "bar 1"
 expect bar_span(4, 8) == "bars 5–8"
+
+// The music after a cut may still need the marks and tempos that went with it.
+pub fn cut_words(score: Score, from: Int, to: Int) -> Text {
+  marks = score.bars[from..to].count(bar => bar.has_mark())
+  tempos = score.bars[from..to].count(bar => bar.changes_tempo())
+  var lost = List<Text>()
+  if marks > 0 { lost.push(marks.with_noun("rehearsal mark", "rehearsal marks")) }
+  if tempos > 0 { lost.push(tempos.with_noun("tempo change", "tempo changes")) }
+  along: Text = if lost.is_empty() { "" } else { ", along with {lost.join(" and ")}" }
+  "Cut {bar_span(from, to)}{along}."
+}
