@@ -81,3 +81,9 @@ test "a cut reports just the marks and tempos that have gone from the part" {
     expect tab.count(css(".toast"), showing: " {gone} {noun}") == if gone > 0 { 1 } else { 0 }
   }
 }
+
+test "the lowest number of all selects the first bar" {
+  tab = open_tab("/")
+  enter(tab, "From bar", "{Int.min_value()}")
+  expect tab.value("From bar") == "1"
+}
