@@ -87,3 +87,14 @@ test "the lowest number of all selects the first bar" {
   enter(tab, "From bar", "{Int.min_value()}")
   expect tab.value("From bar") == "1"
 }
+
+test "any number selects the nearest bar, and pushes the other end along" {
+  number = each(Int.min_value(), -1, 0, 1, 44, 46, 56, 57, Int.max_value())
+  nearest = if number < 1 { 1 } else if number > 56 { 56 } else { number }
+  (field, from, to) =
+    each(("From bar", nearest, max(nearest, 45)), ("To bar", min(nearest, 45), nearest))
+  tab = open_tab("/")
+  enter(tab, field, "{number}")
+  tab.focus("Title")
+  expect (tab.value("From bar"), tab.value("To bar")) == ("{from}", "{to}")
+}
