@@ -46,7 +46,7 @@ view SelectedBars() {
       inputmode="numeric"
       aria-label="From bar"
       value={block.left + 1}
-      on.change={selection.select_bars(value - 1, max(value - 1, block.right))}
+      on.change={selection.select_bars(bar_numbered(value), max(bar_numbered(value), block.right))}
     />
     "to"
     <input
@@ -54,10 +54,13 @@ view SelectedBars() {
       inputmode="numeric"
       aria-label="To bar"
       value={block.right + 1}
-      on.change={selection.select_bars(min(block.left, value - 1), value - 1)}
+      on.change={selection.select_bars(min(block.left, bar_numbered(value)), bar_numbered(value))}
     />
   </div>
 }
+
+// A number that's outside the score stands for the nearest bar.
+fn bar_numbered(number: Int) -> Int { number.clamp(1, desk.score.bars.size) - 1 }
 
 view Landmarks(bar: Int) {
   <div class="group">
