@@ -18,7 +18,16 @@ It opens on a sample number, in which the oboe rests for forty bars.
 3. **Check the cues.** Click one to see which rule gave it and why the other sources lost, or to choose a source yourself. A red ! marks an entrance for which no source qualifies.
 4. **Take them away.** Print the parts, or download the list under All cues.
 
-The show is kept in the browser as you work, and Save writes it to a file. Undo goes back 100 steps, until the page is reloaded or another tab changes the show.
+The browser keeps one show as you work, which all of its tabs share. Save writes it to a file, so do that before New or Open replaces it. Undo goes back 100 steps, until the page is reloaded or another tab changes the show. A number is taken when you leave its field or press Enter. If the browser can't keep a change, the page says so, and asks before it's closed.
+
+## Questions for the owner
+
+The brief doesn't settle these, and each could surprise a copyist.
+
+1. **Should a tempo outlive a cut?** It's cut along with its bar, and a notice says so. Cut the sample's bars 15–18, and the rest of the "Con moto" has no tempo, so rests are grouped across the place. It could move to the next bar instead, which would be wrong for a "rit.". Likewise, bars that are added before bar 1 have no tempo, and the opening one becomes a change.
+2. **Should a choice by hand follow its entrance?** It belongs to its bar. If the player now comes in a bar later, the rules decide again with no notice, and the choice comes back if the entrance does. It could follow the entrance, or be flagged.
+3. **Should New and Open ask first, or keep several shows?** They replace the only one, in every tab, and after a reload Undo can't bring it back.
+4. **Should an entrance after a general pause be cued from before it?** It gets "No source", as the sample's violin does at bar 37, and its printed part has no warning.
 
 ## The rules that it keeps
 
@@ -38,19 +47,19 @@ These are **proved** of editing, for every show:
 
 - Adding or cutting bars keeps every other level, mark, tempo and choice by hand with its own bar and player. New bars are blank. It's only refused if it would leave no bars, or over 2,000.
 - Moving a player takes their levels and choices by hand along. The others keep theirs, and their order.
-- Deleting a player removes their line, their choices by hand, the choices of them as a source, and their name from the rules. The rest of the show stays as it was.
+- Deleting any player but the only one removes their line, their choices by hand, the choices of them as a source, and their name from the rules. The rest of the show stays as it was.
 - A new player is silent, and the rest of the chart stays as it was. No two players share an id.
 - Choosing by hand at one entrance changes the choice at no other.
 
 The compiler **checks** that no control adds or cuts bars, or deletes a player, by a call that would leave the choices by hand behind.
 
-**Where the proofs stop.** The first list is claimed of `all_parts`, which gives the page its parts, and says nothing of how they're drawn. Its claims ask the code itself whether a rule applies and whether a source meets a clause, and don't say which of the qualifying sources wins. The second list doesn't show that a control passes on the bars or the row that you selected, or that an edit never panics.
+**Where the proofs stop.** The first list is claimed of `all_parts`, which gives the page its parts, and says nothing of how they're drawn. Its claims ask the code itself whether a rule applies and whether a source meets a clause, so they'd hold if no rule ever applied. Nor do they say which of the qualifying sources wins. The second list doesn't show that a control passes on the bars or the row that you selected, or that an edit never panics.
 
 These are **only tested**:
 
 - Whose parts a rule is for, its switch, the meaning of each clause, and the ranking of sources. music/plain_model.tests has a second, plain copyist, which has to agree on every decision and measure of hundreds of made-up shows. Those have up to 32 bars, 6 players and 6 rules.
 - Setting a level, a mark or a tempo, and that a new player inherits no choices. music/edits.tests compares runs of edits with a plain chart.
-- The explanations, the cue sheet, editing names and rules, pasting, Undo, saving, files, and all that's drawn. The printout's styles are tested, but not its page breaks. It hasn't been tried with a screen reader.
+- The explanations, the cue sheet, editing names and rules, pasting, Undo, saving, files, and all that's drawn. The printout's styles are tested. Its page breaks have only been looked at, in a PDF from Chromium, and only a part's first page has the player's name. It hasn't been tried with a screen reader.
 
 These are **checked at run time**, whenever a file or a saved show is read: its limits, that its lines are all of one length, and that no two players or rules share an id.
 
@@ -59,14 +68,15 @@ A proof also trusts the compiler, and Stet 56 got one comparison wrong in the pa
 ## What was decided where the brief is silent
 
 - The chart has no pitches or meters, so slashes and small notes only show where the music goes.
-- If everyone is silent in the bar before an entrance, it gets no cue. Nothing is cued from before the silence.
+- If everyone is silent in the bar before an entrance, it gets no cue.
 - A cue is shortened if its source only qualifies for the last few bars, down to the rule's minimum. If the whole rest is shorter than that, all of it is cued.
 - "The loudest" goes by the bar before the entrance. A tie on every preference goes to the longer cue, and then to the source that's higher in the score.
 - A tempo on the bar of the entrance counts as a change during the rest. The opening tempo doesn't.
 - Singers have parts, but "all instruments" leaves them out.
 - A choice by hand belongs to its bar. It waits unused while its source is silent, or while there's no entrance there.
 - A mark, a tempo or a choice by hand is cut along with its bar.
-- A file that was edited by hand may name a bar or a player that it hasn't got, or have a second choice for one entrance. Those are dropped when it's opened.
+- A file that was edited by hand may name a bar or a player that it hasn't got, or have a second choice for one entrance. Those are dropped when it's opened, with no notice, since none of them affects a cue.
+- A tab that has missed another's change catches up at its next edit, and says that it didn't make that edit.
 - A show has up to 2,000 bars and 60 players. At that size an edit can take over a second, so chart a long show a number at a time. New can carry over the players and the rules.
 
 ## The code
