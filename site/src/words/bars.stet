@@ -20,7 +20,10 @@ pub fn cut_words(score: Score, from: Int, to: Int) -> Text {
   marks = score.bars[from..to].count(bar => bar.has_mark())
   tempos = score.bars[from..to].count(bar => bar.changes_tempo())
   var lost = List<Text>()
-  if marks > 0 { lost.push(marks.with_noun("rehearsal mark", "rehearsal marks")) }
+  if marks > 0 {
+    lost.push(marks.with_noun("rehearsal mark", "rehearsal marks"))
+  }
+
   if tempos > 0 { lost.push(tempos.with_noun("tempo change", "tempo changes")) }
   along: Text = if lost.is_empty() { "" } else { ", along with {lost.join(" and ")}" }
   "Cut {bar_span(from, to)}{along}."
