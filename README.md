@@ -16,18 +16,17 @@ It opens on a sample number, in which the oboe rests for forty bars.
 1. **Fill in the chart.** Select bars, and click a dynamic or press 0 to 6. Type rehearsal marks and tempos above it. You can also paste from a spreadsheet that has a row for each player.
 2. **Build rules.** Each says whose parts it's for, when it applies, how long its cue is, what a source has to be, and which sources it prefers. Drag the rules into the order in which to try them.
 3. **Check the cues.** Click one to see which rule gave it and why the other sources lost, or to choose a source yourself. A red ! marks an entrance for which no source qualifies.
-4. **Take them away.** Print the parts, or download the list under All cues.
+4. **Take them away.** Print the parts, or download the list under All cues. Every printed page has the player's name and the title.
 
-The browser keeps one show as you work, which all of its tabs share. Save writes it to a file, so do that before New or Open replaces it. Undo goes back 100 steps, until the page is reloaded or another tab changes the show. A number is taken when you leave its field or press Enter. If the browser can't keep a change, the page says so, and asks before it's closed.
+The browser keeps one show as you work, which all of its tabs share. Save writes it to a file. New and Open ask before they replace it, unless it's exactly the sample, the blank show, or the file that this tab last saved or opened. Undo goes back 100 steps, until the page is reloaded or another tab changes the show. A number is taken when you leave its field or press Enter. If the browser can't keep a change, the page says so, and asks before it's closed.
 
-## Questions for the owner
+## Pauses, cuts and choices by hand
 
-The brief doesn't settle these, and each could surprise a copyist.
+**A general pause** is one or more bars in which nobody sounds. If one comes directly before an entrance, the cue ends where the pause begins, and the bars between the two are a counted rest that's labelled "G.P.". Whether a rule applies goes by the whole rest and the real entrance. All that concerns the source is judged as if the rest ended where the pause begins. If the whole rest is pause, there's nothing to cue. An entrance with no source has no warning on paper.
 
-1. **Should a tempo outlive a cut?** It's cut along with its bar, and a notice says so. Cut the sample's bars 15–18, and the rest of the "Con moto" has no tempo, so rests are grouped across the place. It could move to the next bar instead, which would be wrong for a "rit.". Likewise, bars that are added before bar 1 have no tempo, and the opening one becomes a change.
-2. **Should a choice by hand follow its entrance?** It belongs to its bar. If the player now comes in a bar later, the rules decide again with no notice, and the choice comes back if the entrance does. It could follow the entrance, or be flagged.
-3. **Should New and Open ask first, or keep several shows?** They replace the only one, in every tab, and after a reload Undo can't bring it back.
-4. **Should an entrance after a general pause be cued from before it?** It gets "No source", as the sample's violin does at bar 37, and its printed part has no warning.
+**A tempo outlives a cut.** The last tempo in the cut bars moves to the first bar after them, unless that bar has its own or there is no such bar. That goes for any words, "rit." too, so read the notice, which names the tempo that moved and counts what was lost. Marks and choices by hand are cut along with their bars. When bars are added before bar 1, the opening tempo stays on bar 1, and a mark there moves with its bar.
+
+**A choice by hand belongs to its bar.** It waits unused while there's no entrance there, or while its source is silent where the cue would end, and comes back when it can. Unused choices are counted beside the cues. Click the count to list them, and then to go to one or remove it.
 
 ## The rules that it keeps
 
@@ -68,13 +67,10 @@ A proof also trusts the compiler, and Stet 56 got one comparison wrong in the pa
 ## What was decided where the brief is silent
 
 - The chart has no pitches or meters, so slashes and small notes only show where the music goes.
-- If everyone is silent in the bar before an entrance, it gets no cue.
-- A cue is shortened if its source only qualifies for the last few bars, down to the rule's minimum. If the whole rest is shorter than that, all of it is cued.
-- "The loudest" goes by the bar before the entrance. A tie on every preference goes to the longer cue, and then to the source that's higher in the score.
+- A cue is shortened if its source only qualifies for the last few bars, down to the rule's minimum. If the rest is shorter than that, not counting a general pause at its end, all of it is cued.
+- "The loudest" goes by the cue's last bar. A tie on every preference goes to the longer cue, and then to the source that's higher in the score.
 - A tempo on the bar of the entrance counts as a change during the rest. The opening tempo doesn't.
 - Singers have parts, but "all instruments" leaves them out.
-- A choice by hand belongs to its bar. It waits unused while its source is silent, or while there's no entrance there.
-- A mark, a tempo or a choice by hand is cut along with its bar.
 - A file that was edited by hand may name a bar or a player that it hasn't got, or have a second choice for one entrance. Those are dropped when it's opened, with no notice, since none of them affects a cue.
 - A tab that has missed another's change catches up at its next edit, and says that it didn't make that edit.
 - A show has up to 2,000 bars and 60 players. At that size an edit can take over a second, so chart a long show a number at a time. New can carry over the players and the rules.
