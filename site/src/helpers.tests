@@ -17,6 +17,13 @@ pub fn enter(tab: BrowserTab, field: Str, text: Str) {
   tab.press_in(field, "tab")
 }
 
+pub fn add_bars(tab: BrowserTab, count: Int, before: Int) {
+  select(tab, "Oboe", before, before)
+  tab.click("Add or cut bars")
+  tab.type("Silent bars to add", "{count}")
+  tab.click("Before bar {before}")
+}
+
 pub fn select(tab: BrowserTab, player: Str, first_bar: Int, last_bar: Int) {
   tab.click("{player} part")
   enter(tab, "From bar", "{first_bar}")

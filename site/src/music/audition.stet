@@ -20,6 +20,7 @@ pub fn audition(score: Score, rule: Rule, entrance: Entrance) -> List<Cue> {
     }
   }
 
+  if entrance.last_heard() is none { return [] }
   var cues = List<Cue>()
   for source in 0..score.players.size {
     cue = longest_cue(score, entrance, source, rule.length, rule.requirements)
@@ -29,14 +30,15 @@ pub fn audition(score: Score, rule: Rule, entrance: Entrance) -> List<Cue> {
   cues.sorted_by(cue => (demerits(score, rule, entrance, cue), cue.from))
 }
 
-// A rest that's shorter than the rule's shortest cue is cued all the way through.
+// A rest that's shorter than the rule's shortest cue is cued all the way to its end or its pause.
 fn bars_needed(rule: Rule, entrance: Entrance) -> Int {
-  min(rule.fewest_bars(), entrance.bars_rested())
+  min(rule.fewest_bars(), entrance.cue_to - entrance.rest_from)
 }
 
 pub spec fn qualifies(score: Score, rule: Rule, entrance: Entrance, source: Int) -> Bool {
-  from = max(entrance.rest_from, entrance.bar - min(rule.shortest, rule.length))
-  every bar in from..entrance.bar { will_do(score, rule.requirements, source, bar) }
+  from = max(entrance.rest_from, entrance.cue_to - min(rule.shortest, rule.length))
+  from < entrance.cue_to
+    and every bar in from..entrance.cue_to { will_do(score, rule.requirements, source, bar) }
 }
 
 pub spec fn obeys(cue: Cue, rule: Rule, score: Score, entrance: Entrance) -> Bool {
@@ -63,7 +65,8 @@ pub spec fn will_do(score: Score, requirements: [Requirement], source: Int, bar:
     and every requirement in requirements { is_met(requirement, score, source, bar) }
 }
 
-// Reaches back from the entrance for as long as the source will do, which may be no bars at all.
+// Reaches back from the entrance or its pause for as long as the source will do, which may be no
+// bars at all.
 pub fn longest_cue(
   score: Score,
   entrance: Entrance,
@@ -71,18 +74,18 @@ pub fn longest_cue(
   length: Int,
   requirements: [Requirement],
 ) -> Cue {
-  require length >= 1 and entrance.rest_from < entrance.bar
+  require length >= 1 and entrance.rest_from <= entrance.cue_to
 
-  claim result.source == source and result.to == entrance.bar
-  claim max(entrance.rest_from, entrance.bar - length) <= result.from <= result.to
+  claim result.source == source and result.to == entrance.cue_to
+  claim max(entrance.rest_from, entrance.cue_to - length) <= result.from <= result.to
   claim every bar in result.from..result.to { will_do(score, requirements, source, bar) }
-  claim result.from == max(entrance.rest_from, entrance.bar - length)
+  claim result.from == max(entrance.rest_from, entrance.cue_to - length)
     or not will_do(score, requirements, source, result.from - 1)
 
-  earliest = max(entrance.rest_from, entrance.bar - length)
-  var from = entrance.bar
+  earliest = max(entrance.rest_from, entrance.cue_to - length)
+  var from = entrance.cue_to
   while from > earliest and objection(score, requirements, source, from - 1) is none { from -= 1 }
-  Cue { source, from, to: entrance.bar }
+  Cue { source, from, to: entrance.cue_to }
 }
 
 pub type Objection = silent | breaks(Requirement)

@@ -13,7 +13,7 @@ const plain = Rule { id: 1, name: "", length: 3 }
 
 // Returns each source that could cue the oboe, best first, with the length of its cue.
 fn ranking(rule: Rule) -> Text {
-  cues = audition(band, rule, Entrance { row: 4, rest_from: 0, bar: 6 })
+  cues = audition(band, rule, Entrance { row: 4, rest_from: 0, cue_to: 6, bar: 6 })
   cues.map(cue => "{band.players[cue.source].name} {cue.bar_count()}").join(", ")
 }
 

@@ -11,10 +11,11 @@ pub spec fn Cue.is_audible(self, score: Score) -> Bool {
   every bar in @from..@to { score.is_sounding(@source, bar) }
 }
 
-// The cue is someone else's music, lies within the rest, and runs right up to the entrance.
+// The cue is someone else's music, lies within the rest, and runs right up to the entrance or
+// to the general pause before it.
 pub spec fn Cue.leads_into(self, entrance: Entrance, score: Score) -> Bool {
   @is_audible(score)
     and @source != entrance.row
     and entrance.rest_from <= @from < @to
-    and @to == entrance.bar
+    and @to == entrance.cue_to
 }

@@ -57,7 +57,7 @@ fn follow_rules(score: Score, rules: [Rule], entrance: Entrance) -> Outcome {
   :no_source(first_to_ask else return :not_needed)
 }
 
-// A choice by hand is honored unless its source is silent just before the entrance, and the rules
+// A choice by hand is honored unless its source is silent where the cue would end, and the rules
 // decide everything else.
 pub spec fn Outcome.is_due(
   self,
@@ -69,7 +69,8 @@ pub spec fn Outcome.is_due(
   if choice is some(:no_cue) { return self is :declined }
   if choice is some(:source(id, length))
       and score.row_of(id) is some(source)
-      and score.is_sounding(source, entrance.bar - 1) {
+      and entrance.rest_from < entrance.cue_to
+      and score.is_sounding(source, entrance.cue_to - 1) {
     return self is :by_hand(cue)
       and cue.source == source
       and cue.leads_into(entrance, score)

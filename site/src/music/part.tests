@@ -95,3 +95,39 @@ test "deleting a source doesn't uncover a second choice for the same entrance" {
   show.remove_player(2)
   expect oboe_outcome(show) == :by_rule(0, from_horn)
 }
+
+// The oboe rests from bar 1, counting from 0, and nobody sounds in bars 5 to 7.
+fn with_pause(rule: Rule) -> Show {
+  score = sketch([
+    ("Oboe", :woodwinds, "4.... ... 4"),
+    ("Horn", :brass, "5555. ... 5"),
+    ("Cello", :strings, "22222 ... 2"),
+    ("Mara", :voices, "...44 ... ."),
+  ])
+  Show { title: "", score, rules: [rule] }
+}
+
+test "a rule applies by the whole rest, and finds its source before the pause" {
+  from_mara = Cue { source: 3, from: 3, to: 5 }
+  expect oboe_outcome(with_pause(Rule { ..loudest, conditions: [:rest_of(7), :last_count_of(7)] }))
+    == :by_rule(0, from_mara)
+  expect oboe_outcome(with_pause(Rule { ..loudest, conditions: [:rest_of(8)] })) == :not_needed
+  expect oboe_outcome(with_pause(Rule { ..loudest, length: 6, shortest: 6 }))
+    == :by_rule(0, Cue { source: 2, from: 1, to: 5 })
+}
+
+test "a choice by hand has to sound in the bar before the pause" {
+  var show = with_pause(loudest)
+  show.choose(0, 8, :source(3, 3))
+  expect oboe_outcome(show) == :by_hand(Cue { source: 2, from: 2, to: 5 })
+  show.choose(0, 8, :source(2, 3))
+  expect oboe_outcome(show) == :by_rule(0, Cue { source: 3, from: 3, to: 5 })
+}
+
+test "a rest that's all pause has nothing to cue, even by hand" {
+  (oboe, horn) = each(("4..4", "5..5"), ("...4", "...5"))
+  score = sketch([("Oboe", :woodwinds, oboe), ("Horn", :brass, horn)])
+  var show = Show { title: "", score, rules: [loudest] }
+  show.choose(0, 3, each(none, some(:source(2, 2))))
+  expect oboe_outcome(show) == :no_source(0)
+}

@@ -20,7 +20,8 @@ fn copy_part(show: Show, row: Int) -> Part {
   for bar, level in show.score.players[row].levels {
     contents.push(if level is :rest { :rest } else { :played(level) })
     if level is not :rest and rested > 0 {
-      entrance = Entrance { row, rest_from: bar - rested, bar }
+      paused = show.score.players.map(it => silence_before(it, bar)).min() else panic("no players")
+      entrance = Entrance { row, rest_from: bar - rested, cue_to: bar - paused, bar }
       outcome = chosen_by_hand(show, entrance) else chosen_by_rules(show, entrance)
       decisions.push(Decision { entrance, outcome })
       if outcome is :by_hand(cue) | :by_rule(_, cue) {
@@ -32,6 +33,10 @@ fn copy_part(show: Show, row: Int) -> Part {
   }
 
   Part { row, decisions, measures: with_barlines(contents, show.score.bars) }
+}
+
+fn silence_before(player: Player, bar: Int) -> Int {
+  player.levels[..bar].reversed().find_where(level => level is not :rest) else bar
 }
 
 // A barline follows every bar, except for a rest that leads into a plain rest.
@@ -90,14 +95,14 @@ fn winner(rule: Rule, score: Score, entrance: Entrance) -> Cue? {
 // Each source's longest cue. The longer ones come first, and then those higher in the score.
 fn possible_cues(score: Score, entrance: Entrance, most: Int, needs: [Requirement]) -> List<Cue> {
   var cues = List<Cue>()
-  for from in entrance.rest_from..entrance.bar {
+  for from in entrance.rest_from..entrance.cue_to {
     for source in 0..score.players.size {
-      var is_possible = entrance.bar - from <= most and not cues.any(cue => cue.source == source)
-      for bar in from..entrance.bar {
+      var is_possible = entrance.cue_to - from <= most and not cues.any(cue => cue.source == source)
+      for bar in from..entrance.cue_to {
         if not is_clear(score.players[source], bar, needs, score) { is_possible = false }
       }
 
-      if is_possible { cues.push(Cue { source, from, to: entrance.bar }) }
+      if is_possible { cues.push(Cue { source, from, to: entrance.cue_to }) }
     }
   }
 
@@ -121,7 +126,7 @@ fn belongs(player: Player, groups: [Group]) -> Bool {
 }
 
 fn applies(condition: Condition, score: Score, entrance: Entrance) -> Bool {
-  Entrance { row, rest_from, bar } = entrance
+  Entrance { row, rest_from, bar, .. } = entrance
   player = score.players[row]
   match condition {
     :rest_of(count) => rest_from + count <= bar
@@ -170,12 +175,17 @@ test "every part of a made-up show matches one that's copied by hand" (seed: u64
 }
 
 test "the made-up shows reach every outcome, and the last of their rules" {
-  var outcomes = List<Outcome>()
+  var outcomes = List<Outcome>(), after_pause = List<Outcome>()
   for seed in 0..300 {
     show = random_show(u64(seed))
     parts = copied_by_hand(show)
     expect all_parts(show) == parts
-    for part in parts { outcomes += part.decisions.map(it => it.outcome) }
+    for part in parts {
+      outcomes += part.decisions.map(it => it.outcome)
+      after_pause += part.decisions
+        .filter(it => it.entrance.cue_to < it.entrance.bar)
+        .map(it => it.outcome)
+    }
   }
 
   expect outcomes.count(it => it is :not_needed) > 100
@@ -184,6 +194,9 @@ test "the made-up shows reach every outcome, and the last of their rules" {
   expect outcomes.count(it => it is :by_hand(_)) > 100
   expect outcomes.count(it => it is :declined) > 100
   expect outcomes.any(it => it is :by_rule(5, _))
+  expect after_pause.count(it => it is :by_rule(_, _)) > 50
+  expect after_pause.count(it => it is :by_hand(_)) > 10
+  expect after_pause.count(it => it is :no_source(_)) > 50
 }
 
 type Few = Int where 1 <= it <= 4

@@ -40,6 +40,11 @@ fn Dice.score(edit self) -> Score {
     }
   }
 
+  // Chance alone seldom silences everyone at once.
+  if @one_in(2) {
+    score.insert_bars(@between(0, score.bars.size), @between(1, 4))
+  }
+
   for bar in 0..score.bars.size {
     if @one_in(6) { score.set_mark(bar, @pick(["A", "B", " "])) }
     if @one_in(6) { score.set_tempo(bar, @pick(["Vivo", "rit.", " "])) }

@@ -68,6 +68,14 @@ pub fn Score.is_sounding(self, row: Int, bar: Int) -> Bool {
   0 <= row < @players.size and 0 <= bar < @bars.size and @level(row, bar) != :rest
 }
 
+pub fn Score.is_general_pause(self, bar: Int) -> Bool {
+  require 0 <= bar < @bars.size
+
+  claim result == every row in 0..@players.size { not @is_sounding(row, bar) }
+
+  @players.all(player => player.levels[bar] is :rest)
+}
+
 // The bars that have a rehearsal mark or a tempo change.
 pub fn Score.landmarks(self) -> List<Int> {
   List.filled_by(@bars.size, at => Int(at)).filter(at => @bars[at].is_landmark())

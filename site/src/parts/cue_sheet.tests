@@ -1,6 +1,6 @@
 import csv
 import test_tabs { open_tab }
-import ../helpers { open_show, read_all, select }
+import ../helpers { add_bars, open_show, read_all, select }
 import ../music/sample { blank }
 
 with test_tabs
@@ -57,4 +57,18 @@ test "a silent show has an empty cue sheet" {
   tab = open_show(blank)
   tab.click("All cues")
   expect tab.is_visible("No entrance needs a cue yet.")
+}
+
+test "after a general pause, those who rested only in the pause have no source" {
+  tab = open_tab("/")
+  add_bars(tab, 6, before: 45)
+  tab.click("All cues")
+  lines = read_all(tab, "tbody tr > *").chunks(6).map(cells => cells.join("|"))
+  expect lines.filter(line => line.contains("|51|")) == [
+    "Oboe|51|46|Mara|bars 41–44|Long rests",
+    "Clarinet|51|6|No source||Short reminders",
+    "Piano|51|6|No source||Short reminders",
+    "Violin|51|10|Cello|bars 43–44|Short reminders",
+    "Cello|51|6|No source||Short reminders",
+  ]
 }

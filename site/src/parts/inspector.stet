@@ -5,7 +5,7 @@ import ../music/decision { Choice }
 import ../music/entrance { Entrance }
 import ../music/part { Decision }
 import ../selection
-import ../words/bars { bar_count }
+import ../words/bars { bar_count, bar_span }
 import ../words/reasons { Candidate, reasons_at, verdict }
 
 const bars_previewed = 4
@@ -66,6 +66,7 @@ view Explanation(decision: Decision) {
   live reasons = reasons_at(desk.show, decision.entrance.row, decision.entrance.bar)
 
   found = @reasons else return
+  rest = bar_span(decision.entrance.rest_from, decision.entrance.bar)
 
   <p
     class="verdict"
@@ -76,9 +77,7 @@ view Explanation(decision: Decision) {
   </p>
   <ByHand decision={decision} key="{decision.entrance.row} {decision.entrance.bar}"/>
   if found.candidates.is_empty() {
-    <p class="muted">
-      "Nobody is sounding in bar {decision.entrance.bar}, so there's nothing to cue."
-    </p>
+    <p class="muted">"Nobody is sounding in {rest}, so there's nothing to cue."</p>
   }
   <ul class="candidates" aria-label="Possible sources">
     for candidate in found.candidates {
@@ -91,7 +90,7 @@ view Explanation(decision: Decision) {
 }
 
 view CandidateRow(candidate: Candidate, decision: Decision) {
-  (player, bar) = (desk.score.players[candidate.row], decision.entrance.bar)
+  (player, bar) = (desk.score.players[candidate.row], decision.entrance.cue_to)
   is_used = decision.outcome.cue() is some(cue) and cue.source == candidate.row
 
   <li class="family-{player.family.name}">
@@ -130,8 +129,9 @@ view ByHand(decision: Decision) {
         />
         "bars"
       } else {
+        silent_bar = entrance.last_heard() else (entrance.bar - 1)
         <p class="missing">
-          "The source that you chose is silent in bar {entrance.bar}, so the rules decide."
+          "The source that you chose is silent in bar {silent_bar + 1}, so the rules decide."
         </p>
       }
     }

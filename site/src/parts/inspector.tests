@@ -1,5 +1,5 @@
 import test_tabs { css, open_tab }
-import ../helpers { enter, read_all, select }
+import ../helpers { add_bars, enter, read_all, select }
 
 with test_tabs
 
@@ -69,7 +69,40 @@ test "an entrance that can't be cued says so, as does a part with no entrances" 
   select(tab, "Clarinet", 1, 56)
   tab.click("rest")
   expect tab.is_visible("This part never comes in after a rest, so it needs no cues.")
-  select(tab, "Violin", 37, 37)
+  add_bars(tab, 16, before: 45)
+  select(tab, "Piano", 61, 61)
   expect read_all(tab, ".verdict") == ["“Long rests” asks for a cue, but no source qualifies."]
-  expect tab.is_visible("Nobody is sounding in bar 36, so there's nothing to cue.")
+  expect tab.is_visible("Nobody is sounding in bars 45–60, so there's nothing to cue.")
+  expect read_all(tab, ".candidates li").is_empty()
+}
+
+test "the possible sources are those before a general pause" {
+  tab = open_tab("/")
+  add_bars(tab, 2, before: 45)
+  expect tab.is_visible("after resting for 42 bars")
+  expect read_all(tab, ".verdict") == ["Cued from Mara in bars 41–44, by “Long rests”."]
+  expect read_all(tab, ".candidates li > div") == [
+    "Mara The rule's first choice",
+    "Cello The rule prefers singers",
+    "Clarinet Softer than p in bar 44",
+    "Piano Softer than p in bar 44",
+  ]
+  expect read_all(tab, ".candidates li:first-child .level") == ["p", "mp", "mp", "mp"]
+  tab.click("Use Cello as the source")
+  enter(tab, "Bars of this cue", "4")
+  expect read_all(tab, ".verdict") == ["Cued from Cello in bars 43–44, by your choice."]
+  select(tab, "Cello", 44, 44)
+  tab.click("rest")
+  tab.click("Oboe part")
+  expect tab.is_visible("The source that you chose is silent in bar 44, so the rules decide.")
+}
+
+test "a rule that finds no source before a general pause hands over to the next" {
+  tab = open_tab("/")
+  select(tab, "Clarinet", 36, 36)
+  tab.click("rest")
+  select(tab, "Violin", 37, 37)
+  expect read_all(tab, ".verdict") == ["Cued from Clarinet in bars 34–35, by “New tempo”."]
+  expect read_all(tab, ".steps li")
+    == ["“Long rests” applies, but finds no source.", "“New tempo” applies, and finds a source."]
 }

@@ -3,8 +3,10 @@ import ../music/rule { Rule }
 import ../music/sketch { sketch }
 
 test "each outcome is reported as itself, and only a missing source as “No source”" {
-  score =
-    sketch([("Oboe", :woodwinds, ".4 ..4 ..4 ...4 ..4"), ("Horn", :brass, "55 555 555 5555 5..")])
+  score = sketch([
+    ("Oboe", :woodwinds, ".4 ..4 ..4 ...4 ..4 ..4"),
+    ("Horn", :brass, "55 555 555 5555 5.."),
+  ])
   rules: List<Rule> = [
     Rule { id: 1, name: "Off", is_on: false },
     Rule { id: 2, name: "Two", conditions: [:rest_of(2)] },
@@ -18,7 +20,8 @@ test "each outcome is reported as itself, and only a missing source as “No sou
     "Oboe,5,2,Horn,bars 3–4,Two",
     "Oboe,8,2,No cue,,Your choice",
     "Oboe,12,3,Horn,bar 11,Your choice",
-    "Oboe,15,2,No source,,Two",
+    "Oboe,15,2,Horn,bar 13,Two",
+    "Oboe,18,2,No source,,Two",
   ]
-  expect (cue_count(parts), cues_from_rule(parts, 0), cues_from_rule(parts, 1)) == (2, 0, 1)
+  expect (cue_count(parts), cues_from_rule(parts, 0), cues_from_rule(parts, 1)) == (3, 0, 2)
 }

@@ -12,7 +12,7 @@ import ./clauses { condition_words, preference_words }
 // This is the length of a cue that's chosen by hand where no rule asks for one.
 const usual_length = 2
 
-// Someone who sounds just before the entrance. Choosing them by hand asks for `length` bars.
+// Someone who sounds where a cue would end. Choosing them by hand asks for `length` bars.
 pub data Candidate { key row: Int, note: Text, length: BarCount }
 
 pub data Reasons { steps: List<Text>, candidates: List<Candidate> }
@@ -62,9 +62,8 @@ fn rule_step(rule: Rule, score: Score, entrance: Entrance) -> Text {
 }
 
 fn rows_heard(score: Score, entrance: Entrance) -> List<Int> {
-  List
-    .filled_by(score.players.size, row => Int(row))
-    .filter(row => score.is_sounding(row, entrance.bar - 1))
+  bar = entrance.last_heard() else return []
+  List.filled_by(score.players.size, row => Int(row)).filter(row => score.is_sounding(row, bar))
 }
 
 // Those who qualify come first, in order of merit.

@@ -6,10 +6,10 @@ test "an explanation agrees with what the rules put in the part" (seed: u64) {
   show = random_show(seed)
   for part in all_parts(Show { ..show, pins: [] }) {
     for decision in part.decisions {
-      bar = decision.entrance.bar
+      Entrance { rest_from, cue_to, bar, .. } = decision.entrance
       Reasons { steps, candidates } = reasons_at(show, part.row, bar) else panic("it's an entrance")
       for row, player in show.score.players {
-        is_heard = player.levels[bar - 1] is not :rest
+        is_heard = rest_from < cue_to and player.levels[cue_to - 1] is not :rest
         expect candidates.count(it => it.row == row) == if is_heard { 1 } else { 0 }
       }
 
