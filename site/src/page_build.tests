@@ -113,6 +113,7 @@ fn expect_sheet(tab: BrowserTab, measures: [Measure], score: Score) {
   for at, measure in measures {
     spoken = match measure.content {
       :played(level) => "play {level.name}"
+      :rest if measure.is_labelled_pause => "rest {measure.to - measure.from}, general pause"
       :rest => "rest {measure.to - measure.from}"
       :cued(source) => "cue from {score.players[source].name}"
     }
@@ -128,9 +129,10 @@ fn numbers_where(measures: [Measure], is_wanted: fn(Content) -> Bool) -> List<Te
 
 // A dynamic or a source's name isn't repeated from the measure before.
 fn writing_on(measures: [Measure], at: Int, score: Score) -> Text {
-  Measure { from, to, content } = measures[at]
+  Measure { from, to, content, is_labelled_pause } = measures[at]
   is_repeated = at > 0 and measures[at - 1].content == content
   word: Text = match content {
+    :rest if is_labelled_pause => "{to - from} G.P."
     :rest => "{to - from}"
     :played(level) if not is_repeated => level.name
     :cued(source) if not is_repeated => score.players[source].name

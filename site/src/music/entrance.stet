@@ -6,6 +6,8 @@ pub data Entrance { row: Int, rest_from: Int, cue_to: Int, bar: Int }
 
 pub fn Entrance.bars_rested(self) -> Int { @bar - @rest_from }
 
+pub fn Entrance.pause_covers(self, bar: Int) -> Bool { @cue_to <= bar < @bar }
+
 // The bar that a cue would end with. There's none if the whole rest is a general pause.
 pub fn Entrance.last_heard(self) -> Int? {
   if @rest_from < @cue_to { @cue_to - 1 } else { none }

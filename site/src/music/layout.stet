@@ -1,16 +1,19 @@
 // Lays out one line of the score as its player sees it.
 import ./cue { Cue }
+import ./entrance { Entrance }
 import ./level { Level }
 import ./score { Score }
 
 pub type Content = played(Level) | rest | cued(source: Int)
 
-// What stands between two barlines. Only a rest can be more than one bar long.
-pub data Measure { key from: Int, to: Int, content: Content }
+// What stands between two barlines. Only a rest can be more than one bar long. One that lies
+// between a cue and its entrance is labelled as a general pause.
+pub data Measure { key from: Int, to: Int, content: Content, is_labelled_pause: Bool = false }
 
 pub fn Measure.bar_count(self) -> Int { @to - @from }
 
-pub fn lay_out(score: Score, row: Int, cues: [Cue]) -> List<Measure> {
+// The general pause before each entrance in `cued` is labelled.
+pub fn lay_out(score: Score, row: Int, cues: [Cue], cued: [Entrance]) -> List<Measure> {
   require 0 <= row < score.players.size
   proved require every cue in cues { cue.is_audible(score) }
 
@@ -35,6 +38,10 @@ pub fn lay_out(score: Score, row: Int, cues: [Cue]) -> List<Measure> {
     }
   }
 
+  claim every measure in result {
+    measure.is_labelled_pause == any entrance in cued { entrance.pause_covers(measure.from) }
+  }
+
   var measures = List<Measure>()
   for bar in 0..score.bars.size {
     content = content_at(score, row, cues, bar)
@@ -44,7 +51,8 @@ pub fn lay_out(score: Score, row: Int, cues: [Cue]) -> List<Measure> {
     if continues_rest and not score.bars[bar].is_landmark() {
       measures[measures.size - 1].to = bar + 1
     } else {
-      measures.push(Measure { from: bar, to: bar + 1, content })
+      is_labelled_pause = cued.any(entrance => entrance.pause_covers(bar))
+      measures.push(Measure { from: bar, to: bar + 1, content, is_labelled_pause })
     }
   }
 

@@ -19,6 +19,7 @@ pub fn part_for(show: Show, row: Int) -> Part {
   claim result.covers_every_entrance(show.score)
   claim result.is_decided_by(show)
   claim result.shows_just_its_cues()
+  claim result.labels_just_its_pauses()
 
   var decisions = List<Decision>()
   for entrance in entrances(show.score, row) {
@@ -32,7 +33,8 @@ pub fn part_for(show: Show, row: Int) -> Part {
   }
 
   cues = decisions.filter_map(decision => decision.outcome.cue())
-  Part { row, decisions, measures: lay_out(show.score, row, cues) }
+  cued = decisions.filter(it => it.outcome.cue() is not none).map(it => it.entrance)
+  Part { row, decisions, measures: lay_out(show.score, row, cues, cued) }
 }
 
 pub fn all_parts(show: Show) -> List<Part> {
@@ -45,6 +47,7 @@ pub fn all_parts(show: Show) -> List<Part> {
       and part.covers_every_entrance(show.score)
       and part.is_decided_by(show)
       and part.shows_just_its_cues()
+      and part.labels_just_its_pauses()
   }
 
   List.filled_by(show.score.players.size, row => part_for(show, row))
@@ -93,6 +96,17 @@ spec fn Part.shows_just_its_cues(self) -> Bool {
       }
       :cued(source) => any decision in @decisions {
         decision.outcome.cue() is some(cue) and cue.covers(measure.from) and cue.source == source
+      }
+    }
+  }
+}
+
+// A bar is in a labelled pause just when it lies between a cue and its entrance.
+spec fn Part.labels_just_its_pauses(self) -> Bool {
+  every measure in @measures {
+    every bar in measure.from..measure.to {
+      measure.is_labelled_pause == any it in @decisions {
+        it.outcome.cue() is some(cue) and cue.to <= bar < it.entrance.bar
       }
     }
   }

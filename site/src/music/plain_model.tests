@@ -17,6 +17,7 @@ fn copied_by_hand(show: Show) -> List<Part> {
 
 fn copy_part(show: Show, row: Int) -> Part {
   var contents = List<Content>(), decisions = List<Decision>(), rested = 0
+  var paused_bars = Set<Int>()
   for bar, level in show.score.players[row].levels {
     contents.push(if level is :rest { :rest } else { :played(level) })
     if level is not :rest and rested > 0 {
@@ -26,13 +27,14 @@ fn copy_part(show: Show, row: Int) -> Part {
       decisions.push(Decision { entrance, outcome })
       if outcome is :by_hand(cue) | :by_rule(_, cue) {
         for cued in cue.from..cue.to { contents[cued] = :cued(cue.source) }
+        for between in cue.to..bar { paused_bars.add(between) }
       }
     }
 
     rested = if level is :rest { rested + 1 } else { 0 }
   }
 
-  Part { row, decisions, measures: with_barlines(contents, show.score.bars) }
+  Part { row, decisions, measures: with_barlines(contents, show.score.bars, paused_bars) }
 }
 
 fn silence_before(player: Player, bar: Int) -> Int {
@@ -40,12 +42,12 @@ fn silence_before(player: Player, bar: Int) -> Int {
 }
 
 // A barline follows every bar, except for a rest that leads into a plain rest.
-fn with_barlines(contents: [Content], bars: [Bar]) -> List<Measure> {
+fn with_barlines(contents: [Content], bars: [Bar], paused_bars: Set<Int>) -> List<Measure> {
   var measures = List<Measure>(), from = 0
   for bar, content in contents {
     next = bar + 1
     if content is :rest and contents.get(next) is some(:rest) and is_plain(bars[next]) { continue }
-    measures.push(Measure { from, to: next, content })
+    measures.push(Measure { from, to: next, content, is_labelled_pause: paused_bars.has(bar) })
     from = next
   }
 

@@ -1,5 +1,5 @@
 import test_tabs { open_tab }
-import ../helpers { read_all }
+import ../helpers { add_bars, read_all }
 
 test "paper gets the chosen parts and nothing else" with test_tabs {
   tab = open_tab("/")
@@ -13,4 +13,14 @@ test "paper gets the chosen parts and nothing else" with test_tabs {
   tab.click("Only Horn")
   tab.set_printing(true)
   expect read_all(tab, ".sheet h3") == ["Horn"]
+}
+
+test "paper has a general pause's label, and no warning of a missing source" with test_tabs {
+  tab = open_tab("/")
+  add_bars(tab, 6, before: 45)
+  tab.set_printing(true)
+  expect read_all(tab, ".sheet:has(.pause) h3") == ["Oboe", "Violin"]
+  expect read_all(tab, ".measure:has(.pause)") == ["6 G.P. 45–50", "6 G.P. 45–50"]
+  expect read_all(tab, ".tally strong") == List.filled(12, "62 bars")
+  expect not tab.screen().contains("source") and read_all(tab, ".missing").is_empty()
 }

@@ -1,5 +1,5 @@
-import test_tabs { open_tab }
-import ../helpers { read_all }
+import test_tabs { BrowserTab, open_tab }
+import ../helpers { add_bars, read_all, select }
 
 with test_tabs
 
@@ -23,4 +23,32 @@ test "a double barline comes before each landmark, and a final one ends the part
   expect read_all(tab, ".measure:has(.double) .numbers")
     == ["5–8", "9–16", "17–28", "29–33", "34–36", "48"]
   expect read_all(tab, ".measure:has(.final) .numbers") == ["56"]
+}
+
+// What's written on each rest that's labelled "G.P.".
+fn pauses(tab: BrowserTab) -> List<Text> { read_all(tab, ".sheet .measure:has(.pause)") }
+
+test "only the bars between a cue and its entrance are labelled as a general pause" {
+  tab = open_tab("/")
+  add_bars(tab, 2, before: 45)
+  expect read_all(tab, ".sheet .measure:has(.cue-note) .numbers") == ["41", "42", "43", "44"]
+  expect pauses(tab) == ["2 G.P. 45–46"]
+  expect read_all(tab, ".tally") == ["16 played + 38 counted + 4 cued = 58 bars"]
+  tab.click("Piano part")
+  expect read_all(tab, ".sheet .measure:has(.rest)").has("2 45–46") and pauses(tab).is_empty()
+  select(tab, "Oboe", 46, 46)
+  tab.type("Rehearsal mark", "X")
+  expect pauses(tab) == ["1 G.P. 45", "X 1 G.P. 46"]
+  tab.click("Give no cue here")
+  expect pauses(tab).is_empty() and read_all(tab, ".sheet .long .numbers").last() == "37–45"
+}
+
+test "the violin counts, hears the clarinet, and waits out a pause of one bar" {
+  tab = open_tab("/")
+  select(tab, "Clarinet", 36, 36)
+  tab.click("rest")
+  tab.click("Violin part")
+  expect read_all(tab, ".sheet .measure:not(:has(.slash)) .numbers")
+    == ["9–12", "21–28", "29–33", "34", "35", "36", "41–44"]
+  expect read_all(tab, ".sheet .source") == ["Clarinet"] and pauses(tab) == ["1 G.P. 36"]
 }
