@@ -1,5 +1,7 @@
-import test_tabs { css, open_tab }
-import ../helpers { enter, read_all, select }
+import json
+import test_tabs { BrowserTab, css, open_tab }
+import ../helpers { add_bars, enter, read_all, select }
+import ../music/sample { sample }
 
 with test_tabs
 
@@ -60,22 +62,50 @@ test "the score can't be emptied or overfilled" {
   expect tab.is_enabled("At the end")
 }
 
-test "a cut that takes a mark and a tempo says so, and can be taken back" {
-  tab = open_tab("/")
-  select(tab, "Oboe", 15, 18)
+fn cut(tab: BrowserTab, first: Int, last: Int) {
+  select(tab, "Oboe", first, last)
   tab.click("Add or cut bars")
-  tab.click("Cut bars 15–18 from every part")
-  expect tab.is_visible("Cut bars 15–18, along with 1 rehearsal mark and 1 tempo change.")
+  tab.click(css("button", showing: "from every part"))
+}
+
+fn landmarks_at(tab: BrowserTab, bar: Int) -> (Text, Text) {
+  select(tab, "Oboe", bar, bar)
+  (tab.value("Rehearsal mark"), tab.value("Tempo change"))
+}
+
+test "a cut that takes a mark and moves a tempo says so, and can be taken back" {
+  tab = open_tab("/")
+  cut(tab, 15, 18)
+  expect tab.is_visible("Cut bars 15–18, along with 1 rehearsal mark. “Con moto” moved to bar 15.")
+  expect landmarks_at(tab, 15) == ("", "Con moto")
+  expect read_all(tab, ".long .numbers") == ["5–8", "9–14", "15–24", "25–29", "30–32", "33–36"]
   tab.click("Undo that")
-  expect read_all(tab, ".sheet .tempo").has("Con moto")
+  expect tab.stored(:unsent, "show") == json.encode(sample)
+}
+
+test "the last tempo in a cut moves to the next bar, if there's one with none of its own" {
+  (first, last, tempo, notice) = each(
+    (16, 35, "rit.", ", along with 2 rehearsal marks and 1 tempo change. “rit.” moved to bar 16."),
+    (33, 36, "Colla voce", ", along with 1 tempo change."),
+    (49, 56, "", ", along with 1 rehearsal mark and 1 tempo change."),
+    (1, 4, "Andante", ". “Andante” moved to bar 1."),
+  )
+  tab = open_tab("/")
+  cut(tab, first, last)
+  expect tab.is_visible("Cut bars {first}–{last}{notice}")
+  expect landmarks_at(tab, first).1 == tempo
+}
+
+test "the opening tempo stays on bar 1 when bars are added before it" {
+  tab = open_tab("/")
+  add_bars(tab, 2, before: 1)
+  expect landmarks_at(tab, 1) == ("", "Andante") and landmarks_at(tab, 3) == ("", "")
 }
 
 test "a cut reports just the marks and tempos that have gone from the part" {
   (first, last) = each((1, 8), (2, 8), (9, 9), (10, 17), (18, 33), (34, 34), (2, 56))
   tab = open_tab("/")
-  select(tab, "Oboe", first, last)
-  tab.click("Add or cut bars")
-  tab.click(css("button", showing: "from every part"))
+  cut(tab, first, last)
   for (kind, before, noun) in [("mark", 5, "rehearsal mark"), ("tempo", 5, "tempo change")] {
     gone = before - read_all(tab, ".sheet .{kind}").size
     expect tab.count(css(".toast"), showing: " {gone} {noun}") == if gone > 0 { 1 } else { 0 }

@@ -80,9 +80,12 @@ fn edit_chart(edit chart: Chart, action: Action, row: Int, other: Int, bar: Int,
     :leave_to_rules => chart.columns[bar].squares[row] = Square { level }
     :add_bars(count) => for _ in 0..count {
       chart.columns.insert(bar, Column { squares: chart.names.map(_ => Square {}) })
+      if bar == 0 {
+        (chart.columns[0].tempo, chart.columns[1].tempo) = (chart.columns[1].tempo, "")
+      }
     }
     :cut_bars(count) => if bar > 0 or count < chart.columns.size {
-      chart.columns.remove_range(bar, min(bar + count, chart.columns.size))
+      for at in reverse bar..min(bar + count, chart.columns.size) { chart.cut(at) }
     }
     :add_player => if chart.names.size < 60 {
       chart.names.push(word)
@@ -99,6 +102,13 @@ fn edit_chart(edit chart: Chart, action: Action, row: Int, other: Int, bar: Int,
 fn shift<T>(edit items: List<T>, from: Int, to: Int) {
   for at in from..to { items.swap(at, at + 1) }
   for at in reverse to..from { items.swap(at, at + 1) }
+}
+
+fn Chart.cut(edit self, bar: Int) {
+  gone = @columns.remove(bar)
+  if bar < @columns.size and @columns[bar].tempo.trim() == "" and gone.tempo.trim() != "" {
+    @columns[bar].tempo = gone.tempo
+  }
 }
 
 fn Chart.delete(edit self, row: Int) {

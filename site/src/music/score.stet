@@ -97,18 +97,24 @@ pub fn Score.set_level(edit self, row: Int, bar: Int, level: Level) {
 pub fn Score.set_mark(edit self, bar: Int, mark: Str) { @bars[bar].mark = mark }
 pub fn Score.set_tempo(edit self, bar: Int, tempo: Str) { @bars[bar].tempo = tempo }
 
-// Adds silent bars before the bar `at`, unless the score would be too long.
+// Adds silent bars before the bar `at`, unless the score would be too long. The opening tempo stays
+// on the first bar.
 pub fn Score.insert_bars(edit self, at: Int, count: Int) {
   require 0 <= at <= @bars.size and count >= 0
 
   claim if count > max_bars - old @bars.size {
     identical(self, old self)
   } else {
-    @is_spliced_from(old self, at, at, count)
+    @is_spliced_from(old self, at, at, count) and @keeps_tempos_of(old self, at, at, count)
   }
 
   if count > max_bars - @bars.size { return }
   @bars = spliced(@bars, at, at, List.filled(count, Bar {}))
+  if at == 0 {
+    opening = replace(edit @bars[count].tempo, "")
+    @bars[0].tempo = opening
+  }
+
   for edit player in @players {
     player.levels = spliced(player.levels, at, at, List.filled(count, Level.rest))
   }
@@ -121,23 +127,78 @@ pub fn Score.remove_bars(edit self, from: Int, to: Int) {
   claim if to - from == old @bars.size {
     identical(self, old self)
   } else {
-    @is_spliced_from(old self, from, to, 0)
+    @is_spliced_from(old self, from, to, 0) and @keeps_tempos_of(old self, from, to, 0)
   }
 
   if to - from == @bars.size { return }
+  if @tempo_that_outlives(from, to) is some(at) { @bars[to].tempo = @bars[at].tempo }
   @bars = spliced(@bars, from, to, [])
   for edit player in @players { player.levels = spliced(player.levels, from, to, []) }
 }
 
-// This is the score `before`, with `added` blank bars in place of those in from..to.
+// Returns the bar whose tempo a cut of from..to would move to the bar after it, if there is one.
+pub fn Score.tempo_that_outlives(self, from: Int, to: Int) -> Int? {
+  require 0 <= from <= to <= @bars.size
+
+  if to == @bars.size or @bars[to].changes_tempo() { return none }
+  from + try @bars[from..to].find_last_where(bar => bar.changes_tempo())
+}
+
+// This is the score `before`, with `added` blank bars in place of those in from..to. The only tempo
+// that leaves its bar is the opening one, or the last one in a cut.
 pub spec fn Score.is_spliced_from(self, before: Score, from: Int, to: Int, added: Int) -> Bool {
   0 <= from <= to <= before.bars.size
     and added >= 0
     and @bars.size == before.bars.size - (to - from) + added
     and @has_players_of(before)
-    and every bar in 0..from { @repeats_bar(bar, before, bar) }
-    and every bar in from..from + added { @is_blank_at(bar) }
+    and every bar in 0..from {
+      @repeats_bar(bar, before, bar) and @has_tempo_of(bar, before, bar)
+    }
+    and every bar in from..from + added {
+      @is_blank_at(bar)
+        and if bar == 0 { @has_tempo_of(0, before, 0) } else { @bars[bar].tempo == "" }
+    }
     and every bar in to..before.bars.size { @repeats_bar(bar - to + from + added, before, bar) }
+    and every bar in to + 1..before.bars.size {
+      @has_tempo_of(bar - to + from + added, before, bar)
+    }
+    and (to == before.bars.size or @resumes_tempo_of(before, from, to, added))
+}
+
+// The first bar after a splice has the tempo that it should.
+spec fn Score.resumes_tempo_of(self, before: Score, from: Int, to: Int, added: Int) -> Bool {
+  require 0 <= from <= to < before.bars.size and 0 <= from + added < @bars.size
+
+  if to == 0 and added > 0 { return @bars[from + added].tempo == "" }
+  last = before.bars[from..to + 1].last_where(bar => bar.changes_tempo()) else before.bars[to]
+  @bars[from + added].tempo == last.tempo
+}
+
+// Every bar that a splice has kept is played at the tempo that it was before.
+pub spec fn Score.keeps_tempos_of(self, before: Score, from: Int, to: Int, added: Int) -> Bool {
+  require 0 <= from <= to <= before.bars.size and added >= 0
+  require @bars.size == before.bars.size - (to - from) + added
+
+  every bar in 0..from {
+    tempo_in_force(@bars, bar) == tempo_in_force(before.bars, bar)
+  }
+    and every bar in to..before.bars.size {
+      tempo_in_force(@bars, bar - to + from + added) == tempo_in_force(before.bars, bar)
+    }
+}
+
+// This is blank until the first bar that has a tempo.
+spec fn tempo_in_force(bars: [Bar], at: Int) -> Str {
+  require at < bars.size
+
+  if at < 0 { return "" }
+  if bars[at].tempo.is_blank() { tempo_in_force(bars, at - 1) } else { bars[at].tempo }
+}
+
+spec fn Score.has_tempo_of(self, bar: Int, other: Score, other_bar: Int) -> Bool {
+  require 0 <= bar < @bars.size and 0 <= other_bar < other.bars.size
+
+  @bars[bar].tempo == other.bars[other_bar].tempo
 }
 
 // The two have the same players in the same order, whatever they play.
@@ -148,19 +209,19 @@ spec fn Score.has_players_of(self, other: Score) -> Bool {
   }
 }
 
-// The bar has the other one's mark and tempo, and each row has the level that it has there.
+// The bar has the other one's mark, and each row has the level that it has there.
 spec fn Score.repeats_bar(self, bar: Int, other: Score, other_bar: Int) -> Bool {
   require 0 <= bar < @bars.size and 0 <= other_bar < other.bars.size
   require @players.size == other.players.size
 
-  @bars[bar] == other.bars[other_bar]
+  @bars[bar].mark == other.bars[other_bar].mark
     and every row, player in @players { player.levels[bar] == other.players[row].levels[other_bar] }
 }
 
 spec fn Score.is_blank_at(self, bar: Int) -> Bool {
   require 0 <= bar < @bars.size
 
-  @bars[bar] == Bar {} and every player in @players { player.levels[bar] == :rest }
+  @bars[bar].mark == "" and every player in @players { player.levels[bar] == :rest }
 }
 
 fn spliced<T: Copy>(items: [T], from: Int, to: Int, middle: [T]) -> List<T> {

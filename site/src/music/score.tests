@@ -21,6 +21,22 @@ test "a cut takes the same bars from every line" {
   expect score.bars.map(bar => bar.tempo) == ["", "Vivo"]
 }
 
+test "a tempo that's only spaces neither outlives a cut nor stops one that does" {
+  var score = duo()
+  for bar, tempo in ["Lento", "Vivo", " ", " "] { score.set_tempo(bar, tempo) }
+  score.remove_bars(0, 3)
+  expect score.bars.map(bar => bar.tempo) == ["Vivo"]
+}
+
+test "the opening tempo stays on the first bar, and a mark there moves with its music" {
+  var score = duo()
+  score.set_tempo(0, "Lento")
+  score.set_mark(0, "A")
+  score.insert_bars(0, 0)
+  score.insert_bars(0, 2)
+  expect score.bars[..3] == [Bar { tempo: "Lento" }, Bar {}, Bar { mark: "A" }]
+}
+
 test "a score keeps a bar and a player, and stays within its limits" {
   var score = duo()
   score.remove_bars(0, 4)

@@ -114,6 +114,7 @@ spec fn Show.is_spliced_from(self, before: Show, from: Int, to: Int, added: Int)
   @title == before.title
     and @rules == before.rules
     and @score.is_spliced_from(before.score, from, to, added)
+    and @score.keeps_tempos_of(before.score, from, to, added)
     and every row in 0..@score.players.size {
       every bar in 0..from { @choice_at(row, bar) == before.choice_at(row, bar) }
         and every bar in from..from + added { @choice_at(row, bar) is none }

@@ -15,10 +15,12 @@ pub fn bar_span(from: Int, to: Int) -> Text {
 expect bar_span(0, 1) == "bar 1"
 expect bar_span(4, 8) == "bars 5–8"
 
-// The music after a cut may still need the marks and tempos that went with it.
+// The music after a cut may still need the marks and tempos that went with it, and a tempo that
+// has moved, such as a "rit.", may not be wanted there.
 pub fn cut_words(score: Score, from: Int, to: Int) -> Text {
   marks = score.bars[from..to].count(bar => bar.has_mark())
-  tempos = score.bars[from..to].count(bar => bar.changes_tempo())
+  moved = score.tempo_that_outlives(from, to)
+  tempos = score.bars[from..to].count(bar => bar.changes_tempo()) - (if moved is none { 0 } else { 1 })
   var lost = List<Text>()
   if marks > 0 {
     lost.push(marks.with_noun("rehearsal mark", "rehearsal marks"))
@@ -26,5 +28,7 @@ pub fn cut_words(score: Score, from: Int, to: Int) -> Text {
 
   if tempos > 0 { lost.push(tempos.with_noun("tempo change", "tempo changes")) }
   along: Text = if lost.is_empty() { "" } else { ", along with {lost.join(" and ")}" }
-  "Cut {bar_span(from, to)}{along}."
+  var words = "Cut {bar_span(from, to)}{along}."
+  if moved is some(at) { words += " “{score.bars[at].tempo.trim()}” moved to bar {from + 1}." }
+  words
 }
