@@ -10,6 +10,7 @@ import ./rule { Condition, Group, Preference, Requirement, Rule }
 import ./score { Bar, Player, Score }
 import ./show { Show }
 import ./sketch { sketch }
+import ./unused { Unused, unused_choices }
 
 fn copied_by_hand(show: Show) -> List<Part> {
   List.filled_by(show.score.players.size, row => copy_part(show, row))
@@ -174,6 +175,27 @@ fn point_if(is_earned: Bool) -> Int {
 test "every part of a made-up show matches one that's copied by hand" (seed: u64) {
   show = random_show(seed)
   expect all_parts(show) == copied_by_hand(show)
+}
+
+fn left_over(show: Show) -> List<Unused> {
+  parts = copied_by_hand(show)
+  var found = List<Unused>()
+  for pin in show.pins {
+    row = show.score.players.find_where(it => it.id == pin.player) else panic("it's in the score")
+    match parts[row].decisions.first_where(it => it.entrance.bar == pin.bar) {
+      none => found.push(Unused { row, bar: pin.bar, reason: :no_entrance })
+      some(it) => if chosen_by_hand(show, it.entrance) is none {
+        found.push(Unused { row, bar: pin.bar, reason: :silent_source })
+      }
+    }
+  }
+
+  found.sorted_by(it => (it.row, it.bar))
+}
+
+test "the unused choices are those that a copyist would have left over" (seed: u64) {
+  show = random_show(seed)
+  expect unused_choices(show, all_parts(show)) == left_over(show)
 }
 
 test "the made-up shows reach every outcome, and the last of their rules" {
