@@ -11,6 +11,7 @@ import ./music/random_shows { random_show }
 import ./music/sample { sample }
 import ./music/score { Score }
 import ./music/show { Show }
+import ./music/unused { unused_choices }
 import ./words/bars { bar_numbers, bar_span }
 import ./words/cue_lines { cue_lines }
 
@@ -98,6 +99,7 @@ fn expect_drawn(show: Show) {
   }
 
   expect_cue_sheet(tab, show)
+  expect_unused(tab, show)
 }
 
 fn expect_sheet(tab: BrowserTab, measures: [Measure], score: Score) {
@@ -158,4 +160,24 @@ fn expect_cue_sheet(tab: BrowserTab, show: Show) {
   tab.click("All cues")
   expect read_all(tab, "tbody tr > *") == cue_lines(show, all_parts(show))
     .flat_map(line => [line.part, "{line.bar}", "{line.rest}", line.source, line.span, line.reason])
+}
+
+fn expect_unused(tab: BrowserTab, show: Show) {
+  lines = unused_choices(show, all_parts(show)).map(it => {
+    reason = if it.reason is :no_entrance {
+      "There's no entrance there"
+    } else {
+      "The source is silent"
+    }
+
+    "{show.score.players[it.row].name}, bar {it.bar + 1} {reason}"
+  })
+
+  if lines.is_empty() {
+    expect read_all(tab, ".unused").is_empty()
+    return
+  }
+
+  tab.click("{lines.size.with_noun("choice is", "choices are")} unused")
+  expect read_all(tab, "#unused-choices li > div") == lines
 }

@@ -6,6 +6,7 @@ import ../music/part { cue_count, without_source }
 import ../selection
 import ./cue_sheet { CueSheet }
 import ./stand { Stand }
+import ./unused_list { UnusedList }
 
 table Result | label: Str {
   part       | "Player's part"
@@ -39,6 +40,12 @@ pub view Results() {
       view label(result) { {result.label} }
     </Tabs>
     <span class="summary">"{cue_count(desk.parts).with_noun("cue", "cues")} in all"</span>
+    <UnusedList
+      on.open={
+        open_part(value.row, value.bar)
+        Window.scroll_into_view("current-measure")
+      }
+    />
     if not @missing.is_empty() {
       <button
         class="ghost small trouble"

@@ -1,0 +1,94 @@
+import test_tabs { BrowserTab, css, open_tab }
+import ../helpers { open_show, read_all, select }
+import ../music/sample { sample }
+
+with test_tabs
+
+fn lines(tab: BrowserTab) -> List<Text> { read_all(tab, "#unused-choices li > div") }
+
+fn silence(tab: BrowserTab, player: Str, bar: Int) {
+  select(tab, player, bar, bar)
+  tab.click("rest")
+  select(tab, "Oboe", 45, 45)
+}
+
+test "a choice is listed while its entrance has moved, and comes back with it" {
+  tab = open_tab("/")
+  tab.click("Use Piano as the source")
+  expect read_all(tab, ".unused").is_empty()
+  silence(tab, "Oboe", 45)
+  expect read_all(tab, ".verdict") == ["Cued from Cello in bars 43–45, by “Long rests”."]
+  tab.click("1 choice is unused")
+  expect lines(tab) == ["Oboe, bar 45 There's no entrance there"]
+  tab.click("Undo")
+  expect read_all(tab, ".unused").is_empty() and read_all(tab, ".sheet .source") == ["Piano"]
+}
+
+test "a choice whose source is silent is listed, and Undo takes back its removal" {
+  tab = open_tab("/")
+  tab.click("Use Piano as the source")
+  silence(tab, "Piano", 44)
+  expect read_all(tab, ".verdict") == ["Cued from Mara in bars 41–44, by “Long rests”."]
+  tab.click("1 choice is unused")
+  expect lines(tab) == ["Oboe, bar 45 The source is silent"]
+  tab.click("Remove the choice for Oboe, bar 45")
+  expect read_all(tab, ".unused").is_empty()
+  match each("Undo", "Undo that", "ctrl+z") {
+    "ctrl+z" => tab.press("ctrl+z")
+    button => tab.click(button)
+  }
+
+  expect read_all(tab, ".unused") == ["1 choice is unused"]
+}
+
+fn open_list_of_three() -> BrowserTab {
+  var show = sample
+  show.choose(11, 3, :no_cue)
+  show.choose(3, 44, :source(7, 2))
+  show.choose(5, 20, :no_cue)  // This one is in use.
+  show.choose(3, 9, :source(1, 2))
+  tab = open_show(show)
+  tab.click("All cues")
+  tab.click("3 choices are unused")
+  tab
+}
+
+test "the list is in order, and stays open while choices are removed" {
+  tab = open_list_of_three()
+  expect lines(tab) == [
+    "Oboe, bar 10 There's no entrance there",
+    "Oboe, bar 45 The source is silent",
+    "Cello, bar 4 There's no entrance there",
+  ]
+  tab.press_in("Remove the choice for Oboe, bar 45", "enter")
+  expect read_all(tab, "#unused-choices .link") == ["Oboe, bar 10", "Cello, bar 4"]
+  tab.press("escape")
+  expect lines(tab).is_empty() and tab.is_focused("2 choices are unused")
+}
+
+test "a line leads to its bar of the part" {
+  tab = open_list_of_three()
+  tab.click("Show Cello, bar 4")
+  expect read_all(tab, ".sheet h3") == ["Cello"] and lines(tab).is_empty()
+  expect read_all(tab, "#current-measure .numbers") == ["4"]
+}
+
+test "the list opens in place, and a line scrolls to a bar that's far down the part" {
+  var show = sample
+  show.insert_bars(56, 600)
+  for bar in 56..656 { show.score.set_level(3, bar, :mf) }
+  show.choose(3, 600, :no_cue)
+  tab = open_show(show)
+  count = tab.bounding_box(css(".unused"))
+  tab.click("1 choice is unused")
+  expect tab.bounding_box(css(".unused")) == count
+  tab.click("Show Oboe, bar 601")
+  expect 0.0 < tab.bounding_box(css("#current-measure")).y < 800.0
+}
+
+test "the list isn't printed, even while it's open" {
+  tab = open_list_of_three()
+  tab.set_printing(true)
+  expect lines(tab).is_empty() and read_all(tab, ".unused").is_empty()
+  expect read_all(tab, ".sheet h3").size == 12
+}
