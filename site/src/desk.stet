@@ -87,7 +87,7 @@ fn save(next: Show) {
 
 // Takes in any save that this tab hasn't heard of yet, and returns true if there was one. Whatever
 // was being done was aimed at the older show, so it mustn't go ahead.
-fn catch_up() -> Bool {
+pub fn catch_up() -> Bool {
   shown = copy @show
   @saved.read_again()
   if @show == shown { return false }

@@ -1,5 +1,5 @@
 import test_tabs { BrowserTab, css, open_tab }
-import ./helpers { read_all }
+import ./helpers { enter, open_show, read_all }
 
 with test_tabs
 
@@ -36,6 +36,7 @@ test "a new number keeps the players and the rules, and can be undone" {
   tab.click("Use New tempo")
   tab.click("New")
   tab.click("Number with these players and rules")
+  tab.click("Go on without saving")
   expect read_all(tab, ".names button").size == 12 and not tab.is_checked("Use New tempo")
   expect read_all(tab, ".count") == ["32"]
   tab.click("Undo that")
@@ -49,4 +50,134 @@ test "a file with a choice far outside its score opens, and takes more bars" {
   tab.click("Add or cut bars")
   tab.click("At the end")
   expect read_all(tab, ".count") == ["36"]
+}
+
+const act_two = Show { ..sample, title: "Act Two" }
+const finale = Show { ..blank, title: "Finale" }
+
+fn start_blank(tab: BrowserTab) {
+  tab.click("New")
+  tab.click("Blank show")
+}
+
+fn question(tab: BrowserTab) -> List<Text> { read_all(tab, "dialog h2") }
+
+fn kept(tab: BrowserTab) -> Show? { read_show(try tab.stored(:unsent, "show")) }
+
+test "the sample and the blank show are replaced with no question" {
+  tab = open_tab("/")
+  start_blank(tab)
+  expect question(tab).is_empty() and kept(tab) == blank
+  choose_file(tab, json.encode(finale))
+  expect question(tab).is_empty() and kept(tab) == finale
+}
+
+test "any other show is asked about by name, and a cancel leaves it as it was" {
+  tab = open_tab("/")
+  enter(tab, "Title", "Act Two")
+  match each("Number with these players and rules", "Blank show", "Sample show", "Open") {
+    "Open" => choose_file(tab, json.encode(finale))
+    item => for label in ["New", item] { tab.click(label) }
+  }
+
+  expect question(tab) == ["Save “Act Two” first?"]
+  if each(true, false) { tab.click("Cancel") } else { tab.press("escape") }
+  expect question(tab).is_empty() and tab.downloads().is_empty()
+  tab.reload()
+  expect tab.value("Title") == "Act Two" and kept(tab) == act_two
+}
+
+test "saving and going on downloads the old show, and leaves the new one on the page" {
+  tab = open_show(act_two)
+  start_blank(tab)
+  tab.click("Save and go on")
+  expect tab.downloads().map(file => file.name) == ["Act Two.json"]
+  expect question(tab).is_empty() and kept(tab) == blank
+  choose_file(tab, tab.downloads()[0].text())
+  expect kept(tab) == act_two
+}
+
+test "going on without saving downloads nothing, and Undo brings the show back" {
+  tab = open_show(act_two)
+  choose_file(tab, json.encode(finale))
+  tab.click("Cancel")
+  choose_file(tab, json.encode(finale))
+  tab.click("Go on without saving")
+  expect kept(tab) == finale and tab.downloads().is_empty()
+  tab.click("Undo")
+  expect kept(tab) == act_two
+  start_blank(tab)
+  expect question(tab) == ["Save “Act Two” first?"]
+}
+
+test "the file that was last saved or opened isn't asked about, until it's changed" {
+  tab = open_tab("/")
+  if each(true, false) {
+    enter(tab, "Title", "Act Two")
+    tab.click("Save")
+  } else {
+    choose_file(tab, " {json.encode(act_two)}\n")
+  }
+
+  if each(false, true) { tab.reload() }
+  is_changed = each(false, true)
+  if is_changed { tab.click("ff") }
+  choose_file(tab, json.encode(finale))
+  expect question(tab).size == if is_changed { 1 } else { 0 }
+  expect (kept(tab) == finale) == not is_changed
+}
+
+test "a file counts as saved even if the browser can keep nothing" {
+  tab = open_show(act_two)
+  tab.set_storage_full(true)
+  tab.click("Save")
+  start_blank(tab)
+  expect question(tab).is_empty() and tab.value("Title") == blank.title
+}
+
+test "an earlier file, another tab's file and a canceled one don't count" {
+  tab = open_show(act_two)
+  match each("earlier", "another tab's", "canceled") {
+    "earlier" => {
+      tab.click("Save")
+      for label in ["ff", "Save", "Undo"] { tab.click(label) }
+    }
+    "another tab's" => open_tab("/").click("Save")
+    else => {
+      choose_file(tab, json.encode(act_two))
+      tab.click("Cancel")
+    }
+  }
+
+  start_blank(tab)
+  expect question(tab) == ["Save “Act Two” first?"]
+}
+
+test "a file that can't be read is refused with no question" {
+  tab = open_show(act_two)
+  choose_file(tab, "[")
+  expect tab.is_visible("show.json isn't a show that Cue Desk can read.")
+  expect question(tab).is_empty() and kept(tab) == act_two
+}
+
+test "what another tab does during the question is named, saved and carried over" {
+  (first, second) = (open_show(act_two), open_tab("/"))
+  first.click("New")
+  first.click("Number with these players and rules")
+  enter(second, "Title", " ")
+  second.click("Use New tempo")
+  newer = kept(second)
+  expect question(first) == ["Save “Untitled” first?"]
+  first.click("Save and go on")
+  expect read_show(first.downloads()[0].text()) == newer
+  expect second.value("Title") == "New number" and not second.is_checked("Use New tempo")
+}
+
+test "no answer replaces a show that the tab hadn't heard of" {
+  tab = open_show(act_two)
+  start_blank(tab)
+  tab.store(:unsent, "show", json.encode(finale), is_heard: false)
+  tab.click(each("Save and go on", "Go on without saving"))
+  expect kept(tab) == finale and tab.has_text(css(".toast"), "Another tab")
+  expect question(tab).is_empty() and tab.downloads().is_empty()
 }
