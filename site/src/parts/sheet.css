@@ -31,3 +31,11 @@ header p { margin: 0; font-size: 1.05rem; font-style: italic }
 .barred { position: relative; border-inline-end: 1px solid }
 .double::after, .final::after { content: ""; position: absolute; inset: 0 2px 0 auto; border-inline-end: 1px solid }
 .final { border-inline-end-width: 4px }
+
+/* A browser repeats a table's head on every page, and leaves room for it. */
+@media print {
+  .sheet { display: table; width: 100%; table-layout: fixed }
+  .running-head { display: table-header-group; break-inside: avoid }
+  header { padding-bottom: 0.5rem }
+  .systems { margin-top: 0 }
+}

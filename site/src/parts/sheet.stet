@@ -9,10 +9,12 @@ pub view Sheet(title: Str, score: Score, part: Part, current_bar: Int? = none, o
   live tally = part.tally()
 
   <article class="sheet light">
-    <header>
-      <h3>{score.players[part.row].label()}</h3>
-      <p>{title}</p>
-    </header>
+    <div class="running-head">
+      <header>
+        <h3>{score.players[part.row].label()}</h3>
+        <p>{title}</p>
+      </header>
+    </div>
     <div class="systems">
       for i, measure in part.measures {
         is_current = current_bar is some(bar) and measure.from <= bar < measure.to
