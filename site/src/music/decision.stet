@@ -83,6 +83,8 @@ pub spec fn Outcome.is_due(
 // A cue comes from the first rule that can give one. "No source" names the first rule that asks,
 // and means that none can.
 spec fn Outcome.follows(self, rules: [Rule], score: Score, entrance: Entrance) -> Bool {
+  opaque  // The proofs about whole parts are much slower if they look inside this.
+
   match self {
     :not_needed => every rule in rules { not rule.asks_for_cue(score, entrance) }
     :no_source(at) => 0 <= at < rules.size

@@ -53,6 +53,34 @@ pub fn all_parts(show: Show) -> List<Part> {
   List.filled_by(show.score.players.size, row => part_for(show, row))
 }
 
+// No player waits for a source that isn't there, or is told of a silence in which someone sounds.
+pub proof fn cues_never_mislead(show: Show, row: Int) {
+  require 0 <= row < show.score.players.size
+
+  spec part = all_parts(show)[row]
+  spec players = show.score.players
+  claim every it in part.decisions {
+    if it.outcome.cue() is some(cue) {
+      cue.source != row
+        and cue.from < cue.to <= it.entrance.bar
+        and every bar in cue.from..cue.to { players[cue.source].levels[bar] != :rest }
+        and every bar in cue.from..it.entrance.bar { players[row].levels[bar] == :rest }
+        and every bar in cue.to..it.entrance.bar { is_silence(show.score, bar) }
+    }
+  }
+
+  claim every measure in part.measures {
+    if measure.is_labelled_pause {
+      measure.content == :rest
+        and every bar in measure.from..measure.to { is_silence(show.score, bar) }
+    }
+  }
+}
+
+spec fn is_silence(score: Score, bar: Int) -> Bool {
+  0 <= bar < score.bars.size and every player in score.players { player.levels[bar] == :rest }
+}
+
 spec fn Part.is_laid_out_from(self, score: Score) -> Bool {
   adds_up(@measures, score)
     and splits_rests_only_at_landmarks(@measures, score)

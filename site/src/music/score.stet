@@ -189,10 +189,10 @@ pub spec fn Score.keeps_tempos_of(self, before: Score, from: Int, to: Int, added
 
 // This is blank until the first bar that has a tempo.
 spec fn tempo_in_force(bars: [Bar], at: Int) -> Str {
-  require at < bars.size
+  require 0 <= at < bars.size
 
-  if at < 0 { return "" }
-  if bars[at].tempo.is_blank() { tempo_in_force(bars, at - 1) } else { bars[at].tempo }
+  latest = bars[..at + 1].find_last_where(bar => not bar.tempo.is_blank()) else return ""
+  bars[latest].tempo
 }
 
 spec fn Score.has_tempo_of(self, bar: Int, other: Score, other_bar: Int) -> Bool {

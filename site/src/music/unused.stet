@@ -12,6 +12,7 @@ pub data Unused { row: Int, bar: Int, reason: Reason }
 pub fn unused_choices(show: Show, parts: [Part]) -> List<Unused> {
   require parts.size == show.score.players.size
 
+  claim never panics
   claim every i in 1..result.size { result[i - 1].comes_before(result[i]) }
   claim every it in result {
     0 <= it.row < parts.size

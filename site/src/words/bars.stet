@@ -20,7 +20,8 @@ expect bar_span(4, 8) == "bars 5–8"
 pub fn cut_words(score: Score, from: Int, to: Int) -> Text {
   marks = score.bars[from..to].count(bar => bar.has_mark())
   moved = score.tempo_that_outlives(from, to)
-  tempos = score.bars[from..to].count(bar => bar.changes_tempo()) - (if moved is none { 0 } else { 1 })
+  tempos =
+    score.bars[from..to].count(bar => bar.changes_tempo()) - (if moved is none { 0 } else { 1 })
   var lost = List<Text>()
   if marks > 0 {
     lost.push(marks.with_noun("rehearsal mark", "rehearsal marks"))
@@ -29,6 +30,9 @@ pub fn cut_words(score: Score, from: Int, to: Int) -> Text {
   if tempos > 0 { lost.push(tempos.with_noun("tempo change", "tempo changes")) }
   along: Text = if lost.is_empty() { "" } else { ", along with {lost.join(" and ")}" }
   var words = "Cut {bar_span(from, to)}{along}."
-  if moved is some(at) { words += " “{score.bars[at].tempo.trim()}” moved to bar {from + 1}." }
+  if moved is some(at) {
+    words += " “{score.bars[at].tempo.trim()}” moved to bar {from + 1}."
+  }
+
   words
 }
