@@ -5,7 +5,7 @@ A page for copyists, which adds reminder cues to players' parts after long rests
 It's written in Stet, whose pages are experimental, and has only been tried in Chromium. It has no server.
 
     stet run --watch    # serves the page, and needs Node 22.15 or later
-    stet test           # runs the tests
+    stet test           # runs the tests, and with --scripts prints to PDFs too
     stet prove          # proves the claims
     stet release        # writes the site to site/dist
 
@@ -32,19 +32,22 @@ The browser keeps one show as you work, which all of its tabs share. Save writes
 
 These are **proved** for every chart and every set of rules, in site/src/music:
 
-- A cue comes from someone else, who is sounding in every bar of it. It lies within the rest, and ends at the entrance. That goes for a source that's chosen by hand too.
+- A cue comes from someone else, who is sounding in every bar of it. It lies within the rest, and nobody sounds between its end and the entrance. That goes for a source that's chosen by hand too.
+- The bars between a cue and its entrance are counted rests that are marked as a general pause, and no other bars are.
 - A grouped rest never runs across a rehearsal mark or a tempo change, and two rests only stand side by side where there is one.
 - Every part adds up to exactly the score's number of bars, in order, with no gap or overlap.
 - A part never shows a rest or a cue where its player plays, nor the other way round. It shows just the cues that were decided on.
 - Every player has a part, and it has exactly one decision for each of their entrances.
-- A choice by hand is honored, unless its source is silent in the bar before the entrance.
+- A choice by hand at an entrance is honored, unless its source is silent in the bar that the cue would end with, or the whole rest is pause.
+- Every choice by hand either decides its entrance or is listed as unused, and never both. The list has nothing else, gives true reasons, and is in score order and then by bar.
 - The rules decide every other entrance. Its cue comes from the first of the show's rules that applies and has a source that qualifies. It has "No source" just when some rule applies, and none that applies has a source. What each clause means is only tested.
-- A cue has the length that was asked for, unless the rest is shorter or its source doesn't qualify any further back. It's only under its rule's minimum if it fills the whole rest.
-- Working out the parts never panics.
+- A cue has the length that was asked for, unless it reaches the start of the rest or its source doesn't qualify any further back. It's only under its rule's minimum if it reaches the start of the rest.
+- Working out the parts and the unused choices never panics.
 
 These are **proved** of editing, for every show:
 
-- Adding or cutting bars keeps every other level, mark, tempo and choice by hand with its own bar and player. New bars are blank. It's only refused if it would leave no bars, or over 2,000.
+- Adding or cutting bars never changes the tempo in force at a bar that stays.
+- It keeps every other level, mark and choice by hand with its own bar and player. So it does every tempo, except that the opening one stays on bar 1, and the last one in a cut moves as described above. New bars are otherwise blank. It's only refused if it would leave no bars, or over 2,000.
 - Moving a player takes their levels and choices by hand along. The others keep theirs, and their order.
 - Deleting any player but the only one removes their line, their choices by hand, the choices of them as a source, and their name from the rules. The rest of the show stays as it was.
 - A new player is silent, and the rest of the chart stays as it was. No two players share an id.
@@ -52,17 +55,17 @@ These are **proved** of editing, for every show:
 
 The compiler **checks** that no control adds or cuts bars, or deletes a player, by a call that would leave the choices by hand behind.
 
-**Where the proofs stop.** The first list is claimed of `all_parts`, which gives the page its parts, and says nothing of how they're drawn. Its claims ask the code itself whether a rule applies and whether a source meets a clause, so they'd hold if no rule ever applied. Nor do they say which of the qualifying sources wins. The second list doesn't show that a control passes on the bars or the row that you selected, or that an edit never panics.
+**Where the proofs stop.** The first list is claimed of `all_parts` and `unused_choices`, which give the page its parts and its list, and says nothing of how they're drawn. Its claims ask the code itself whether a rule applies and whether a source meets a clause, so they'd hold if no rule ever applied. Nor do they say which of the qualifying sources wins. The second list doesn't show that a control passes on the bars or the row that you selected, or that an edit never panics.
 
 These are **only tested**:
 
-- Whose parts a rule is for, its switch, the meaning of each clause, and the ranking of sources. music/plain_model.tests has a second, plain copyist, which has to agree on every decision and measure of hundreds of made-up shows. Those have up to 32 bars, 6 players and 6 rules.
+- Whose parts a rule is for, its switch, the meaning of each clause, and the ranking of sources. music/plain_model.tests has a second, plain copyist, which has to agree on every decision and measure of hundreds of made-up shows. Those have up to 36 bars, 6 players and 6 rules.
 - Setting a level, a mark or a tempo, and that a new player inherits no choices. music/edits.tests compares runs of edits with a plain chart.
-- The explanations, the cue sheet, editing names and rules, pasting, Undo, saving, files, and all that's drawn. The printout's styles are tested. Its page breaks have only been looked at, in a PDF from Chromium, and only a part's first page has the player's name. It hasn't been tried with a screen reader.
+- The explanations, the cue sheet, editing names and rules, pasting, a cut's notice, Undo, saving, files, the question before New and Open, and all that's drawn. test/printed_pages.mjs has Chromium print to PDFs, and reads back each page's heading and that there's room for it. The page hasn't been tried with a screen reader.
 
 These are **checked at run time**, whenever a file or a saved show is read: its limits, that its lines are all of one length, and that no two players or rules share an id.
 
-A proof also trusts the compiler, and Stet 56 got one comparison wrong in the page's build (see the comment in music/layout.stet). So page_build.tests compares the page with the tests' own build. For 27 shows it reads back the cue sheet and each measure: its bars, whether it's played, rested or cued, and its dynamic or source. It also compares what's saved after bars are added and cut, and after players are moved, deleted and added.
+A proof also trusts the compiler, and Stet 56 got one comparison wrong in the page's build (see the comment in music/layout.stet). So page_build.tests compares the page with the tests' own build. For 27 shows it reads back the cue sheet, the unused choices and each measure: its bars, whether it's played, rested or cued, and its dynamic, source or "G.P.". It also compares what's saved after bars are added and cut, and after players are moved, deleted and added.
 
 ## What was decided where the brief is silent
 
@@ -72,6 +75,9 @@ A proof also trusts the compiler, and Stet 56 got one comparison wrong in the pa
 - A tempo on the bar of the entrance counts as a change during the rest. The opening tempo doesn't.
 - Singers have parts, but "all instruments" leaves them out.
 - A file that was edited by hand may name a bar or a player that it hasn't got, or have a second choice for one entrance. Those are dropped when it's opened, with no notice, since none of them affects a cue.
+- If the whole rest is pause, a source that was chosen by hand is listed as silent.
+- A tab remembers the file that it last saved or opened through a reload, until it's closed. A file counts as saved once it's handed to the browser, since a page can't tell if the download is then canceled.
+- Chromium only repeats a heading that takes under a quarter of the page, which a title of 200 letters still does.
 - A tab that has missed another's change catches up at its next edit, and says that it didn't make that edit.
 - A show has up to 2,000 bars and 60 players. At that size an edit can take over a second, so chart a long show a number at a time. New can carry over the players and the rules.
 
@@ -83,4 +89,6 @@ It uses Stet's own parts, apart from these:
 
 - The chart isn't an extra/data_table grid, which edits a record's fields and draws a cell for each. A chart is a timeline of up to 2,000 columns, with phrases and cues that span them. It does use that package's cursor, block and paste rules.
 - A rule's preferences are ordered by a button and not by extra/sortable, since clauses have no ids.
+- The unused choices are a plain list in a popover and not an extra/data_table, since their order is fixed and there's nothing to sort or filter.
+- The question before New and Open is the dialog widget's AlertDialog and not its `confirm`, which only has two answers.
 - The help lists its keys itself and not by the shortcuts widget's sheet, since some belong to the chart alone.
