@@ -47,7 +47,7 @@ These are **proved** for every chart and every set of rules, in site/src/music:
 These are **proved** of editing, for every show:
 
 - Adding or cutting bars never changes the tempo in force at a bar that stays.
-- It keeps every other level, mark and choice by hand with its own bar and player. So it does every tempo, except that the opening one stays on bar 1, and the last one in a cut moves as described above. New bars are otherwise blank. It's only refused if it would leave no bars, or over 2,000.
+- Adding or cutting bars keeps every other level, mark and choice by hand with its own bar and player. Tempos stay with their bars too, except that the opening one stays on bar 1, and the last one in a cut moves as described above. New bars are otherwise blank. It's only refused if it would leave no bars, or over 2,000.
 - Moving a player takes their levels and choices by hand along. The others keep theirs, and their order.
 - Deleting any player but the only one removes their line, their choices by hand, the choices of them as a source, and their name from the rules. The rest of the show stays as it was.
 - A new player is silent, and the rest of the chart stays as it was. No two players share an id.
