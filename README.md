@@ -39,9 +39,9 @@ These are **proved** for every chart and every set of rules, in site/src/music:
 - A part never shows a rest or a cue where its player plays, nor the other way round. It shows just the cues that were decided on.
 - Every player has a part, and it has exactly one decision for each of their entrances.
 - A choice by hand at an entrance is honored, unless its source is silent in the bar that the cue would end with, or the whole rest is pause.
-- Every choice by hand either decides its entrance or is listed as unused, and never both. The list has nothing else, gives true reasons, and is in score order and then by bar.
 - The rules decide every other entrance. Its cue comes from the first of the show's rules that applies and has a source that qualifies. It has "No source" just when some rule applies, and none that applies has a source. What each clause means is only tested.
 - A cue has the length that was asked for, unless it reaches the start of the rest or its source doesn't qualify any further back. It's only under its rule's minimum if it reaches the start of the rest.
+- Every choice by hand either decides its entrance or is listed as unused, and never both. The list has nothing else, gives true reasons, and is in score order and then by bar.
 - Working out the parts and the unused choices never panics.
 
 These are **proved** of editing, for every show:
