@@ -28,6 +28,25 @@ The browser keeps one show as you work, which all of its tabs share. Save writes
 
 **A choice by hand belongs to its bar.** It waits unused while there's no entrance there, or while its source is silent where the cue would end, and comes back when it can. Unused choices are counted beside the cues. Click the count to list them, and then to go to one or remove it.
 
+## Signposts
+
+A **signpost** is a short cue part of the way through a long rest. A **count** is a run of counted bars, across marks and tempos, up to the next cue or entrance. The "G.P." after a cue and a part's closing rest aren't counts. A signpost needs **room**: it lies in a rest that has an entrance, before that entrance's cue, with 4 counted bars or more on each side.
+
+Entrances are decided first. Then your own signposts go in, earliest first, and the rule takes the counts that they leave.
+
+**By hand.** Select a counted bar, and place a signpost of 1 to 8 bars from anyone who sounds throughout. It moves or is cut with its first bar, and goes with a deleted player or source. One that can't be used waits among the unused choices, because there's no room, or else because its source is silent.
+
+**By rule.** A rule may add signposts of 1 to 8 bars, to keep counts within a limit of 8 to 2,000 bars. A rest gets them from the first rule that applies to its entrance and has them, whoever gave the cue, and even with "No source". In each count that's over the limit:
+
+1. A bar is possible if a signpost that starts there has room, and someone sounds and meets the rule's source clauses in all of its bars. It's never shortened.
+2. Among the possible bars with no more than the limit counted before them, the latest with a mark or tempo is taken, or else the latest. If there are none, the earliest possible bar is taken.
+3. The rule's preferences and the usual ties choose the source.
+4. That's repeated with what's left after it.
+
+A count that stays over the limit is **flagged** in the chart, but not on paper. The flags are counted beside the cues, and a click there goes to the next. "Give no cue here" drops that rest's flags and its signposts by rule, and leaves yours.
+
+A signpost is drawn and counted as a cue, and has its own line under All cues. So that a player can tell the two apart, an entrance that has a cue says "Play".
+
 ## The rules that it keeps
 
 These are **proved** for every chart and every set of rules, in site/src/music:
