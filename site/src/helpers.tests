@@ -1,6 +1,15 @@
 import json
 import test_tabs { BrowserTab, css, open_tab }
+import ./music/rule { CountLimit, Signposting }
+import ./music/sample { sample }
 import ./music/show { Show }
+
+// The sample, in which "Long rests" adds signposts of 2 bars.
+pub fn signposted(limit: CountLimit) -> Show {
+  var show = sample
+  show.rules[0].signposts = Signposting { length: 2, limit }
+  show
+}
 
 pub fn open_show(show: Show) -> BrowserTab {
   tab = open_tab("/")

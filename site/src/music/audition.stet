@@ -88,6 +88,42 @@ pub fn longest_cue(
   Cue { source, from, to: entrance.cue_to }
 }
 
+// Returns the signposts that the rule allows in these bars of the entrance's rest, with the best
+// first. They're never shortened, so a tie goes to the source that's higher in the score.
+pub fn audition_signpost(
+  score: Score,
+  rule: Rule,
+  entrance: Entrance,
+  from: Int,
+  length: Int,
+) -> List<Cue> {
+  var cues = List<Cue>()
+  for source in 0..score.players.size {
+    cue = Cue { source, from, to: from + length }
+    if first_fault(score, rule.requirements, cue) is none { cues.push(cue) }
+  }
+
+  cues.sorted_by(cue => demerits(score, rule, entrance, cue))
+}
+
+pub fn can_signpost(score: Score, rule: Rule, from: Int, length: Int) -> Bool {
+  for source in 0..score.players.size {
+    cue = Cue { source, from, to: from + length }
+    if first_fault(score, rule.requirements, cue) is none { return true }
+  }
+
+  false
+}
+
+// Returns the first of the cue's bars in which its source won't do, and why.
+pub fn first_fault(score: Score, requirements: [Requirement], cue: Cue) -> (Int, Objection)? {
+  for bar in cue.from..cue.to {
+    if objection(score, requirements, cue.source, bar) is some(reason) { return (bar, reason) }
+  }
+
+  none
+}
+
 pub type Objection = silent | breaks(Requirement)
 
 // Returns the reason that a source can't be cued in this bar, if there is one.

@@ -1,4 +1,5 @@
 // Applies a show's rules to one line of its score. The page gets every cue and measure from here.
+import ./cue { Cue }
 import ./decision { Outcome, decide }
 import ./entrance { Entrance, comes_in_at, entrances }
 import ./layout {
@@ -6,8 +7,16 @@ import ./layout {
 }
 import ./score { Score }
 import ./show { Show }
+import ./signposts { Flag, Signage, Signpost, signage_for }
 
-pub data Decision { entrance: Entrance, outcome: Outcome }
+pub data Decision { entrance: Entrance, outcome: Outcome, signage: Signage }
+
+// The rest's signposts, and then the entrance's own cue.
+pub fn Decision.cues(self) -> List<Cue> {
+  var cues = @signage.signposts.map(signpost => signpost.cue)
+  if @outcome.cue() is some(cue) { cues.push(cue) }
+  cues
+}
 
 pub data Part { key row: Int, decisions: List<Decision>, measures: List<Measure> }
 
@@ -29,10 +38,11 @@ pub fn part_for(show: Show, row: Int) -> Part {
     }
 
     outcome = decide(show.score, show.rules, entrance, show.choice_at(row, entrance.bar))
-    decisions.push(Decision { entrance, outcome })
+    signage = signage_for(show.score, show.rules, entrance, outcome)
+    decisions.push(Decision { entrance, outcome, signage })
   }
 
-  cues = decisions.filter_map(decision => decision.outcome.cue())
+  cues = decisions.flat_map(decision => decision.cues())
   cued = decisions.filter(it => it.outcome.cue() is not none).map(it => it.entrance)
   Part { row, decisions, measures: lay_out(show.score, row, cues, cued) }
 }
@@ -106,24 +116,24 @@ spec fn Part.covers_every_entrance(self, score: Score) -> Bool {
 // Each entrance is decided by its own choice by hand, or else by all of the show's rules.
 spec fn Part.is_decided_by(self, show: Show) -> Bool {
   every decision in @decisions {
-    Decision { entrance, outcome } = decision
+    Decision { entrance, outcome, .. } = decision
     outcome.is_due(show.score, show.rules, entrance, show.choice_at(@row, entrance.bar))
       and if outcome.cue() is some(cue) { cue.leads_into(entrance, show.score) }
   }
 }
 
-// Each cue that's decided on is in the part, and no other is.
+// Each cue and signpost that's decided on is in the part, and no other is.
 spec fn Part.shows_just_its_cues(self) -> Bool {
   every measure in @measures {
     match measure.content {
       :played(_) => true
       :rest => every decision in @decisions {
-        if decision.outcome.cue() is some(cue) {
+        every cue in decision.cues() {
           every bar in measure.from..measure.to { not cue.covers(bar) }
         }
       }
       :cued(source) => any decision in @decisions {
-        decision.outcome.cue() is some(cue) and cue.covers(measure.from) and cue.source == source
+        any cue in decision.cues() { cue.covers(measure.from) and cue.source == source }
       }
     }
   }
@@ -158,12 +168,16 @@ pub fn Part.tally(self) -> Tally {
   tally
 }
 
+pub fn Part.signposts(self) -> List<Signpost> { @decisions.flat_map(it => it.signage.signposts) }
+pub fn Part.flags(self) -> List<Flag> { @decisions.flat_map(it => it.signage.flags) }
+
 pub fn cues_from_rule(parts: [Part], rule: Int) -> Int {
   parts.sum(part => part.decisions.count(it => it.outcome is :by_rule(giver, _) and giver == rule))
+    + parts.sum(part => part.signposts().count(it => it.rule == rule))
 }
 
 pub fn cue_count(parts: [Part]) -> Int {
-  parts.sum(part => part.decisions.count(it => it.outcome.cue() is not none))
+  parts.sum(part => part.decisions.sum(it => it.cues().size))
 }
 
 // The entrances for which a rule asks for a cue, and no rule finds a source.

@@ -5,10 +5,11 @@ import ./entrance { Entrance }
 import ./layout { Content, Measure }
 import ./level { Level }
 import ./part { Decision, Part, all_parts }
-import ./random_shows { random_show }
-import ./rule { Condition, Group, Preference, Requirement, Rule }
+import ./random_shows { long_show, random_show }
+import ./rule { Condition, Group, Preference, Requirement, Rule, Signposting }
 import ./score { Bar, Player, Score }
 import ./show { Show }
+import ./signposts { Count, Flag, Signage, Signpost }
 import ./sketch { sketch }
 import ./unused { Unused, unused_choices }
 
@@ -25,11 +26,13 @@ fn copy_part(show: Show, row: Int) -> Part {
       paused = show.score.players.map(it => silence_before(it, bar)).min() else panic("no players")
       entrance = Entrance { row, rest_from: bar - rested, cue_to: bar - paused, bar }
       outcome = chosen_by_hand(show, entrance) else chosen_by_rules(show, entrance)
-      decisions.push(Decision { entrance, outcome })
       if outcome is :by_hand(cue) | :by_rule(_, cue) {
         for cued in cue.from..cue.to { contents[cued] = :cued(cue.source) }
         for between in cue.to..bar { paused_bars.add(between) }
       }
+
+      signage = write_signposts(edit contents, show, entrance, outcome)
+      decisions.push(Decision { entrance, outcome, signage })
     }
 
     rested = if level is :rest { rested + 1 } else { 0 }
@@ -70,8 +73,7 @@ fn chosen_by_hand(show: Show, entrance: Entrance) -> Outcome? {
 fn chosen_by_rules(show: Show, entrance: Entrance) -> Outcome {
   var outcome = Outcome.not_needed
   for at, rule in show.rules {
-    if not rule.is_on or not belongs(show.score.players[entrance.row], rule.parts) { continue }
-    if not rule.conditions.all(it => applies(it, show.score, entrance)) { continue }
+    if not is_called_on(rule, show.score, entrance) { continue }
     if winner(rule, show.score, entrance) is some(cue) { return :by_rule(at, cue) }
     if outcome is :not_needed { outcome = :no_source(at) }
   }
@@ -79,7 +81,74 @@ fn chosen_by_rules(show: Show, entrance: Entrance) -> Outcome {
   outcome
 }
 
-// Each preference in turn strikes out all but its favorites.
+fn is_called_on(rule: Rule, score: Score, entrance: Entrance) -> Bool {
+  rule.is_on
+    and belongs(score.players[entrance.row], rule.parts)
+    and rule.conditions.all(it => applies(it, score, entrance))
+}
+
+// Writes one signpost at a time into the part, and reads the counts off it again each time.
+fn write_signposts(
+  edit contents: List<Content>,
+  show: Show,
+  entrance: Entrance,
+  outcome: Outcome,
+) -> Signage {
+  var signage = Signage {}
+  if outcome is :declined { return signage }
+  at = show.rules.find_where(
+    it => is_called_on(it, show.score, entrance) and it.signposts is not none
+  ) else return signage
+  plan = show.rules[at].signposts else panic("it has them")
+  loop {
+    too_long = counts_in(contents, entrance, outcome).filter(it => it.to - it.from > plan.limit)
+    signpost = too_long.filter_map(it => signpost_in(it, show, at, plan, entrance.row)).first()
+    if signpost is some(it) {
+      for bar in it.cue.from..it.cue.to { contents[bar] = :cued(it.cue.source) }
+      signage.signposts.push(it)
+    } else {
+      signage.flags = too_long.map(count => Flag { row: entrance.row, count, rule: at })
+      return signage
+    }
+  }
+}
+
+fn counts_in(contents: [Content], entrance: Entrance, outcome: Outcome) -> List<Count> {
+  var counts = List<Count>(), from = entrance.rest_from
+  for bar in entrance.rest_from..=entrance.bar {
+    if contents[bar] is :rest { continue }
+    is_pause = from == entrance.cue_to and outcome is :by_hand(_) | :by_rule(_, _)
+    if from < bar and not is_pause { counts.push(Count { from, to: bar }) }
+    from = bar + 1
+  }
+
+  counts
+}
+
+fn signpost_in(count: Count, show: Show, at: Int, plan: Signposting, row: Int) -> Signpost? {
+  (score, rule) = (show.score, show.rules[at])
+  var possible = List<Cue>()
+  for from in count.from..count.to {
+    to = from + plan.length
+    if from - count.from < 4 or count.to - to < 4 { continue }
+    for source, player in score.players {
+      if List
+          .filled_by(plan.length, i => is_clear(player, from + i, rule.requirements, score))
+          .all(it => it) {
+        possible.push(Cue { source, from, to })
+      }
+    }
+  }
+
+  bars = possible.map(cue => cue.from)
+  in_time = bars.filter(bar => bar - count.from <= plan.limit)
+  chosen = in_time.filter(bar => not is_plain(score.bars[bar])).max()
+    else in_time.max()
+    else try bars.min()
+  cue = try favorite(possible.filter(it => it.from == chosen), rule, score, row)
+  Signpost { cue, count, rule: at }
+}
+
 fn winner(rule: Rule, score: Score, entrance: Entrance) -> Cue? {
   var cues = possible_cues(score, entrance, rule.length, rule.requirements)
   cues.retain(cue => {
@@ -87,9 +156,15 @@ fn winner(rule: Rule, score: Score, entrance: Entrance) -> Cue? {
     length >= rule.shortest or length == rule.length or cue.from == entrance.rest_from
   })
 
+  favorite(cues, rule, score, entrance.row)
+}
+
+// Each preference in turn strikes out all but its favorites.
+fn favorite(offered: [Cue], rule: Rule, score: Score, row: Int) -> Cue? {
+  var cues = offered.list()
   for preference in rule.preferences {
-    best = cues.map(cue => merit(preference, cue, score, entrance.row)).max()
-    cues.retain(cue => merit(preference, cue, score, entrance.row) == best)
+    best = cues.map(cue => merit(preference, cue, score, row)).max()
+    cues.retain(cue => merit(preference, cue, score, row) == best)
   }
 
   try cues.first()
@@ -177,6 +252,11 @@ test "every part of a made-up show matches one that's copied by hand" (seed: u64
   expect all_parts(show) == copied_by_hand(show)
 }
 
+test "so does every part of a show with long rests and signposts" (seed: u64) {
+  show = long_show(seed)
+  expect all_parts(show) == copied_by_hand(show)
+}
+
 fn left_over(show: Show) -> List<Unused> {
   parts = copied_by_hand(show)
   var found = List<Unused>()
@@ -221,6 +301,37 @@ test "the made-up shows reach every outcome, and the last of their rules" {
   expect after_pause.count(it => it is :by_rule(_, _)) > 50
   expect after_pause.count(it => it is :by_hand(_)) > 10
   expect after_pause.count(it => it is :no_source(_)) > 50
+}
+
+test "the long shows reach every way of placing a signpost, and flags beside them" {
+  var at_landmark = 0, latest = 0, earliest = 0, rests = List<Signage>()
+  for seed in 0..300 {
+    show = long_show(u64(seed))
+    parts = copied_by_hand(show)
+    expect all_parts(show) == parts
+    rests += parts.flat_map(part => part.decisions.map(it => it.signage))
+    for it in parts.flat_map(part => part.signposts()) {
+      plan = show.rules[it.rule].signposts else panic("it gave one")
+      if it.cue.from - it.count.from > plan.limit {
+        earliest += 1
+      } else if is_plain(show.score.bars[it.cue.from]) {
+        latest += 1
+      } else {
+        at_landmark += 1
+      }
+    }
+  }
+
+  expect at_landmark > 50 and latest > 50 and earliest > 10
+  expect rests.count(it => it.signposts.size > 1) > 50
+  expect rests.count(it => not it.flags.is_empty() and not it.signposts.is_empty()) > 20
+}
+
+test "signposts never change what's decided at an entrance" (seed: u64) {
+  show = long_show(seed)
+  bare = Show { ..show, rules: show.rules.map(rule => Rule { ..rule, signposts: none }) }
+  expect all_parts(show).map(part => part.decisions.map(it => it.outcome))
+    == all_parts(bare).map(part => part.decisions.map(it => it.outcome))
 }
 
 type Few = Int where 1 <= it <= 4

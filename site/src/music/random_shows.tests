@@ -2,7 +2,7 @@
 import random
 import ./decision { Choice }
 import ./level { Level, dynamics }
-import ./rule { Condition, Group, Preference, Requirement, Rule }
+import ./rule { Condition, Group, Preference, Requirement, Rule, Signposting }
 import ./score { Family, Score }
 import ./show { Pin, Show }
 
@@ -21,6 +21,36 @@ pub fn random_show(seed: u64) -> Show {
   rule_count = dice.between(1, 6)
   rules = List.filled_by(rule_count, at => dice.rule(rule_count - at, score))
   Show { title: "Show {seed}", score, rules, pins: dice.pins(score) }
+}
+
+// A show with rests that are long enough for signposts, which most of its rules add.
+pub fn long_show(seed: u64) -> Show {
+  var show = random_show(seed), dice = Dice { numbers: random.new(seed +% 1) }
+  for _ in 0..dice.between(1, 3) { dice.add_long_rest(edit show) }
+  for edit rule in show.rules {
+    if dice.one_in(4) { continue }
+    length = dice.between(1, if dice.one_in(4) { 8 } else { 3 })
+    rule.signposts = Signposting { length, limit: dice.between(8, 14) }
+  }
+
+  show
+}
+
+// Adds bars in which about half of the players are silent.
+fn Dice.add_long_rest(edit self, edit show: Show) {
+  (from, count) = (@between(0, show.score.bars.size), @between(6, 36))
+  show.insert_bars(from, count)
+  for row in 0..show.score.players.size {
+    if @one_in(2) { continue }
+    for bar in from..from + count {
+      if not @one_in(6) { show.score.set_level(row, bar, @pick(dynamics)) }
+    }
+  }
+
+  for bar in from..from + count {
+    if @one_in(12) { show.score.set_mark(bar, @pick(["A", " "])) }
+    if @one_in(12) { show.score.set_tempo(bar, @pick(["Vivo", " "])) }
+  }
 }
 
 // Each player is put in at any row, so that an id can't stand in for a row.

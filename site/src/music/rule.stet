@@ -6,6 +6,8 @@ import ./score { Family, Player, Score, max_bars, max_players }
 
 pub type BarCount = Int where 1 <= it <= max_bars, "Give a number from 1 to 2,000."
 pub type HeadCount = Int where 0 <= it <= max_players, "Give a number from 0 to 60."
+pub type SignpostLength = Int where 1 <= it <= 8, "Give a number from 1 to 8."
+pub type CountLimit = Int where 8 <= it <= max_bars, "Give a number from 8 to 2,000."
 
 // The pit is everyone but the singers.
 pub type Group = pit | family(Family) | player(id: Int)
@@ -38,6 +40,10 @@ pub Requirement is Json
 pub type Preference = among(List<Group>) | loudest | own_family | fresh_entry | nearest | longest
 pub Preference is Json
 
+// A clause that adds signposts of `length` bars, to keep counts within `limit` bars.
+pub data Signposting { length: SignpostLength = 2, limit: CountLimit = 24 }
+pub Signposting is Json
+
 // A cue is `length` bars long if it can be, and may be cut down as far as `shortest`.
 pub data Rule {
   key id: Int,
@@ -49,6 +55,7 @@ pub data Rule {
   shortest: BarCount = 1,
   requirements: List<Requirement> = [],
   preferences: List<Preference> = [],
+  signposts: Signposting? = none,
 }
 
 pub Rule is Json
