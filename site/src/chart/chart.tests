@@ -1,5 +1,5 @@
 import test_tabs { BrowserTab, css, open_tab }
-import ../helpers { read_all }
+import ../helpers { open_show, read_all, signposted }
 
 with test_tabs
 
@@ -38,6 +38,12 @@ test "music, cues and their sources are drawn at their own bars" {
   expect place_of(tab, ".landmark:nth-child(3)") == (-2, 17, 28)
   expect read_all(tab, ".bar-number")[..3] == ["1", "5", "9"]
   expect place_of(tab, ".bar-number:nth-child(3)") == (-1, 9, 12)
+}
+
+test "a signpost is drawn as a cue" {
+  tab = open_show(signposted(24))
+  expect read_all(tab, ".lane:nth-child(6) .cue") == ["Mara", "Mara"]
+  expect place_of(tab, ".lane:nth-child(6) .cue:not(.cue ~ .cue)") == (3, 29, 30)
 }
 
 test "a drag selects a block, even backward and past the edge, and ends when it's let go" {

@@ -43,9 +43,10 @@ pub view Lane(score: Score, part: Part) {
     }
     for decision in part.decisions key decision.entrance.bar {
       bar = decision.entrance.bar
-      if decision.outcome.cue() is some(cue) {
+      for cue in decision.cues() key cue.from {
         <Span class="cue" from={cue.from} to={cue.to}>{score.players[cue.source].label()}</Span>
-      } else if decision.outcome is :no_source(_) {
+      }
+      if decision.outcome is :no_source(_) {
         <Span class="missing" from={bar - 1} to={bar}>"!"</Span>
       }
     }

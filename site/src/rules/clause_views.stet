@@ -1,6 +1,6 @@
 // Each kind of clause, as a phrase with blanks. One that has no blanks is just its words.
 import ../desk
-import ../music/rule { Condition, Preference, Requirement }
+import ../music/rule { Condition, Preference, Requirement, Signposting }
 import ../words/clauses { condition_words, preference_words, requirement_words }
 import ./fields { DynamicField, GroupsField }
 
@@ -75,4 +75,24 @@ pub view PreferenceClause(preference: Preference, on.change: Preference) {
   } else {
     "{preference_words(preference, desk.score)}"
   }
+}
+
+pub view SignpostingClause(plan: Signposting, on.change: Signposting) {
+  "add signposts of"
+  <input
+    class="short"
+    inputmode="numeric"
+    aria-label="Bars of each signpost"
+    value={plan.length}
+    on.change={on.change(Signposting { ..plan, length: value })}
+  />
+  "bars, to keep counts within"
+  <input
+    class="short"
+    inputmode="numeric"
+    aria-label="Longest count"
+    value={plan.limit}
+    on.change={on.change(Signposting { ..plan, limit: value })}
+  />
+  "bars"
 }

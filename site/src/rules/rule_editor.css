@@ -7,3 +7,4 @@ li { display: flex; align-items: center; padding: 0.25rem 0.1rem 0.25rem 0.55rem
 .phrase { flex: 1; min-width: 0; font: 1.02rem/1.4 var(--font-music) }
 .phrase > :global(:is(em, input, select)) { display: inline-block; margin-inline: 0.3rem }
 .phrase > em, .editor > .phrase > :first-child { margin-inline-start: 0 }
+.signposting { display: grid; gap: 0.25rem; outline: none }

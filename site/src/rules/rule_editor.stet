@@ -2,8 +2,8 @@
 import icons { Icon }
 import widgets/menus { Menu, MenuItem }
 import ../desk
-import ../music/rule { Condition, Preference, Requirement, Rule }
-import ./clause_views { ConditionClause, PreferenceClause, RequirementClause }
+import ../music/rule { Condition, Preference, Requirement, Rule, Signposting }
+import ./clause_views { ConditionClause, PreferenceClause, RequirementClause, SignpostingClause }
 import ./fields { GroupsField }
 
 // These are what the menus offer, and how each clause starts out.
@@ -106,6 +106,31 @@ pub view RuleEditor(rule: Rule) {
         />
       }
     </Clauses>
+    <Signposts plan={rule.signposts} on.change={change(it => it.signposts = value)}/>
+  </div>
+}
+
+// A rule has this clause once at most.
+view Signposts(plan: Signposting?, on.change: Signposting?) {
+  <div class="signposting" tabindex="-1">
+    <header>
+      <h4>"In long rests"</h4>
+      if plan is none {
+        <button class="ghost small" on.click={on.change(Signposting {})}>
+          <Icon name={icons.plus}/> "Add signposts"
+        </button>
+      }
+    </header>
+    if plan is some(clause) {
+      <ul>
+        <li>
+          <div class="phrase"><SignpostingClause plan={clause} on.change={on.change(value)}/></div>
+          <button class="ghost icon small" aria-label="Remove signposts" on.click={on.change(none)}>
+            <Icon name={icons.x}/>
+          </button>
+        </li>
+      </ul>
+    }
   </div>
 }
 

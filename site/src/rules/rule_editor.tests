@@ -90,3 +90,46 @@ test "a copy of a rule is edited on its own, and a deleted rule comes back with 
   tab.click("Undo")
   expect read_all(tab, ".rule h3")[0] == "Long rests"
 }
+
+fn add_signposts() -> BrowserTab {
+  tab = open_tab("/")
+  tab.click("Edit clauses of Long rests")
+  tab.click("Add signposts")
+  tab
+}
+
+test "signposts are added to a rule, counted as its cues, and taken out again" {
+  tab = add_signposts()
+  expect read_all(tab, ".sentence")[0]
+    .ends_with("the loudest. Add signposts of 2 bars, to keep counts within 24 bars.")
+  expect read_all(tab, ".sheet .long .numbers")
+    == ["5–8", "9–16", "17–28", "31–33", "34–36", "37–40"]
+  expect read_all(tab, ".sheet .measure:has(.cue-note) .numbers")
+    == ["29", "30", "41", "42", "43", "44"]
+  expect read_all(tab, ".sheet .source") == ["Mara", "Mara"]
+  expect read_all(tab, ".tally") == ["16 played + 34 counted + 6 cued = 56 bars"]
+  expect tab.is_visible("18 cues in all") and read_all(tab, ".rule .badge")[0] == "8 cues"
+  enter(tab, "Longest count", "8")
+  expect read_all(tab, ".sheet .source") == ["Mara", "Tobias", "Mara", "Trumpet", "Mara"]
+  tab.reload()
+  expect tab.is_visible("28 cues in all")
+  tab.click("Edit clauses of Long rests")
+  tab.click("Remove signposts")
+  expect tab.is_visible("16 cues in all")
+    and not read_all(tab, ".sentence")[0].contains("signposts")
+}
+
+test "a signpost's length and the limit keep to their ranges" {
+  (field, allowed, refused) = each(
+    ("Bars of each signpost", "1", "0"),
+    ("Bars of each signpost", "8", "9"),
+    ("Longest count", "8", "7"),
+    ("Longest count", "2000", "2001"),
+  )
+  tab = add_signposts()
+  enter(tab, field, allowed)
+  enter(tab, field, refused)
+  tab.reload()
+  tab.click("Edit clauses of Long rests")
+  expect tab.value(field) == allowed
+}

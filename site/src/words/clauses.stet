@@ -79,5 +79,10 @@ pub fn rule_words(rule: Rule, score: Score) -> Text {
     words += " Prefer {rule.preferences.map(it => preference_words(it, score)).join(", then ")}."
   }
 
+  if rule.signposts is some(plan) {
+    words += " Add signposts of {bar_count(plan.length)}, "
+      + "to keep counts within {bar_count(plan.limit)}."
+  }
+
   words
 }
