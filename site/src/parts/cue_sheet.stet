@@ -14,7 +14,7 @@ pub view CueSheet(on.open: CueLine) {
     column("reason", "Decided by"),
   ]
   live lines = cue_lines(desk.show, desk.parts)
-  live table = data_table.table(@lines, line => "{line.row} {line.bar}", @columns)
+  live table = data_table.table(@lines, line => "{line.row} {line.leads_to}", @columns)
 
   <div class="cue-sheet">
     <DataTable table={@table} label="Cue sheet" empty="No entrance needs a cue yet.">
@@ -22,7 +22,7 @@ pub view CueSheet(on.open: CueLine) {
         if field == "part" {
           <button
             class="link"
-            aria-label="Show {line.part} at bar {line.bar}"
+            aria-label="Show {line.part} at bar {line.leads_to}"
             on.click={on.open(line)}
           >
             {line.part}

@@ -1,6 +1,6 @@
 import csv
 import test_tabs { open_tab }
-import ../helpers { add_bars, open_show, read_all, select }
+import ../helpers { add_bars, open_show, read_all, select, signposted }
 import ../music/sample { blank }
 
 with test_tabs
@@ -33,6 +33,25 @@ test "the cue sheet lists every cue, on the page and in its file" {
   expect csv.rows(tab.downloads()[0].text(), ',')[1..].map(row => row.join("|")) == sample_cues
   tab.click("Show Horn at bar 21")
   expect read_all(tab, ".verdict") == ["Cued from Tobias in bars 17–20, by “Long rests”."]
+}
+
+test "a signpost has a line before its entrance's, which leads to its own bars" {
+  tab = open_show(signposted(24))
+  tab.click("All cues")
+  expect read_all(tab, "tbody tr > *").join("|")
+    == (
+      sample_cues[..2]
+        + ["Oboe|45|40|Mara|bars 29–30|Long rests (signpost)"]
+        + sample_cues[2..9]
+        + ["Trombone|31|30|Tobias|bars 17–18|Long rests (signpost)"]
+        + sample_cues[9..]
+    ).join("|")
+  tab.click("Download these rows")
+  expect tab.downloads()[0].text().lines().filter(line => line.starts_with("Oboe"))
+    == ["Oboe,45,40,Mara,bars 29–30,Long rests (signpost)", "Oboe,45,40,Mara,bars 41–44,Long rests"]
+  tab.click("Show Trombone at bar 17")
+  expect read_all(tab, ".sheet h3") == ["Trombone"]
+  expect read_all(tab, "#current-measure .numbers") == ["17"]
 }
 
 test "the warning leads to each entrance that has no source, until it's dealt with" {

@@ -1,15 +1,19 @@
 // The cue sheet, which a copyist works down while writing the cues into the real parts.
 import csv
 import fields
+import ../music/entrance { Entrance }
 import ../music/part { Decision, Part }
 import ../music/show { Show }
+import ../music/signposts { Signpost }
 import ./bars { bar_span }
 
-// `bar` is the entrance's number, which counts from 1.
+// `bar` is the entrance's number, which counts from 1. `leads_to` is the same, except that a
+// signpost's line has the number of its own first bar there.
 pub data CueLine {
   row: Int,
   part: Text,
   bar: Int,
+  leads_to: Int,
   rest: Int,
   source: Text,
   span: Text,
@@ -20,9 +24,34 @@ pub CueLine is fields.Fields
 
 pub const no_source = "No source"
 
-// Lists each entrance that has a cue, needs one, or was denied one by hand.
+// Lists each signpost, and each entrance that has a cue, needs one, or was denied one by hand.
 pub fn cue_lines(show: Show, parts: [Part]) -> List<CueLine> {
-  parts.flat_map(part => part.decisions.filter_map(decision => line_for(show, decision)))
+  var lines = List<CueLine>()
+  for part in parts {
+    for decision in part.decisions {
+      for signpost in decision.signage.signposts {
+        lines.push(signpost_line(show, decision.entrance, signpost))
+      }
+
+      if line_for(show, decision) is some(line) { lines.push(line) }
+    }
+  }
+
+  lines
+}
+
+fn signpost_line(show: Show, entrance: Entrance, signpost: Signpost) -> CueLine {
+  cue = signpost.cue
+  CueLine {
+    row: entrance.row,
+    part: show.score.players[entrance.row].label(),
+    bar: entrance.bar + 1,
+    leads_to: cue.from + 1,
+    rest: entrance.bars_rested(),
+    source: show.score.players[cue.source].label(),
+    span: bar_span(cue.from, cue.to),
+    reason: "{show.rules[signpost.rule].label()} (signpost)",
+  }
 }
 
 fn line_for(show: Show, decision: Decision) -> CueLine? {
@@ -37,6 +66,7 @@ fn line_for(show: Show, decision: Decision) -> CueLine? {
     row: entrance.row,
     part: show.score.players[entrance.row].label(),
     bar: entrance.bar + 1,
+    leads_to: entrance.bar + 1,
     rest: entrance.bars_rested(),
     source: if decision.outcome is :declined { "No cue" } else { no_source },
     span: "",
