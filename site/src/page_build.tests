@@ -114,6 +114,7 @@ fn expect_sheet(tab: BrowserTab, measures: [Measure], score: Score) {
 
   for at, measure in measures {
     spoken = match measure.content {
+      :played(level) if measure.says_play => "play {level.name}, after the cue"
       :played(level) => "play {level.name}"
       :rest if measure.is_labelled_pause => "rest {measure.to - measure.from}, general pause"
       :rest => "rest {measure.to - measure.from}"
@@ -131,7 +132,7 @@ fn numbers_where(measures: [Measure], is_wanted: fn(Content) -> Bool) -> List<Te
 
 // A dynamic or a source's name isn't repeated from the measure before.
 fn writing_on(measures: [Measure], at: Int, score: Score) -> Text {
-  Measure { from, to, content, is_labelled_pause } = measures[at]
+  Measure { from, to, content, is_labelled_pause, says_play } = measures[at]
   is_repeated = at > 0 and measures[at - 1].content == content
   word: Text = match content {
     :rest if is_labelled_pause => "{to - from} G.P."
@@ -142,7 +143,8 @@ fn writing_on(measures: [Measure], at: Int, score: Score) -> Text {
   }
 
   bar = score.bars[from]
-  [bar.mark, bar.tempo, word, bar_numbers(from, to)].filter(it => not it.is_blank()).join(" ")
+  play = if says_play { "Play" } else { "" }
+  [bar.mark, bar.tempo, play, word, bar_numbers(from, to)].filter(it => not it.is_blank()).join(" ")
 }
 
 // The chart's first two lanes are its ruler.

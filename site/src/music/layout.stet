@@ -7,12 +7,18 @@ import ./score { Score }
 pub type Content = played(Level) | rest | cued(source: Int)
 
 // What stands between two barlines. Only a rest can be more than one bar long. One that lies
-// between a cue and its entrance is labelled as a general pause.
-pub data Measure { key from: Int, to: Int, content: Content, is_labelled_pause: Bool = false }
+// between a cue and its entrance is labelled as a general pause, and that entrance says "Play".
+pub data Measure {
+  key from: Int,
+  to: Int,
+  content: Content,
+  is_labelled_pause: Bool = false,
+  says_play: Bool = false,
+}
 
 pub fn Measure.bar_count(self) -> Int { @to - @from }
 
-// The general pause before each entrance in `cued` is labelled.
+// Each entrance in `cued` says "Play", and the general pause before it is labelled.
 pub fn lay_out(score: Score, row: Int, cues: [Cue], cued: [Entrance]) -> List<Measure> {
   require 0 <= row < score.players.size
   proved require every cue in cues { cue.is_audible(score) }
@@ -42,6 +48,11 @@ pub fn lay_out(score: Score, row: Int, cues: [Cue], cued: [Entrance]) -> List<Me
     measure.is_labelled_pause == any entrance in cued { entrance.pause_covers(measure.from) }
   }
 
+  claim every measure in result {
+    measure.says_play == any entrance in cued { entrance.bar == measure.from }
+  }
+
+  cued_bars = Set.of(cued.map(entrance => entrance.bar))
   var measures = List<Measure>()
   for bar in 0..score.bars.size {
     content = content_at(score, row, cues, bar)
@@ -52,7 +63,8 @@ pub fn lay_out(score: Score, row: Int, cues: [Cue], cued: [Entrance]) -> List<Me
       measures[measures.size - 1].to = bar + 1
     } else {
       is_labelled_pause = cued.any(entrance => entrance.pause_covers(bar))
-      measures.push(Measure { from: bar, to: bar + 1, content, is_labelled_pause })
+      says_play = cued_bars.has(bar)
+      measures.push(Measure { from: bar, to: bar + 1, content, is_labelled_pause, says_play })
     }
   }
 

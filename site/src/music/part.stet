@@ -29,6 +29,7 @@ pub fn part_for(show: Show, row: Int) -> Part {
   claim result.is_decided_by(show)
   claim result.shows_just_its_cues()
   claim result.labels_just_its_pauses()
+  claim result.says_play_just_after_cues()
 
   var decisions = List<Decision>()
   for entrance in entrances(show.score, row) {
@@ -58,6 +59,7 @@ pub fn all_parts(show: Show) -> List<Part> {
       and part.is_decided_by(show)
       and part.shows_just_its_cues()
       and part.labels_just_its_pauses()
+      and part.says_play_just_after_cues()
   }
 
   List.filled_by(show.score.players.size, row => part_for(show, row))
@@ -146,6 +148,15 @@ spec fn Part.labels_just_its_pauses(self) -> Bool {
       measure.is_labelled_pause == any it in @decisions {
         it.outcome.cue() is some(cue) and cue.to <= bar < it.entrance.bar
       }
+    }
+  }
+}
+
+// A measure says "Play" just when it's an entrance that has a cue of its own.
+spec fn Part.says_play_just_after_cues(self) -> Bool {
+  every measure in @measures {
+    measure.says_play == any it in @decisions {
+      it.outcome.cue() is not none and it.entrance.bar == measure.from
     }
   }
 }

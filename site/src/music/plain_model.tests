@@ -19,7 +19,7 @@ fn copied_by_hand(show: Show) -> List<Part> {
 
 fn copy_part(show: Show, row: Int) -> Part {
   var contents = List<Content>(), decisions = List<Decision>(), rested = 0
-  var paused_bars = Set<Int>()
+  var paused_bars = Set<Int>(), cued_entrances = Set<Int>()
   for bar, level in show.score.players[row].levels {
     contents.push(if level is :rest { :rest } else { :played(level) })
     if level is not :rest and rested > 0 {
@@ -29,6 +29,7 @@ fn copy_part(show: Show, row: Int) -> Part {
       if outcome is :by_hand(cue) | :by_rule(_, cue) {
         for cued in cue.from..cue.to { contents[cued] = :cued(cue.source) }
         for between in cue.to..bar { paused_bars.add(between) }
+        cued_entrances.add(bar)
       }
 
       signage = write_signposts(edit contents, show, entrance, outcome)
@@ -38,7 +39,9 @@ fn copy_part(show: Show, row: Int) -> Part {
     rested = if level is :rest { rested + 1 } else { 0 }
   }
 
-  Part { row, decisions, measures: with_barlines(contents, show.score.bars, paused_bars) }
+  measures = with_barlines(contents, show.score.bars, paused_bars)
+    .map(it => Measure { ..it, says_play: cued_entrances.has(it.from) })
+  Part { row, decisions, measures }
 }
 
 fn silence_before(player: Player, bar: Int) -> Int {

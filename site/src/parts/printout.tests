@@ -13,6 +13,7 @@ test "paper gets the chosen parts and nothing else" with test_tabs {
   tab.click("Only Horn")
   tab.set_printing(true)
   expect read_all(tab, ".sheet h3") == ["Horn"]
+  expect read_all(tab, ".measure:has(.play) .numbers") == ["21", "47"]
 }
 
 test "paper has a general pause's label, and no warning of a missing source" with test_tabs {

@@ -24,6 +24,7 @@ header p { margin: 0; font-size: 1.05rem; font-style: italic }
 .count { margin-inline: auto; font-size: 1.15rem; font-weight: 700 }
 .count:has(+ .pause) { margin-inline-end: 0 }
 .pause { margin-inline-end: auto; font-size: 0.9rem; font-weight: 700 }
+.play { padding-inline: 5px; font-size: 0.9rem; font-weight: 700 }
 .source { padding-inline: 5px; color: var(--cue); font-size: 0.9rem; font-style: italic; font-weight: 700 }
 .dynamic { padding-inline-start: 5px; font-size: 1rem }
 .numbers { margin-inline: auto 3px; color: #756d62; font: 0.62rem var(--font-sans) }

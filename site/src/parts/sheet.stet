@@ -55,6 +55,7 @@ view MeasureOnStaff(score: Score, measure: Measure, is_new: Bool, ...button) {
     <span class="above">
       if measure.content == :rest { <span class="count">"{measure.bar_count()}"</span> }
       if measure.is_labelled_pause { <span class="pause">"G.P."</span> }
+      if measure.says_play { <span class="play">"Play"</span> }
       if is_new and measure.content is :cued(source) {
         <span class="source">{score.players[source].label()}</span>
       }
@@ -71,6 +72,7 @@ view MeasureOnStaff(score: Score, measure: Measure, is_new: Bool, ...button) {
 
 fn describe(measure: Measure, score: Score) -> Text {
   match measure.content {
+    :played(level) if measure.says_play => "play {level.name}, after the cue"
     :played(level) => "play {level.name}"
     :rest if measure.is_labelled_pause => "rest {measure.bar_count()}, general pause"
     :rest => "rest {measure.bar_count()}"

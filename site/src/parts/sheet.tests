@@ -1,5 +1,5 @@
 import test_tabs { BrowserTab, open_tab }
-import ../helpers { add_bars, read_all, select }
+import ../helpers { add_bars, open_show, read_all, select, signposted }
 
 with test_tabs
 
@@ -51,4 +51,24 @@ test "the violin counts, hears the clarinet, and waits out a pause of one bar" {
   expect read_all(tab, ".sheet .measure:not(:has(.slash)) .numbers")
     == ["9–12", "21–28", "29–33", "34", "35", "36", "41–44"]
   expect read_all(tab, ".sheet .source") == ["Clarinet"] and pauses(tab) == ["1 G.P. 36"]
+}
+
+fn plays(tab: BrowserTab) -> List<Text> { read_all(tab, ".sheet .measure:has(.play) .numbers") }
+
+test "an entrance that has a cue says “Play”, and the bar after a signpost doesn't" {
+  tab = open_show(signposted(8))
+  expect read_all(tab, ".sheet .play") == ["Play"] and plays(tab) == ["45"]
+  tab.click("Violin part")
+  expect read_all(tab, ".sheet .source") == ["Mara"] and plays(tab).is_empty()
+  select(tab, "Oboe", 45, 45)
+  tab.click("Give no cue here")
+  expect plays(tab).is_empty()
+}
+
+test "after a general pause, “Play” is at the entrance" {
+  tab = open_show(signposted(24))
+  add_bars(tab, 30, before: 45)
+  expect read_all(tab, ".sheet .measure:has(.cue-note) .numbers")
+    == ["29", "30", "41", "42", "43", "44"]
+  expect pauses(tab) == ["30 G.P. 45–74"] and plays(tab) == ["75"]
 }
