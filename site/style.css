@@ -9,6 +9,7 @@
   --font-music: "Iowan Old Style", "Palatino Linotype", Palatino, "Times New Roman", serif;
   --cue: light-dark(#14609c, #82c2f5);
   --trouble: light-dark(#b3261e, #ff9088);
+  --flag: light-dark(#9a4a00, #ffb366);
   --desk: light-dark(#efeae0, #1b1917);
 }
 

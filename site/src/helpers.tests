@@ -11,6 +11,13 @@ pub fn signposted(limit: CountLimit) -> Show {
   show
 }
 
+// The same with a limit of 20, and only the trumpet as a source. That leaves three counts flagged.
+pub fn with_three_flags() -> Show {
+  var show = signposted(20)
+  show.rules[0].requirements.push(:one_of([:player(7)]))
+  show
+}
+
 pub fn open_show(show: Show) -> BrowserTab {
   tab = open_tab("/")
   tab.store(:unsent, "show", json.encode(show))

@@ -1,5 +1,5 @@
 import test_tabs { BrowserTab, css, open_tab }
-import ../helpers { open_show, read_all, signposted }
+import ../helpers { open_show, read_all, signposted, with_three_flags }
 
 with test_tabs
 
@@ -44,6 +44,31 @@ test "a signpost is drawn as a cue" {
   tab = open_show(signposted(24))
   expect read_all(tab, ".lane:nth-child(6) .cue") == ["Mara", "Mara"]
   expect place_of(tab, ".lane:nth-child(6) .cue:not(.cue ~ .cue)") == (3, 29, 30)
+}
+
+test "a count that's over its limit is flagged along its bars, until its rule is off" {
+  tab = open_show(with_three_flags())
+  expect read_all(tab, ".flag") == ["24 to count", "26 to count", "28 to count"]
+  expect [6, 9, 10].map(lane => place_of(tab, ".lane:nth-child({lane}) .flag"))
+    == [(3, 5, 28), (6, 1, 26), (7, 1, 28)]
+  expect tab.attribute(css(".lane:nth-child(6) .flag"), "data-tip")
+    == "The count of 24 in bars 5–28 is over the limit of 20 bars, "
+      + "and no signpost by “Long rests” fits in it."
+  tab.click("Use Long rests")
+  expect read_all(tab, ".flag, .flagged").is_empty()
+}
+
+test "the number of flags leads to each in turn" {
+  tab = open_show(with_three_flags())
+  tab.click("All cues")
+  for place in [(6, 1, 1), (7, 1, 1), (3, 5, 5), (6, 1, 1)] {
+    tab.click("3 counts are too long")
+    expect place_of(tab, ".selected") == place
+  }
+
+  expect read_all(tab, ".sheet h3") == ["Trumpet"]
+  tab.click("Give no cue here")
+  expect read_all(tab, ".flagged") == ["2 counts are too long"]
 }
 
 test "a drag selects a block, even backward and past the edge, and ends when it's let go" {

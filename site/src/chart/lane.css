@@ -19,3 +19,4 @@
 
 .cue { z-index: 1; justify-content: safe center; border: 1px dashed; border-radius: 9px 0 0 9px; background: var(--card); color: var(--cue); font: italic 700 11px var(--font-music) }
 .missing { justify-content: center; border-radius: 9px 0 0 9px; background: var(--trouble); color: var(--card); font-size: 12px; font-weight: 800 }
+.flag { padding-inline-start: 3px; border-bottom: 2px solid; background: color-mix(in oklab, var(--flag) 12%, transparent); color: var(--flag); font-size: 11px; font-weight: 700 }

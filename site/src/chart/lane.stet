@@ -1,7 +1,10 @@
 // The rows of the chart. Everything in one is placed by its first bar and its number of bars.
+import icons { Icon }
 import ../music/level { runs }
 import ../music/part { Part }
 import ../music/score { Score }
+import ../music/show { Show }
+import ../words/signpost_reasons { flag_words }
 
 // The rehearsal marks, the tempos and the bar numbers.
 pub view Ruler(score: Score) {
@@ -26,8 +29,9 @@ pub view Ruler(score: Score) {
   </div>
 }
 
-// What one player plays, with their cues and any entrance that's missing one.
-pub view Lane(score: Score, part: Part) {
+// What one player plays, with their cues, any entrance that's missing one, and any flagged count.
+pub view Lane(show: Show, part: Part) {
+  score = show.score
   player = score.players[part.row]
 
   <div class="lane ruled family-{player.family.name}">
@@ -43,6 +47,16 @@ pub view Lane(score: Score, part: Part) {
     }
     for decision in part.decisions key decision.entrance.bar {
       bar = decision.entrance.bar
+      for flag in decision.signage.flags key flag.count.from {
+        <Span
+          class="flag"
+          from={flag.count.from}
+          to={flag.count.to}
+          data-tip={flag_words(flag, show)}
+        >
+          <Icon name={icons.flag}/>"{flag.count.bar_count().with_commas()} to count"
+        </Span>
+      }
       for cue in decision.cues() key cue.from {
         <Span class="cue" from={cue.from} to={cue.to}>{score.players[cue.source].label()}</Span>
       }

@@ -2,7 +2,7 @@ import ./part { all_parts, cue_count, cues_from_rule, part_for }
 import ./sample { sample }
 import ./show { Show }
 import ./sketch { sketch }
-import ../helpers { signposted }
+import ../helpers { signposted, with_three_flags }
 import ../words/bars { bar_numbers }
 
 const oboe = 3
@@ -43,8 +43,7 @@ test "a low limit gives several signposts, even to an entrance with no source" {
 }
 
 test "a rule that lost the cue still gives signposts, and what it can't break up is flagged" {
-  var show = signposted(20)
-  show.rules[0].requirements.push(:one_of([:player(7)]))
+  var show = with_three_flags()
   expect part_for(show, oboe).decisions[0].outcome
     == :by_rule(1, Cue { source: 0, from: 42, to: 44 })
   expect all_signposts(show) == ["Oboe: Trumpet 29–30"]
@@ -67,8 +66,7 @@ test "a closing rest has no signposts or flags" {
 }
 
 test "giving no cue drops the rule's signposts and flags" {
-  var show = signposted(20)
-  show.rules[0].requirements.push(:one_of([:player(7)]))
+  var show = with_three_flags()
   show.choose(oboe, 44, :no_cue)
   expect all_signposts(show).is_empty() and all_flags(show) == ["Trumpet: 1–26", "Trombone: 1–28"]
 }

@@ -1,5 +1,5 @@
 import test_tabs { open_tab }
-import ../helpers { add_bars, read_all }
+import ../helpers { add_bars, open_show, read_all, with_three_flags }
 
 test "paper gets the chosen parts and nothing else" with test_tabs {
   tab = open_tab("/")
@@ -24,4 +24,12 @@ test "paper has a general pause's label, and no warning of a missing source" wit
   expect read_all(tab, ".measure:has(.pause)") == ["6 G.P. 45–50", "6 G.P. 45–50"]
   expect read_all(tab, ".tally strong") == List.filled(12, "62 bars")
   expect not tab.screen().contains("source") and read_all(tab, ".missing").is_empty()
+}
+
+test "paper has the signposts, and no flags" with test_tabs {
+  tab = open_show(with_three_flags())
+  expect read_all(tab, ".flag, .flagged").size == 4
+  tab.set_printing(true)
+  expect read_all(tab, ".sheet:nth-child(4) .source") == ["Trumpet", "Mara"]
+  expect read_all(tab, ".flag, .flagged").is_empty() and not tab.screen().contains("limit")
 }

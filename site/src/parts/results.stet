@@ -16,16 +16,18 @@ table Result | label: Str {
 var shown = Result.part
 
 live missing = without_source(desk.parts)
+live flags = desk.parts.flat_map(part => part.flags())
 
 fn open_part(row: Int, bar: Int) {
   selection.visit(row, bar)
   @shown = :part
 }
 
-fn open_next_missing() {
+// Goes to the first of these rows and bars that's after the cursor, or else starts again.
+fn open_next(places: [(Int, Int)]) {
   here = (Int(selection.cursor.line), Int(selection.cursor.column))
-  next = @missing.get(@missing.find_where(it => (it.row, it.bar) > here) else 0) else return
-  open_part(next.row, next.bar)
+  (row, bar) = places.get(places.find_where(place => place > here) else 0) else return
+  open_part(row, bar)
 }
 
 pub view Results() {
@@ -40,6 +42,16 @@ pub view Results() {
       view label(result) { {result.label} }
     </Tabs>
     <span class="summary">"{cue_count(desk.parts).with_noun("cue", "cues")} in all"</span>
+    if not @flags.is_empty() {
+      <button
+        class="ghost small flagged"
+        data-tip="Go to the next one"
+        on.click={open_next(@flags.map(it => (it.row, it.count.from)))}
+      >
+        <Icon name={icons.flag}/>
+        "{@flags.size.with_noun("count is", "counts are")} too long"
+      </button>
+    }
     <UnusedList
       on.open={
         open_part(value.row, value.bar)
@@ -50,7 +62,7 @@ pub view Results() {
       <button
         class="ghost small trouble"
         data-tip="Go to the next one"
-        on.click={open_next_missing()}
+        on.click={open_next(@missing.map(it => (it.row, it.bar)))}
       >
         <Icon name={icons.circle_alert}/>
         "{@missing.size.with_noun("entrance has", "entrances have")} no source"
