@@ -58,9 +58,12 @@ view Question(next: Next) {
 
 fn start(next: Next) {
   if desk.catch_up() { return }
-  can_be_had_again = desk.show == sample or desk.show == blank or @filed == json.encode(desk.show)
+  can_be_had_again = desk.show == sample or desk.show == blank or is_filed()
   if can_be_had_again { go_on(next) } else { @asking = next }
 }
+
+// The file is read again, since an older page may have written the same show in fewer words.
+fn is_filed() -> Bool { @filed is some(text) and read_show(text) == desk.show }
 
 fn go_on(next: Next, saves_first: Bool = false) {
   @asking = none

@@ -127,6 +127,16 @@ test "the file that was last saved or opened isn't asked about, until it's chang
   expect (kept(tab) == finale) == not is_changed
 }
 
+test "a file that this tab saved before there were signposts isn't asked about" {
+  tab = open_show(act_two)
+  older = json.encode(act_two).replace(`,"signposts":[]`, "")
+  expect not older.contains("signposts")
+  tab.store(:tab, "filed", older)
+  tab.reload()
+  start_blank(tab)
+  expect question(tab).is_empty() and kept(tab) == blank
+}
+
 test "a file counts as saved even if the browser can keep nothing" {
   tab = open_show(act_two)
   tab.set_storage_full(true)

@@ -3,12 +3,21 @@
 import json
 import ./decision { Choice }
 import ./level { Level }
-import ./random_shows { random_show }
+import ./random_shows { long_show, random_show }
 import ./show { Show, read_show }
+import ./signposts { SignpostChoice }
 
 // A choice is the name of a source and a length, or "none", or blank if it's left to the rules.
 data Square { level: Level = :rest, source: Text = "", length: Int = 0 }
-data Column { mark: Text = "", tempo: Text = "", squares: List<Square> }
+
+// Each row has a square, and may have a signpost, which is the name of a source and a length.
+data Column {
+  mark: Text = "",
+  tempo: Text = "",
+  squares: List<Square>,
+  signposts: List<(Text, Int)?>,
+}
+
 data Chart { names: List<Text>, columns: List<Column> }
 
 type Few = Int where 1 <= it <= 4
@@ -20,6 +29,8 @@ type Action =
   | decline
   | cue_from_other(length: Few)
   | leave_to_rules
+  | signpost_from_other(length: Few)
+  | remove_signpost
   | add_bars(Few)
   | cut_bars(Few)
   | add_player
@@ -34,7 +45,8 @@ fn chart_of(show: Show) -> Chart {
   var columns = List<Column>()
   for at, bar in show.score.bars {
     squares = players.map(player => Square { level: player.levels[at] })
-    columns.push(Column { mark: bar.mark, tempo: bar.tempo, squares })
+    signposts = List<(Text, Int)?>.filled(players.size, none)
+    columns.push(Column { mark: bar.mark, tempo: bar.tempo, squares, signposts })
   }
 
   ids = players.map(player => player.id)
@@ -44,6 +56,12 @@ fn chart_of(show: Show) -> Chart {
       :no_cue => ("none", 0)
       :source(id, length) => (players[ids.find(id) else panic("its source has gone")].name, length)
     }
+  }
+
+  for pin in show.signposts {
+    source = players[ids.find(pin.choice.source) else panic("its source has gone")]
+    columns[pin.bar].signposts[ids.find(pin.player) else panic("its player has gone")] =
+      (source.name, pin.choice.length)
   }
 
   Chart { names: players.map(player => player.name), columns }
@@ -57,6 +75,9 @@ fn edit_show(edit show: Show, action: Action, row: Int, other: Int, bar: Int, wo
     :decline => show.choose(row, bar, :no_cue)
     :cue_from_other(length) => show.choose(row, bar, :source(show.score.players[other].id, length))
     :leave_to_rules => show.choose(row, bar, none)
+    :signpost_from_other(length) =>
+      show.set_signpost(row, bar, SignpostChoice { source: show.score.players[other].id, length })
+    :remove_signpost => show.set_signpost(row, bar, none)
     :add_bars(count) => show.insert_bars(bar, count)
     :cut_bars(count) => show.remove_bars(bar, min(bar + count, show.score.bars.size))
     :add_player => show.score.add_player(word, :brass)
@@ -78,8 +99,11 @@ fn edit_chart(edit chart: Chart, action: Action, row: Int, other: Int, bar: Int,
       length,
     }
     :leave_to_rules => chart.columns[bar].squares[row] = Square { level }
+    :signpost_from_other(length) => chart.columns[bar].signposts[row] = (chart.names[other], length)
+    :remove_signpost => chart.columns[bar].signposts[row] = none
     :add_bars(count) => for _ in 0..count {
-      chart.columns.insert(bar, Column { squares: chart.names.map(_ => Square {}) })
+      signposts = List<(Text, Int)?>.filled(chart.names.size, none)
+      chart.columns.insert(bar, Column { squares: chart.names.map(_ => Square {}), signposts })
       if bar == 0 {
         (chart.columns[0].tempo, chart.columns[1].tempo) = (chart.columns[1].tempo, "")
       }
@@ -90,10 +114,12 @@ fn edit_chart(edit chart: Chart, action: Action, row: Int, other: Int, bar: Int,
     :add_player => if chart.names.size < 60 {
       chart.names.push(word)
       for edit column in chart.columns { column.squares.push(Square {}) }
+      for edit column in chart.columns { column.signposts.push(none) }
     }
     :move_to_other => {
       shift(edit chart.names, row, other)
       for edit column in chart.columns { shift(edit column.squares, row, other) }
+      for edit column in chart.columns { shift(edit column.signposts, row, other) }
     }
     :delete_player => if chart.names.size > 1 { chart.delete(row) }
   }
@@ -118,11 +144,16 @@ fn Chart.delete(edit self, row: Int) {
     for edit square in column.squares {
       if square.source == name { square = Square { level: square.level } }
     }
+
+    _ = column.signposts.remove(row)
+    for edit signpost in column.signposts {
+      if signpost is some((source, _)) and source == name { signpost = none }
+    }
   }
 }
 
 test "edits keep everything with its own bar and player" (seed: u64, edits: List<Edit>) {
-  var show = random_show(seed)
+  var show = if each(false, true) { long_show(seed) } else { random_show(seed) }
   var chart = chart_of(show)
   for step, it in edits {
     (row, other) = (it.row % chart.names.size, it.other % chart.names.size)

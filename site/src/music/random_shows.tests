@@ -5,6 +5,7 @@ import ./level { Level, dynamics }
 import ./rule { Condition, Group, Preference, Requirement, Rule, Signposting }
 import ./score { Family, Score }
 import ./show { Pin, Show }
+import ./signposts { SignpostChoice }
 
 // With only a few, players often share a section.
 const families: List<Family> = [:voices, :brass, :strings, :percussion]
@@ -33,7 +34,20 @@ pub fn long_show(seed: u64) -> Show {
     rule.signposts = Signposting { length, limit: dice.between(8, 14) }
   }
 
+  for row in 0..show.score.players.size {
+    if dice.one_in(2) { dice.place_signposts(edit show, row) }
+  }
+
   show
+}
+
+// Many of these have no room, or name a source who is silent. The latest is placed first.
+fn Dice.place_signposts(edit self, edit show: Show, row: Int) {
+  for bar in reverse 0..show.score.bars.size {
+    if not @one_in(5) { continue }
+    length = @between(1, if @one_in(4) { 8 } else { 2 })
+    show.set_signpost(row, bar, SignpostChoice { source: @pick(show.score.players).id, length })
+  }
 }
 
 // Adds bars in which about half of the players are silent.

@@ -50,3 +50,23 @@ test "a new player inherits nothing from a file that names someone who isn't in 
     },
   ]
 }
+
+test "a show that was saved before there were signposts opens with none" {
+  show = read_show(
+    `{"title":"","score":{"bars":[{}],"players":[{"id":1,"name":"","family":"brass",`
+      + `"levels":["p"]}]},"rules":[{"id":1,"name":""}],"pins":[]}`
+  ) else panic("it can be read")
+  expect show.signposts.is_empty() and show.rules[0].signposts is none
+}
+
+test "a signpost is dropped from a file that hasn't its bar, player or source, or has it twice" {
+  good = SignpostPin { player: 1, bar: 1, choice: SignpostChoice { source: 2, length: 8 } }
+  stray = each(
+    SignpostPin { ..good, bar: Int.max_value() },
+    SignpostPin { ..good, bar: -1 },
+    SignpostPin { ..good, player: 4 },
+    SignpostPin { ..good, bar: 0, choice: SignpostChoice { source: 4, length: 1 } },
+    SignpostPin { ..good, choice: SignpostChoice { source: 3, length: 1 } },
+  )
+  expect reopened(Show { ..trio, signposts: [good, stray] }).signposts == [good]
+}

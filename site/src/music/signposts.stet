@@ -1,9 +1,10 @@
 // Breaks up the count before one entrance with signposts, and flags what's still too long.
+import json { Json }
 import ./audition { audition_signpost, can_signpost }
 import ./cue { Cue }
 import ./decision { Outcome }
 import ./entrance { Entrance }
-import ./rule { Rule, Signposting }
+import ./rule { Rule, SignpostLength, Signposting }
 import ./score { Score }
 
 // A signpost needs this many counted bars on each side.
@@ -18,6 +19,10 @@ pub fn Count.covers(self, bar: Int) -> Bool { @from <= bar < @to }
 pub fn Count.has_room(self, from: Int, length: Int) -> Bool {
   @from + margin <= from and from + length + margin <= @to
 }
+
+// A signpost that a copyist has asked for by hand, from the player whose id is `source`.
+pub data SignpostChoice { source: Int, length: SignpostLength }
+pub SignpostChoice is Json
 
 // `count` is the one that the signpost was put into. A `rule` is a position in the list of rules.
 pub data Signpost { cue: Cue, count: Count, rule: Int }
