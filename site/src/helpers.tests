@@ -3,6 +3,7 @@ import test_tabs { BrowserTab, css, open_tab }
 import ./music/rule { CountLimit, Signposting }
 import ./music/sample { sample }
 import ./music/show { Show }
+import ./music/signposts { SignpostChoice }
 
 // The sample, in which "Long rests" adds signposts of 2 bars.
 pub fn signposted(limit: CountLimit) -> Show {
@@ -15,6 +16,13 @@ pub fn signposted(limit: CountLimit) -> Show {
 pub fn with_three_flags() -> Show {
   var show = signposted(20)
   show.rules[0].requirements.push(:one_of([:player(7)]))
+  show
+}
+
+// With a limit of 24, the oboe has a signpost by hand from the horn in bars 21 to 23.
+pub fn with_horn_signpost() -> Show {
+  var show = signposted(24)
+  show.set_signpost(3, 20, SignpostChoice { source: 6, length: 3 })
   show
 }
 

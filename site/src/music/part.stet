@@ -7,7 +7,7 @@ import ./layout {
 }
 import ./score { Score }
 import ./show { Show }
-import ./signposts { Flag, Signage, Signpost, signage_for }
+import ./signposts { Flag, Signage, Signpost, signage_for, whole_count }
 
 pub data Decision { entrance: Entrance, outcome: Outcome, signage: Signage }
 
@@ -31,6 +31,7 @@ pub fn part_for(show: Show, row: Int) -> Part {
   claim result.labels_just_its_pauses()
   claim result.says_play_just_after_cues()
 
+  chosen = show.signposts_of(row)
   var decisions = List<Decision>()
   for entrance in entrances(show.score, row) {
     // The proof is much slower without this.
@@ -39,7 +40,7 @@ pub fn part_for(show: Show, row: Int) -> Part {
     }
 
     outcome = decide(show.score, show.rules, entrance, show.choice_at(row, entrance.bar))
-    signage = signage_for(show.score, show.rules, entrance, outcome)
+    signage = signage_for(show.score, show.rules, entrance, outcome, chosen)
     decisions.push(Decision { entrance, outcome, signage })
   }
 
@@ -182,9 +183,24 @@ pub fn Part.tally(self) -> Tally {
 pub fn Part.signposts(self) -> List<Signpost> { @decisions.flat_map(it => it.signage.signposts) }
 pub fn Part.flags(self) -> List<Flag> { @decisions.flat_map(it => it.signage.flags) }
 
+// Whether there's room at this bar for a signpost by hand.
+pub fn Part.has_room(self, bar: Int, length: Int) -> Bool {
+  @decisions.any(
+    it => it.signage.has_room_by_hand(whole_count(it.entrance, it.outcome), bar, length)
+  )
+}
+
+pub fn Part.uses_signpost_by_hand(self, bar: Int) -> Bool {
+  @decisions.any(
+    it => it.signage.signposts.any(own => own.placer is :by_hand and own.cue.from == bar)
+  )
+}
+
 pub fn cues_from_rule(parts: [Part], rule: Int) -> Int {
   parts.sum(part => part.decisions.count(it => it.outcome is :by_rule(giver, _) and giver == rule))
-    + parts.sum(part => part.signposts().count(it => it.rule == rule))
+    + parts.sum(
+      part => part.signposts().count(it => it.placer is :by_rule(giver, _) and giver == rule)
+    )
 }
 
 pub fn cue_count(parts: [Part]) -> Int {

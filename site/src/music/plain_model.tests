@@ -8,10 +8,10 @@ import ./part { Decision, Part, all_parts }
 import ./random_shows { long_show, random_show }
 import ./rule { Condition, Group, Preference, Requirement, Rule, Signposting }
 import ./score { Bar, Player, Score }
-import ./show { Show }
+import ./show { Show, SignpostPin }
 import ./signposts { Count, Flag, Signage, Signpost }
 import ./sketch { sketch }
-import ./unused { Unused, unused_choices }
+import ./unused { Reason, Unused, unused_choices }
 
 fn copied_by_hand(show: Show) -> List<Part> {
   List.filled_by(show.score.players.size, row => copy_part(show, row))
@@ -98,6 +98,14 @@ fn write_signposts(
   outcome: Outcome,
 ) -> Signage {
   var signage = Signage {}
+  for pin in own_signposts(show, entrance.row) {
+    cue = cue_for(pin, show.score)
+    if fits(cue, counts_in(contents, entrance, outcome)) and sounds_throughout(cue, show.score) {
+      for bar in cue.from..cue.to { contents[bar] = :cued(cue.source) }
+      signage.signposts.push(Signpost { cue, placer: :by_hand })
+    }
+  }
+
   if outcome is :declined { return signage }
   at = show.rules.find_where(
     it => is_called_on(it, show.score, entrance) and it.signposts is not none
@@ -110,10 +118,28 @@ fn write_signposts(
       for bar in it.cue.from..it.cue.to { contents[bar] = :cued(it.cue.source) }
       signage.signposts.push(it)
     } else {
+      signage.signposts.sort_by(it => it.cue.from)
       signage.flags = too_long.map(count => Flag { row: entrance.row, count, rule: at })
       return signage
     }
   }
+}
+
+fn own_signposts(show: Show, row: Int) -> List<SignpostPin> {
+  show.signposts.filter(it => it.player == show.score.players[row].id).sorted_by(it => it.bar)
+}
+
+fn cue_for(pin: SignpostPin, score: Score) -> Cue {
+  source = score.players.find_where(it => it.id == pin.choice.source) else panic("it's there")
+  Cue { source, from: pin.bar, to: pin.bar + pin.choice.length }
+}
+
+fn fits(cue: Cue, counts: [Count]) -> Bool {
+  counts.any(count => cue.from - count.from >= 4 and count.to - cue.to >= 4)
+}
+
+fn sounds_throughout(cue: Cue, score: Score) -> Bool {
+  not score.players[cue.source].levels[cue.from..cue.to].has(:rest)
 }
 
 fn counts_in(contents: [Content], entrance: Entrance, outcome: Outcome) -> List<Count> {
@@ -149,7 +175,7 @@ fn signpost_in(count: Count, show: Show, at: Int, plan: Signposting, row: Int) -
     else in_time.max()
     else try bars.min()
   cue = try favorite(possible.filter(it => it.from == chosen), rule, score, row)
-  Signpost { cue, count, rule: at }
+  Signpost { cue, placer: :by_rule(at, count) }
 }
 
 fn winner(rule: Rule, score: Score, entrance: Entrance) -> Cue? {
@@ -273,11 +299,32 @@ fn left_over(show: Show) -> List<Unused> {
     }
   }
 
+  for part in parts {
+    for pin in own_signposts(show, part.row) {
+      cue = cue_for(pin, show.score)
+      if part.signposts().has(Signpost { cue, placer: :by_hand }) { continue }
+      reason: Reason = if had_room(show, part.row, cue) { :silent_source } else { :no_room }
+      found.push(Unused { row: part.row, bar: pin.bar, reason, is_signpost: true })
+    }
+  }
+
   found.sorted_by(it => (it.row, it.bar))
 }
 
+// Copies the part as it stood when this signpost's turn came.
+fn had_room(show: Show, row: Int, cue: Cue) -> Bool {
+  earlier = show.signposts.filter(it => it.bar < cue.from)
+  part = copy_part(Show { ..without_signposts(show), signposts: earlier }, row)
+  contents = part.measures.flat_map(it => List.filled(it.to - it.from, it.content))
+  fits(cue, part.decisions.flat_map(it => counts_in(contents, it.entrance, it.outcome)))
+}
+
+fn without_signposts(show: Show) -> Show {
+  Show { ..show, rules: show.rules.map(rule => Rule { ..rule, signposts: none }), signposts: [] }
+}
+
 test "the unused choices are those that a copyist would have left over" (seed: u64) {
-  show = random_show(seed)
+  show = if each(false, true) { long_show(seed) } else { random_show(seed) }
   expect unused_choices(show, all_parts(show)) == left_over(show)
 }
 
@@ -308,14 +355,17 @@ test "the made-up shows reach every outcome, and the last of their rules" {
 
 test "the long shows reach every way of placing a signpost, and flags beside them" {
   var at_landmark = 0, latest = 0, earliest = 0, rests = List<Signage>()
+  var waiting = List<Reason>()
   for seed in 0..300 {
     show = long_show(u64(seed))
     parts = copied_by_hand(show)
     expect all_parts(show) == parts
+    waiting += left_over(show).filter(it => it.is_signpost).map(it => it.reason)
     rests += parts.flat_map(part => part.decisions.map(it => it.signage))
     for it in parts.flat_map(part => part.signposts()) {
-      plan = show.rules[it.rule].signposts else panic("it gave one")
-      if it.cue.from - it.count.from > plan.limit {
+      :by_rule(at, count) = it.placer else continue
+      plan = show.rules[at].signposts else panic("it gave one")
+      if it.cue.from - count.from > plan.limit {
         earliest += 1
       } else if is_plain(show.score.bars[it.cue.from]) {
         latest += 1
@@ -328,11 +378,16 @@ test "the long shows reach every way of placing a signpost, and flags beside the
   expect at_landmark > 50 and latest > 50 and earliest > 10
   expect rests.count(it => it.signposts.size > 1) > 50
   expect rests.count(it => not it.flags.is_empty() and not it.signposts.is_empty()) > 20
+  expect rests.count(
+    rest => 0 < rest.signposts.count(it => it.placer is :by_hand) < rest.signposts.size
+  ) > 10
+  expect waiting.count(it => it is :no_room) > 100
+    and waiting.count(it => it is :silent_source) > 100
 }
 
 test "signposts never change what's decided at an entrance" (seed: u64) {
   show = long_show(seed)
-  bare = Show { ..show, rules: show.rules.map(rule => Rule { ..rule, signposts: none }) }
+  bare = without_signposts(show)
   expect all_parts(show).map(part => part.decisions.map(it => it.outcome))
     == all_parts(bare).map(part => part.decisions.map(it => it.outcome))
 }

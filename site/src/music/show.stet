@@ -102,6 +102,21 @@ pub fn Show.signpost_at(self, row: Int, bar: Int) -> SignpostChoice? {
   @signposts.first_where(pin => pin.player == id and pin.bar == bar)?.choice
 }
 
+// All of one player's signposts by hand, under their first bars.
+pub fn Show.signposts_of(self, row: Int) -> Map<Int, SignpostChoice> {
+  require 0 <= row < @score.players.size
+
+  claim every bar: Int { result.get(bar) == @signpost_at(row, bar) }
+
+  id = @score.players[row].id
+  var found = Map<Int, SignpostChoice>()
+  for pin in @signposts {
+    if pin.player == id and not found.has(pin.bar) { found[pin.bar] = pin.choice }
+  }
+
+  found
+}
+
 // Places or changes the signpost by hand that starts at this bar, or with none removes it.
 pub fn Show.set_signpost(edit self, row: Int, bar: Int, choice: SignpostChoice?) {
   require 0 <= row < @score.players.size

@@ -1,6 +1,6 @@
 // Breaks up the count before one entrance with signposts, and flags what's still too long.
 import json { Json }
-import ./audition { audition_signpost, can_signpost }
+import ./audition { audition_signpost, can_signpost, first_fault }
 import ./cue { Cue }
 import ./decision { Outcome }
 import ./entrance { Entrance }
@@ -24,8 +24,10 @@ pub fn Count.has_room(self, from: Int, length: Int) -> Bool {
 pub data SignpostChoice { source: Int, length: SignpostLength }
 pub SignpostChoice is Json
 
-// `count` is the one that the signpost was put into. A `rule` is a position in the list of rules.
-pub data Signpost { cue: Cue, count: Count, rule: Int }
+// A `rule` is a position in the list of rules, and `count` is the one that it had to break up.
+pub type Placer = by_hand | by_rule(rule: Int, count: Count)
+
+pub data Signpost { cue: Cue, placer: Placer }
 
 // The player in `row` has a count that's over the rule's limit.
 pub data Flag { row: Int, count: Count, rule: Int }
@@ -38,19 +40,65 @@ pub fn whole_count(entrance: Entrance, outcome: Outcome) -> Count {
   Count { from: entrance.rest_from, to: outcome.cue()?.from else entrance.bar }
 }
 
-pub fn signage_for(score: Score, rules: [Rule], entrance: Entrance, outcome: Outcome) -> Signage {
+// Those that are `chosen` by hand go in first, and the rule takes the counts that they leave.
+pub fn signage_for(
+  score: Score,
+  rules: [Rule],
+  entrance: Entrance,
+  outcome: Outcome,
+  chosen: Map<Int, SignpostChoice>,
+) -> Signage {
   whole = whole_count(entrance, outcome)
-  (at, plan) = plan_for(score, rules, entrance, outcome) else return Signage {}
-  var signposts = List<Signpost>(), count = whole
-  while next_by_rule(score, rules[at], plan, entrance, count) is some(cue) {
-    signposts.push(Signpost { cue, count, rule: at })
-    count.from = cue.to
+  own = usable_by_hand(score, whole, chosen)
+  (at, plan) = plan_for(score, rules, entrance, outcome) else return Signage { signposts: own }
+  var signposts = List<Signpost>(), from = whole.from, own_passed = 0
+  loop {
+    count = Count { from, to: own.get(own_passed)?.cue.from else whole.to }
+    if next_by_rule(score, rules[at], plan, entrance, count) is some(cue) {
+      signposts.push(Signpost { cue, placer: :by_rule(at, count) })
+      from = cue.to
+    } else {
+      next = own.get(own_passed) else break
+      signposts.push(next)
+      from = next.cue.to
+      own_passed += 1
+    }
   }
 
   flags = counts_left(whole, signposts)
     .filter(it => it.bar_count() > plan.limit)
     .map(it => Flag { row: entrance.row, count: it, rule: at })
   Signage { signposts, flags }
+}
+
+// The earliest goes in first, and may leave no room for the next.
+fn usable_by_hand(score: Score, whole: Count, chosen: Map<Int, SignpostChoice>) -> List<Signpost> {
+  if chosen.size == 0 { return [] }
+  var signposts = List<Signpost>(), left = whole
+  for bar in whole.from..whole.to {
+    choice = chosen.get(bar) else continue
+    cue = choice.cue_at(bar, score) else continue
+    if left.has_room(bar, choice.length) {
+      signposts.push(Signpost { cue, placer: :by_hand })
+      left.from = cue.to
+    }
+  }
+
+  signposts
+}
+
+// Returns none unless the source sounds throughout.
+fn SignpostChoice.cue_at(self, bar: Int, score: Score) -> Cue? {
+  cue = Cue { source: try score.row_of(@source), from: bar, to: bar + @length }
+  if first_fault(score, [], cue) is none { cue } else { none }
+}
+
+// Only an earlier signpost by hand can be in the way, since all the others go in afterward.
+pub fn Signage.has_room_by_hand(self, whole: Count, bar: Int, length: Int) -> Bool {
+  whole.has_room(bar, length)
+    and @signposts.all(
+      it => it.placer is :by_rule(_, _) or it.cue.from >= bar or it.cue.to + margin <= bar
+    )
 }
 
 // Finds the first rule that applies and has signposts. "Give no cue here" turns them all away.

@@ -1,8 +1,9 @@
-import ./part { all_parts, cue_count, cues_from_rule, part_for }
+import ./part { Tally, all_parts, cue_count, cues_from_rule, part_for }
 import ./sample { sample }
 import ./show { Show }
 import ./sketch { sketch }
-import ../helpers { signposted, with_three_flags }
+import ./unused { Unused, unused_choices }
+import ../helpers { signposted, with_horn_signpost, with_three_flags }
 import ../words/bars { bar_numbers }
 
 const oboe = 3
@@ -82,4 +83,46 @@ test "a signpost is never shortened, and needs four counted bars on each side" {
   rule = Rule { id: 1, name: "", length: 1, signposts: Signposting { limit: 8 } }
   part = part_for(Show { title: "", score, rules: [rule] }, 0)
   expect (part.signposts().size, part.flags().size) == (signposts, flags)
+}
+
+fn unused_in(show: Show) -> List<Unused> { unused_choices(show, all_parts(show)) }
+
+test "a signpost by hand goes in before the rule's, and needs no rule" {
+  var show = with_horn_signpost()
+  expect signposts_of(show, oboe) == ["Horn 21–23"] and unused_in(show).is_empty()
+  expect part_for(show, oboe).tally() == Tally { played: 16, rested: 33, cued: 7 }
+  expect (cue_count(all_parts(show)), cues_from_rule(all_parts(show), 0)) == (18, 7)
+  show.rules[0].signposts = Signposting { limit: 8 }
+  expect signposts_of(show, oboe) == ["Mara 9–10", "Mara 15–16", "Horn 21–23", "Mara 29–30"]
+  show.rules = []
+  expect signposts_of(show, oboe) == ["Horn 21–23"]
+}
+
+test "a signpost by hand moves or is cut with its first bar, and goes with its source" {
+  var show = with_horn_signpost()
+  (change, left) = each(
+    ("add before", "Horn 23–25"),
+    ("cut its first", "Mara 27–28"),
+    ("cut its last", "Horn 21–23"),
+    ("delete", "Mara 29–30"),
+  )
+  match change {
+    "add before" => show.insert_bars(9, 2)
+    "cut its first" => show.remove_bars(19, 21)
+    "cut its last" => show.remove_bars(22, 23)
+    else => show.remove_player(5)
+  }
+
+  expect signposts_of(show, oboe) == [left] and unused_in(show).is_empty()
+}
+
+test "of two signposts by hand that are too close, the earlier is used if it can be" {
+  var show = with_horn_signpost()
+  show.set_signpost(oboe, 26, SignpostChoice { source: 10, length: 1 })
+  expect signposts_of(show, oboe) == ["Horn 21–23"]
+  expect unused_in(show) == [Unused { row: oboe, bar: 26, reason: :no_room, is_signpost: true }]
+  show.score.set_level(5, 22, :rest)
+  expect signposts_of(show, oboe) == ["Piano 27"]
+  expect unused_in(show)
+    == [Unused { row: oboe, bar: 20, reason: :silent_source, is_signpost: true }]
 }

@@ -1,12 +1,13 @@
-// Finds the choices by hand that decide nothing, so that the rules don't take over unseen.
+// Finds the choices by hand that decide nothing, and the signposts by hand that are in no part,
+// so that the rules don't take over unseen.
 import ./entrance { Entrance, comes_in_at }
 import ./part { Part, all_parts }
 import ./score { Score }
 import ./show { Show }
 
-pub type Reason = no_entrance | silent_source
+pub type Reason = no_entrance | no_room | silent_source
 
-pub data Unused { row: Int, bar: Int, reason: Reason }
+pub data Unused { row: Int, bar: Int, reason: Reason, is_signpost: Bool = false }
 
 // They're in score order, and then by bar.
 pub fn unused_choices(show: Show, parts: [Part]) -> List<Unused> {
@@ -17,8 +18,13 @@ pub fn unused_choices(show: Show, parts: [Part]) -> List<Unused> {
   claim every it in result {
     0 <= it.row < parts.size
       and 0 <= it.bar < show.score.bars.size
-      and show.choice_at(it.row, it.bar) is not none
-      and why_unused(parts[it.row], it.bar) == it.reason
+      and if it.is_signpost {
+        show.signpost_at(it.row, it.bar) is some(choice)
+          and why_signpost_waits(parts[it.row], it.bar, choice.length) == it.reason
+      } else {
+        show.choice_at(it.row, it.bar) is not none
+          and why_unused(parts[it.row], it.bar) == it.reason
+      }
   }
 
   claim every row, part in parts {
@@ -29,13 +35,28 @@ pub fn unused_choices(show: Show, parts: [Part]) -> List<Unused> {
     }
   }
 
+  claim every row, part in parts {
+    every bar in 0..show.score.bars.size {
+      if show.signpost_at(row, bar) is some(choice)
+          and why_signpost_waits(part, bar, choice.length) is some(reason) {
+        result.has(Unused { row, bar, reason, is_signpost: true })
+      }
+    }
+  }
+
   var found = List<Unused>()
   for row, player in show.score.players {
     chosen = Set.of(show.pins.filter(pin => pin.player == player.id).map(pin => pin.bar))
-    if chosen.size == 0 { continue }
+    signposts = show.signposts_of(row)
+    if chosen.size == 0 and signposts.size == 0 { continue }
     for bar in 0..show.score.bars.size {
       if chosen.has(bar) and why_unused(parts[row], bar) is some(reason) {
         found.push(Unused { row, bar, reason })
+      }
+
+      if signposts.get(bar) is some(choice)
+          and why_signpost_waits(parts[row], bar, choice.length) is some(reason) {
+        found.push(Unused { row, bar, reason, is_signpost: true })
       }
     }
   }
@@ -49,8 +70,15 @@ fn why_unused(part: Part, bar: Int) -> Reason? {
   if decision.outcome is :by_hand(_) | :declined { none } else { :silent_source }
 }
 
+// Returns none if the signpost by hand that starts at this bar is in the part.
+pub fn why_signpost_waits(part: Part, bar: Int, length: Int) -> Reason? {
+  if part.uses_signpost_by_hand(bar) { return none }
+  if part.has_room(bar, length) { :silent_source } else { :no_room }
+}
+
 spec fn Unused.comes_before(self, other: Unused) -> Bool {
-  @row < other.row or (@row == other.row and @bar < other.bar)
+  if @row != other.row { return @row < other.row }
+  @bar < other.bar or (@bar == other.bar and other.is_signpost and not @is_signpost)
 }
 
 // Every choice by hand either decides its entrance or is listed as unused, and never both. Nothing
@@ -64,7 +92,7 @@ pub proof fn no_choice_goes_unseen(show: Show, row: Int, bar: Int) {
     it.entrance.bar == bar and it.outcome is :by_hand(_) | :declined
   }
 
-  spec is_listed = any it in listed { it.row == row and it.bar == bar }
+  spec is_listed = any it in listed { it.row == row and it.bar == bar and not it.is_signpost }
   claim if show.choice_at(row, bar) is none { not is_listed } else { decides != is_listed }
   claim if listed.has(Unused { row, bar, reason: :no_entrance }) {
     bar == 0 or not comes_in_at(show.score, row, bar)

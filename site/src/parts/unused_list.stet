@@ -6,6 +6,7 @@ import ../music/unused { Reason, Unused, unused_choices }
 
 table reason_words(reason: Reason) -> Str {
   :no_entrance   => "There's no entrance there"
+  :no_room       => "There's no room"
   :silent_source => "The source is silent"
 }
 
@@ -19,7 +20,7 @@ pub view UnusedList(on.open: Unused) {
       <Icon name={icons.pin_off}/> "{@unused.size.with_noun("choice is", "choices are")} unused"
     }
     <ul id="unused-choices">
-      for choice in @unused key "{choice.row} {choice.bar}" {
+      for choice in @unused key "{choice.row} {choice.bar} {choice.is_signpost}" {
         <Line
           choice={choice}
           on.open={
@@ -47,12 +48,13 @@ view Line(choice: Unused, on.open) {
 }
 
 fn place_of(choice: Unused) -> Text {
-  "{desk.score.players[choice.row].label()}, bar {choice.bar + 1}"
+  kind = if choice.is_signpost { " (signpost)" } else { "" }
+  "{desk.score.players[choice.row].label()}, bar {choice.bar + 1}{kind}"
 }
 
 fn remove(choice: Unused) {
-  desk.change_with_notice(
-    "The choice for {place_of(choice)} was removed.",
-    show => show.choose(choice.row, choice.bar, none),
-  )
+  Unused { row, bar, is_signpost, .. } = choice
+  desk.change_with_notice("The choice for {place_of(choice)} was removed.", show => {
+    if is_signpost { show.set_signpost(row, bar, none) } else { show.choose(row, bar, none) }
+  })
 }

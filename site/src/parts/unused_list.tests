@@ -1,5 +1,5 @@
 import test_tabs { BrowserTab, css, open_tab }
-import ../helpers { open_show, read_all, select }
+import ../helpers { open_show, read_all, select, with_horn_signpost }
 import ../music/sample { sample }
 
 with test_tabs
@@ -91,4 +91,37 @@ test "the list isn't printed, even while it's open" {
   tab.set_printing(true)
   expect lines(tab).is_empty() and read_all(tab, ".unused").is_empty()
   expect read_all(tab, ".sheet h3").size == 12
+}
+
+test "a signpost by hand waits while its source is silent, or it has no room" {
+  tab = open_show(with_horn_signpost())
+  silence(tab, "Horn", 23)
+  expect read_all(tab, ".measure:has(.source)") == ["C Mara 29", "Mara 41"]
+  tab.click("1 choice is unused")
+  expect lines(tab) == ["Oboe, bar 21 (signpost) The source is silent"]
+  tab.click("Undo")
+  select(tab, "Oboe", 17, 17)
+  tab.click("mf")
+  expect read_all(tab, ".measure:has(.source) .numbers") == ["15", "41"]
+  tab.click("1 choice is unused")
+  expect lines(tab) == ["Oboe, bar 21 (signpost) There's no room"]
+  tab.click("Undo")
+  select(tab, "Oboe", 16, 16)
+  tab.click("mf")
+  expect read_all(tab, ".measure:has(.source)").has("Horn 21")
+    and read_all(tab, ".unused").is_empty()
+}
+
+test "a signpost and an entrance's choice wait at one bar, and each is removed alone" {
+  var show = with_horn_signpost()
+  show.score.set_level(5, 22, :rest)
+  show.choose(3, 20, :no_cue)
+  tab = open_show(show)
+  tab.click("2 choices are unused")
+  expect lines(tab)
+    == ["Oboe, bar 21 There's no entrance there", "Oboe, bar 21 (signpost) The source is silent"]
+  (removed, kept) =
+    each(("Oboe, bar 21", "Oboe, bar 21 (signpost)"), ("Oboe, bar 21 (signpost)", "Oboe, bar 21"))
+  tab.click("Remove the choice for {removed}")
+  expect read_all(tab, "#unused-choices .link") == [kept]
 }

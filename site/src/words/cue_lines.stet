@@ -23,6 +23,7 @@ pub data CueLine {
 pub CueLine is fields.Fields
 
 pub const no_source = "No source"
+const by_hand = "Your choice"
 
 // Lists each signpost, and each entrance that has a cue, needs one, or was denied one by hand.
 pub fn cue_lines(show: Show, parts: [Part]) -> List<CueLine> {
@@ -42,6 +43,11 @@ pub fn cue_lines(show: Show, parts: [Part]) -> List<CueLine> {
 
 fn signpost_line(show: Show, entrance: Entrance, signpost: Signpost) -> CueLine {
   cue = signpost.cue
+  placer: Text = match signpost.placer {
+    :by_rule(at, _) => show.rules[at].label()
+    :by_hand => by_hand
+  }
+
   CueLine {
     row: entrance.row,
     part: show.score.players[entrance.row].label(),
@@ -50,7 +56,7 @@ fn signpost_line(show: Show, entrance: Entrance, signpost: Signpost) -> CueLine 
     rest: entrance.bars_rested(),
     source: show.score.players[cue.source].label(),
     span: bar_span(cue.from, cue.to),
-    reason: "{show.rules[signpost.rule].label()} (signpost)",
+    reason: "{placer} (signpost)",
   }
 }
 
@@ -59,7 +65,7 @@ fn line_for(show: Show, decision: Decision) -> CueLine? {
   reason: Text = match decision.outcome {
     :not_needed => return none
     :by_rule(at, _) | :no_source(at) => show.rules[at].label()
-    :by_hand(_) | :declined => "Your choice"
+    :by_hand(_) | :declined => by_hand
   }
 
   var line = CueLine {
