@@ -25,6 +25,10 @@ view Help(on.close) {
         "to choose a source yourself."
       </p>
       <p>
+        "A signpost is a short cue part of the way through a long rest. A rule can add them, and "
+        "you can place one at any counted bar. A flag marks a count that's still over its limit."
+      </p>
+      <p>
         "The chart holds no pitches, so a part's slashes and small notes only show where the music "
         "goes. Your work stays in this browser, and Save keeps a copy in a file."
       </p>

@@ -26,6 +26,8 @@ pub live decision = @part.decisions.get(
   @part.decisions.find_last_where(it => it.entrance.rest_from <= @cursor.column) else 0
 )
 
+pub live signpost = @part.signposts().first_where(it => it.cue.covers(@cursor.column))
+
 fn within(cell: Cell, corner: Cell) -> Cell {
   Cell { line: min(cell.line, corner.line), column: min(cell.column, corner.column) }
 }

@@ -75,8 +75,13 @@ view CursorNews() {
 
 view Highlights() {
   (block, cursor) = (selection.block, selection.cursor)
+  heard = if selection.signpost is some(it) {
+    some(it.cue)
+  } else {
+    selection.decision?.outcome.cue()
+  }
 
-  if selection.decision?.outcome.cue() is some(cue) {
+  if heard is some(cue) {
     <Span class="outline heard" from={cue.from} to={cue.to} style.--row="{cue.source}"/>
   }
   <Span

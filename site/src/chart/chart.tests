@@ -40,10 +40,14 @@ test "music, cues and their sources are drawn at their own bars" {
   expect place_of(tab, ".bar-number:nth-child(3)") == (-1, 9, 12)
 }
 
-test "a signpost is drawn as a cue" {
+test "a signpost is drawn as a cue, and selecting it outlines its source" {
   tab = open_show(signposted(24))
   expect read_all(tab, ".lane:nth-child(6) .cue") == ["Mara", "Mara"]
   expect place_of(tab, ".lane:nth-child(6) .cue:not(.cue ~ .cue)") == (3, 29, 30)
+  point(tab, 7, 18)
+  tab.pointer_down()
+  tab.pointer_up()
+  expect place_of(tab, ".heard") == (1, 17, 18)
 }
 
 test "a count that's over its limit is flagged along its bars, until its rule is off" {

@@ -183,6 +183,10 @@ pub fn Part.tally(self) -> Tally {
 pub fn Part.signposts(self) -> List<Signpost> { @decisions.flat_map(it => it.signage.signposts) }
 pub fn Part.flags(self) -> List<Flag> { @decisions.flat_map(it => it.signage.flags) }
 
+pub fn Part.is_counted(self, bar: Int) -> Bool {
+  @measures.any(measure => measure.content is :rest and measure.from <= bar < measure.to)
+}
+
 // Whether there's room at this bar for a signpost by hand.
 pub fn Part.has_room(self, bar: Int, length: Int) -> Bool {
   @decisions.any(

@@ -4,9 +4,11 @@ import ./entrance { Entrance }
 import ./level { Level }
 import ./score { Family, Player, Score, max_bars, max_players }
 
+pub const longest_signpost = 8
+
 pub type BarCount = Int where 1 <= it <= max_bars, "Give a number from 1 to 2,000."
 pub type HeadCount = Int where 0 <= it <= max_players, "Give a number from 0 to 60."
-pub type SignpostLength = Int where 1 <= it <= 8, "Give a number from 1 to 8."
+pub type SignpostLength = Int where 1 <= it <= longest_signpost, "Give a number from 1 to 8."
 pub type CountLimit = Int where 8 <= it <= max_bars, "Give a number from 8 to 2,000."
 
 // The pit is everyone but the singers.

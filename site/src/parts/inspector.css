@@ -8,10 +8,4 @@ p { margin: 0 }
 .missing { color: var(--trouble) }
 .by-hand { display: flex; flex-wrap: wrap; gap: 0.35rem; align-items: center; outline: none }
 
-.candidates { margin: 0; padding: 0; list-style: none }
-.candidates li { display: flex; gap: 1px; align-items: center; padding-block: 0.35rem; border-top: 1px solid var(--border) }
-.candidates div { flex: 1; padding-inline-end: 0.3rem; line-height: 1.25 }
-.candidates button { width: 2.8rem; margin-inline-start: 0.4rem; padding-inline: 0 }
-.level { flex: none; width: 18px; height: 20px; font-size: 11px; line-height: 20px; text-align: center }
-.level-rest { box-shadow: inset 0 0 0 1px var(--border) }
 .steps { margin: 0; padding: 0.5rem 0 0 1.2rem; border-top: 1px solid var(--border); color: var(--muted-foreground); font-size: 0.88rem }

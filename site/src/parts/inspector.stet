@@ -6,12 +6,15 @@ import ../music/entrance { Entrance }
 import ../music/part { Decision }
 import ../selection
 import ../words/bars { bar_count, bar_span }
-import ../words/reasons { Candidate, reasons_at, verdict }
+import ../words/reasons { reasons_at, verdict }
+import ./candidates { Candidates }
+import ./signpost_panel { SignpostPanel }
 
 const bars_previewed = 4
 
 pub view Inspector() {
   <section class="inspector" aria-label="Entrance">
+    <SignpostPanel/>
     if selection.decision is some(decision) {
       <Heading entrance={decision.entrance}/>
       <Explanation decision={decision}/>
@@ -79,37 +82,18 @@ view Explanation(decision: Decision) {
   if found.candidates.is_empty() {
     <p class="muted">"Nobody is sounding in {rest}, so there's nothing to cue."</p>
   }
-  <ul class="candidates" aria-label="Possible sources">
-    for candidate in found.candidates {
-      <CandidateRow candidate={candidate} decision={decision}/>
-    }
-  </ul>
+  <Candidates
+    aria-label="Possible sources"
+    candidates={found.candidates}
+    from={max(decision.entrance.cue_to - bars_previewed, 0)}
+    to={decision.entrance.cue_to}
+    used={decision.outcome.cue()?.source}
+    purpose="as the source"
+    on.use={choose(decision.entrance, :source(desk.score.players[value.row].id, value.length))}
+  />
   <ol class="steps" aria-label="Rules tried">
     for i, step in found.steps key i { <li>{step}</li> }
   </ol>
-}
-
-view CandidateRow(candidate: Candidate, decision: Decision) {
-  (player, bar) = (desk.score.players[candidate.row], decision.entrance.cue_to)
-  is_used = decision.outcome.cue() is some(cue) and cue.source == candidate.row
-
-  <li class="family-{player.family.name}">
-    <div><strong>{player.label()}</strong> " " <small>{candidate.note}</small></div>
-    for at in max(bar - bars_previewed, 0)..bar {
-      level = player.levels[at]
-      <span class="dynamic level level-{level.name}">
-        if level != :rest { {level.name} }
-      </span>
-    }
-    <button
-      class="small"
-      aria-label="Use {player.label()} as the source"
-      disabled={is_used}
-      on.click={choose(decision.entrance, :source(player.id, candidate.length))}
-    >
-      if is_used { <Icon name={icons.check}/> } else { "Use" }
-    </button>
-  </li>
 }
 
 view ByHand(decision: Decision) {

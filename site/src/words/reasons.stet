@@ -88,7 +88,7 @@ fn judged(score: Score, rule: Rule, entrance: Entrance) -> List<Candidate> {
   candidates
 }
 
-fn placing(score: Score, rule: Rule, entrance: Entrance, cue: Cue, best: Cue) -> Text {
+pub fn placing(score: Score, rule: Rule, entrance: Entrance, cue: Cue, best: Cue) -> Text {
   if cue == best { return "The rule's first choice" }
   if deciding_preference(score, rule, entrance, cue, best) is some(preference) {
     return "The rule prefers {preference_words(preference, score)}"
@@ -101,7 +101,7 @@ fn placing(score: Score, rule: Rule, entrance: Entrance, cue: Cue, best: Cue) ->
   }
 }
 
-fn objection_words(reason: Objection, bar: Int) -> Text {
+pub fn objection_words(reason: Objection, bar: Int) -> Text {
   match reason {
     :silent => "Silent in bar {bar + 1}"
     :breaks(:at_least(level)) => "Softer than {level.name} in bar {bar + 1}"
