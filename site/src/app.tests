@@ -1,4 +1,4 @@
-import test_tabs { css, open_tab }
+import test_tabs { css, open_blank_tab, open_tab }
 
 with test_tabs
 
@@ -10,6 +10,16 @@ test "the page fits a phone, with the selected bar in view" {
   expect tab.bounding_box(css("#rules")).y < 100.0
   tab.click("Edit clauses of Long rests")
   expect not tab.overflows_horizontally(css("html"))
+}
+
+test "on a phone, the top bar takes three rows at most" {
+  tab = open_blank_tab()
+  if each(false, true) { tab.add_touch_screen() }
+  tab.visit("/")
+  tab.resize(360, 740)
+  buttons = ["Undo", "Redo", "New", "Open", "Save", "Print", "Help"].map(it => tab.bounding_box(it))
+  expect buttons.all(it => (it.y - buttons[0].y).abs() < 8.0 and it.x + it.width <= 360.0)
+  expect tab.bounding_box(css(".app > header")).height < 140.0
 }
 
 test "the help opens and closes, and a key that it names does nothing behind it" {

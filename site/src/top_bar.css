@@ -5,8 +5,8 @@ input:hover { border-color: var(--border) }
 .buttons { display: flex; gap: 0.3rem; margin-inline-start: auto }
 
 @media (width < 600px) {
-  .buttons { flex: 1; flex-wrap: wrap; gap: 0; justify-content: space-between }
-  .buttons :global(.ghost:not(.icon)) { padding-inline: 0.45rem }
+  .buttons { flex: 1 0 100%; flex-wrap: wrap; gap: 0; justify-content: space-between }
+  .buttons :global(.ghost:not(.icon)) { flex: 1; padding-inline: 0.15rem }
   .buttons :global(.ghost:not(.icon) svg) { display: none }
   input { padding-inline: 0; font-size: 1rem }
 }

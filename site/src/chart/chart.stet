@@ -20,6 +20,7 @@ pub view Chart() {
         <button
           class="plain family-{player.family.name}"
           aria-label="{player.label()} part"
+          data-name={player.label()}
           aria-pressed={row == selection.cursor.line}
           on.click={selection.go_to(row, selection.cursor.column)}
         >

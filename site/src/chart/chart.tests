@@ -1,4 +1,4 @@
-import test_tabs { BrowserTab, css, open_tab }
+import test_tabs { BrowserTab, css, open_tab, role, wait }
 import ../helpers { open_show, read_all, signposted, with_three_flags }
 
 with test_tabs
@@ -73,6 +73,36 @@ test "the number of flags leads to each in turn" {
   expect read_all(tab, ".sheet h3") == ["Trumpet"]
   tab.click("Give no cue here")
   expect read_all(tab, ".flagged") == ["2 counts are too long"]
+}
+
+test "the margin fits a long name, and what the chart cuts off shows whole on hover" {
+  var show = signposted(24)
+  show.score.set_name(3, "Reed 2 (Ob/Eng Hn)")
+  show.score.set_name(0, "The Lighthouse Keeper's Daughter")
+  show.score.set_tempo(33, "molto rallentando")
+  tab = open_show(show)
+  tab.resize(1440, 900)
+  expect not tab.overflows_horizontally("Reed 2 (Ob/Eng Hn) part")
+  for (selector, whole) in [
+    (".lane:nth-child(6) .cue:not(.cue ~ .cue)", "The Lighthouse Keeper's Daughter"),
+    (".landmark:nth-child(5)", "molto rallentando"),
+  ] {
+    expect tab.overflows_horizontally(css(selector))
+    tab.hover(css(selector))
+    wait(1s)
+    expect tab.texts(role(:tooltip)) == [whole]
+  }
+}
+
+test "the grid stays where it is when the longest name is selected" {
+  var show = signposted(24)
+  show.score.set_name(5, "Reed 2 (Ob/Eng Hn)")
+  tab = open_show(show)
+  tab.resize(1440, 900)
+  grid = tab.bounding_box(css("#grid"))
+  tab.click("Reed 2 (Ob/Eng Hn) part")
+  expect tab.bounding_box(css("#grid")) == grid
+  expect not tab.overflows_horizontally("Reed 2 (Ob/Eng Hn) part")
 }
 
 test "a drag selects a block, even backward and past the edge, and ends when it's let go" {

@@ -14,7 +14,12 @@ pub view Ruler(score: Score) {
 
   <div class="lane">
     for i, at in @landmarks key at {
-      <Span class="landmark" from={at} to={@landmarks.get(i + 1) else bars.size}>
+      <Span
+        class="landmark"
+        from={at}
+        to={@landmarks.get(i + 1) else bars.size}
+        data-tip={if bars[at].changes_tempo() { bars[at].tempo } else { none }}
+      >
         if bars[at].has_mark() { <span class="mark">{bars[at].mark}</span> }
         if bars[at].changes_tempo() { <span class="tempo">{bars[at].tempo}</span> }
       </Span>
@@ -58,7 +63,8 @@ pub view Lane(show: Show, part: Part) {
         </Span>
       }
       for cue in decision.cues() key cue.from {
-        <Span class="cue" from={cue.from} to={cue.to}>{score.players[cue.source].label()}</Span>
+        source = score.players[cue.source].label()
+        <Span class="cue" from={cue.from} to={cue.to} data-tip={source}>{source}</Span>
       }
       if decision.outcome is :no_source(_) {
         <Span class="missing" from={bar - 1} to={bar}>"!"</Span>
