@@ -97,6 +97,15 @@ pub fn audition_signpost(
   from: Int,
   length: Int,
 ) -> List<Cue> {
+  require 0 <= entrance.row < score.players.size
+  require 0 <= from < score.bars.size and 1 <= length <= score.bars.size - from
+
+  claim every cue in result {
+    cue.from == from and cue.to == from + length and suits(score, rule, cue.source, from, length)
+  }
+
+  claim if has_source(score, rule, from, length) { result.size > 0 }
+
   var cues = List<Cue>()
   for source in 0..score.players.size {
     cue = Cue { source, from, to: from + length }
@@ -107,6 +116,8 @@ pub fn audition_signpost(
 }
 
 pub fn can_signpost(score: Score, rule: Rule, from: Int, length: Int) -> Bool {
+  claim result == has_source(score, rule, from, length)
+
   for source in 0..score.players.size {
     cue = Cue { source, from, to: from + length }
     if first_fault(score, rule.requirements, cue) is none { return true }
@@ -115,8 +126,21 @@ pub fn can_signpost(score: Score, rule: Rule, from: Int, length: Int) -> Bool {
   false
 }
 
+pub spec fn has_source(score: Score, rule: Rule, from: Int, length: Int) -> Bool {
+  opaque  // The proofs about where a signpost goes don't need to look inside this.
+
+  any source in 0..score.players.size { suits(score, rule, source, from, length) }
+}
+
+pub spec fn suits(score: Score, rule: Rule, source: Int, from: Int, length: Int) -> Bool {
+  every bar in from..from + length { will_do(score, rule.requirements, source, bar) }
+}
+
 // Returns the first of the cue's bars in which its source won't do, and why.
 pub fn first_fault(score: Score, requirements: [Requirement], cue: Cue) -> (Int, Objection)? {
+  claim (result is none)
+    == every bar in cue.from..cue.to { will_do(score, requirements, cue.source, bar) }
+
   for bar in cue.from..cue.to {
     if objection(score, requirements, cue.source, bar) is some(reason) { return (bar, reason) }
   }

@@ -1,21 +1,32 @@
 // Applies a show's rules to one line of its score. The page gets every cue and measure from here.
+import ./audition { has_source }
 import ./cue { Cue }
 import ./decision { Outcome, decide }
 import ./entrance { Entrance, comes_in_at, entrances }
 import ./layout {
-  Measure, adds_up, hides_no_landmark, is_true_to, lay_out, splits_rests_only_at_landmarks,
+  Content, Measure, adds_up, hides_no_landmark, is_true_to, lay_out, splits_rests_only_at_landmarks,
 }
 import ./score { Score }
 import ./show { Show }
-import ./signposts { Flag, Signage, Signpost, signage_for, whole_count }
+import ./signposts {
+  Count, Flag, Signage, Signpost, are_sound, count_before, keeps_count, signage_for, whole_count,
+}
 
 pub data Decision { entrance: Entrance, outcome: Outcome, signage: Signage }
 
 // The rest's signposts, and then the entrance's own cue.
 pub fn Decision.cues(self) -> List<Cue> {
+  claim every it in @signage.signposts { result.has(it.cue) }
+  claim if @outcome.cue() is some(cue) { result.has(cue) }
+  claim every cue in result { @gives(cue) }
+
   var cues = @signage.signposts.map(signpost => signpost.cue)
   if @outcome.cue() is some(cue) { cues.push(cue) }
   cues
+}
+
+spec fn Decision.gives(self, cue: Cue) -> Bool {
+  @outcome.cue() == some(cue) or any it in @signage.signposts { it.cue == cue }
 }
 
 pub data Part { key row: Int, decisions: List<Decision>, measures: List<Measure> }
@@ -27,6 +38,7 @@ pub fn part_for(show: Show, row: Int) -> Part {
   claim result.is_laid_out_from(show.score)
   claim result.covers_every_entrance(show.score)
   claim result.is_decided_by(show)
+  claim result.is_signposted_by(show)
   claim result.shows_just_its_cues()
   claim result.labels_just_its_pauses()
   claim result.says_play_just_after_cues()
@@ -39,14 +51,31 @@ pub fn part_for(show: Show, row: Int) -> Part {
       it.outcome.is_due(show.score, show.rules, it.entrance, show.choice_at(row, it.entrance.bar))
     }
 
+    invariant every it in decisions { it.is_signposted_by(show) }
+
     outcome = decide(show.score, show.rules, entrance, show.choice_at(row, entrance.bar))
-    signage = signage_for(show.score, show.rules, entrance, outcome, chosen)
+    signage = signage_for(show, entrance, outcome, chosen)
     decisions.push(Decision { entrance, outcome, signage })
   }
 
-  cues = decisions.flat_map(decision => decision.cues())
+  cues = all_cues(decisions)
   cued = decisions.filter(it => it.outcome.cue() is not none).map(it => it.entrance)
   Part { row, decisions, measures: lay_out(show.score, row, cues, cued) }
+}
+
+fn all_cues(decisions: [Decision]) -> List<Cue> {
+  claim every it in decisions {
+    if it.outcome.cue() is some(cue) { result.has(cue) }
+      and every signpost in it.signage.signposts { result.has(signpost.cue) }
+  }
+
+  claim every cue in result {
+    any it in decisions { it.gives(cue) }
+  }
+
+  var cues = List<Cue>()
+  for decision in decisions { cues.extend(decision.cues()) }
+  cues
 }
 
 pub fn all_parts(show: Show) -> List<Part> {
@@ -58,6 +87,7 @@ pub fn all_parts(show: Show) -> List<Part> {
       and part.is_laid_out_from(show.score)
       and part.covers_every_entrance(show.score)
       and part.is_decided_by(show)
+      and part.is_signposted_by(show)
       and part.shows_just_its_cues()
       and part.labels_just_its_pauses()
       and part.says_play_just_after_cues()
@@ -88,6 +118,122 @@ pub proof fn cues_never_mislead(show: Show, row: Int) {
         and every bar in measure.from..measure.to { is_silence(show.score, bar) }
     }
   }
+
+  prove every measure in part.measures {
+    if measure.is_labelled_pause {
+      measure.content == :rest
+        and every bar in measure.from..measure.to { is_silence(show.score, bar) }
+    }
+  } by {
+    pause_is_silent(show, part, measure)
+  }
+}
+
+proof fn pause_is_silent(show: Show, part: Part, measure: Measure) {
+  require 0 <= part.row < show.score.players.size
+  require part.covers_every_entrance(show.score)
+    and part.is_decided_by(show)
+    and part.labels_just_its_pauses()
+  require part.measures.has(measure) and is_true_to(measure, show.score, part.row)
+
+  claim if measure.is_labelled_pause {
+    measure.content == :rest
+      and every bar in measure.from..measure.to { is_silence(show.score, bar) }
+  }
+
+  prove every bar in measure.from..measure.to {
+    if measure.is_labelled_pause { show.score.is_general_pause(bar) }
+  }
+
+  prove if measure.is_labelled_pause { is_silence(show.score, measure.from) }
+}
+
+// A signpost is someone else's music, and the player counts at least 4 bars on each side of it. So
+// it can't touch another, or be taken for part of the entrance's cue.
+pub proof fn signposts_never_mislead(show: Show, row: Int, at: Int, signpost: Signpost) {
+  require 0 <= row < show.score.players.size and 0 <= at < all_parts(show)[row].decisions.size
+  require all_parts(show)[row].decisions[at].signage.signposts.has(signpost)
+
+  spec part = all_parts(show)[row]
+  spec decision = part.decisions[at]
+  spec cue = signpost.cue
+  claim cue.source != row and cue.from < cue.to
+  claim every bar in cue.from..cue.to { show.score.players[cue.source].levels[bar] != :rest }
+  claim decision.entrance.rest_from + 4 <= cue.from and cue.to + 4 <= decision.entrance.bar
+  claim if decision.outcome.cue() is some(last) { cue.to + 4 <= last.from }
+  claim every measure in part.measures {
+    every bar in measure.from..measure.to {
+      if cue.from <= bar < cue.to {
+        measure.content == :cued(cue.source)
+      } else if cue.from - 4 <= bar < cue.to + 4 {
+        measure.content == :rest
+      }
+    }
+  }
+
+  prove every measure in part.measures {
+    every bar in measure.from..measure.to {
+      if cue.from - 4 <= bar < cue.to + 4 {
+        measure.content == if cue.covers(bar) { Content.cued(cue.source) } else { Content.rest }
+      }
+    }
+  } by {
+    shows_signpost(show, part, at, signpost, measure, bar)
+  }
+}
+
+proof fn shows_signpost(
+  show: Show,
+  part: Part,
+  at: Int,
+  signpost: Signpost,
+  measure: Measure,
+  bar: Int,
+) {
+  require 0 <= part.row < show.score.players.size
+  require part.covers_every_entrance(show.score) and part.is_decided_by(show)
+  require part.is_signposted_by(show) and part.shows_just_its_cues()
+  require 0 <= at < part.decisions.size and part.decisions[at].signage.signposts.has(signpost)
+  require part.measures.has(measure) and is_true_to(measure, show.score, part.row)
+  require measure.from <= bar < measure.to
+
+  spec cue = signpost.cue
+  claim if cue.from - 4 <= bar < cue.to + 4 {
+    measure.content == if cue.covers(bar) { Content.cued(cue.source) } else { Content.rest }
+  }
+
+  prove every other, it in part.decisions {
+    other == at
+      or it.entrance.bar < part.decisions[at].entrance.rest_from
+      or part.decisions[at].entrance.bar < it.entrance.rest_from
+  }
+}
+
+// Nobody counts past their rule's limit without a flag on all of those bars, and then no signpost
+// by that rule would fit in them.
+pub proof fn no_long_count_goes_unflagged(show: Show, row: Int, at: Int, rule: Int, bars: Count) {
+  require 0 <= row < show.score.players.size and 0 <= at < all_parts(show)[row].decisions.size
+
+  spec decision = all_parts(show)[row].decisions[at]
+  spec signposts = decision.signage.signposts
+  spec whole = whole_count(decision.entrance, decision.outcome)
+
+  require keeps_count(show.rules, rule, show.score, decision.entrance, decision.outcome)
+  require whole.from <= bars.from < bars.to <= whole.to
+  require every it in signposts { it.cue.to <= bars.from or bars.to <= it.cue.from }
+
+  claim if show.rules[rule].signposts is some(plan) and bars.to - bars.from > plan.limit {
+    any flag in decision.signage.flags {
+      flag.row == row and flag.count.from <= bars.from and bars.to <= flag.count.to
+    }
+      and every from in bars.from + 4..=bars.to - 4 - plan.length {
+        not has_source(show.score, show.rules[rule], from, plan.length)
+      }
+  }
+
+  spec next = signposts.find_where(it => it.cue.from >= bars.to) else signposts.size
+  spec count = count_before(next, signposts, whole)
+  prove count.from <= bars.from and bars.to <= count.to
 }
 
 spec fn is_silence(score: Score, bar: Int) -> Bool {
@@ -125,21 +271,39 @@ spec fn Part.is_decided_by(self, show: Show) -> Bool {
   }
 }
 
+// Each rest has the signposts and flags that follow from its own outcome, the rules and the
+// player's signposts by hand.
+pub spec fn Part.is_signposted_by(self, show: Show) -> Bool {
+  every it in @decisions { it.is_signposted_by(show) }
+}
+
+spec fn Decision.is_signposted_by(self, show: Show) -> Bool {
+  are_sound(@signage.signposts, show.score, whole_count(@entrance, @outcome))
+    and @signage.honors(show, @entrance, @outcome)
+    and @signage.follows(show.rules, show.score, @entrance, @outcome)
+}
+
 // Each cue and signpost that's decided on is in the part, and no other is.
 spec fn Part.shows_just_its_cues(self) -> Bool {
   every measure in @measures {
     match measure.content {
       :played(_) => true
       :rest => every decision in @decisions {
-        every cue in decision.cues() {
-          every bar in measure.from..measure.to { not cue.covers(bar) }
-        }
+        if decision.outcome.cue() is some(cue) { is_clear_of(measure, cue) }
+          and every it in decision.signage.signposts { is_clear_of(measure, it.cue) }
       }
       :cued(source) => any decision in @decisions {
-        any cue in decision.cues() { cue.covers(measure.from) and cue.source == source }
+        (decision.outcome.cue() is some(cue) and cue.covers(measure.from) and cue.source == source)
+          or any it in decision.signage.signposts {
+            it.cue.covers(measure.from) and it.cue.source == source
+          }
       }
     }
   }
+}
+
+spec fn is_clear_of(measure: Measure, cue: Cue) -> Bool {
+  every bar in measure.from..measure.to { not cue.covers(bar) }
 }
 
 // A bar is in a labelled pause just when it lies between a cue and its entrance.

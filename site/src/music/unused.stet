@@ -2,8 +2,10 @@
 // so that the rules don't take over unseen.
 import ./entrance { Entrance, comes_in_at }
 import ./part { Part, all_parts }
-import ./score { Score }
+import ./rule { SignpostLength }
+import ./score { Score, max_bars }
 import ./show { Show }
+import ./signposts { is_as_chosen, is_honored, whole_count }
 
 pub type Reason = no_entrance | no_room | silent_source
 
@@ -71,7 +73,11 @@ fn why_unused(part: Part, bar: Int) -> Reason? {
 }
 
 // Returns none if the signpost by hand that starts at this bar is in the part.
-pub fn why_signpost_waits(part: Part, bar: Int, length: Int) -> Reason? {
+fn why_signpost_waits(part: Part, bar: Int, length: SignpostLength) -> Reason? {
+  require 0 <= bar < max_bars
+
+  claim never panics
+
   if part.uses_signpost_by_hand(bar) { return none }
   if part.has_room(bar, length) { :silent_source } else { :no_room }
 }
@@ -102,6 +108,74 @@ pub proof fn no_choice_goes_unseen(show: Show, row: Int, bar: Int) {
     show.choice_at(row, bar) is some(:source(id, _)) and any it in parts[row].decisions {
       it.entrance.bar == bar and not is_heard(show.score, id, it.entrance)
     }
+  }
+}
+
+// Every signpost by hand is either in its part as it was chosen, or listed as unused, and never
+// both. No other is in either place, and each reason is true.
+pub proof fn no_signpost_goes_unseen(show: Show, row: Int, bar: Int) {
+  require 0 <= row < show.score.players.size and 0 <= bar < show.score.bars.size
+  require all_parts(show) returns _ and unused_choices(show, all_parts(show)) returns _
+
+  spec parts = all_parts(show)
+  spec listed = unused_choices(show, parts)
+  spec choice = show.signpost_at(row, bar)
+  spec is_in_part = any decision in parts[row].decisions {
+    any it in decision.signage.signposts { it.placer is :by_hand and it.cue.from == bar }
+  }
+
+  spec is_listed = any it in listed { it.row == row and it.bar == bar and it.is_signpost }
+  claim if choice is none { not is_in_part and not is_listed } else { is_in_part != is_listed }
+  claim every decision in parts[row].decisions {
+    every it in decision.signage.signposts {
+      if it.placer is :by_hand and it.cue.from == bar { is_as_chosen(it.cue, choice, show.score) }
+    }
+  }
+
+  claim every it in listed {
+    if it.row == row and it.bar == bar and it.is_signpost {
+      choice is some(asked)
+        and if has_room(parts[row], bar, asked.length) {
+          it.reason is :silent_source and not asked.is_heard(bar, show.score)
+        } else {
+          it.reason is :no_room
+        }
+    }
+  }
+
+  prove parts[row].is_signposted_by(show) and parts[row].row == row
+  prove every decision in parts[row].decisions {
+    decision.entrance.row == row
+      and decision.signage.honors(show, decision.entrance, decision.outcome)
+  }
+
+  prove is_in_part == parts[row].uses_signpost_by_hand(bar)
+  prove if choice is some(asked) {
+    has_room(parts[row], bar, asked.length) == parts[row].has_room(bar, asked.length)
+  }
+
+  prove every decision in parts[row].decisions {
+    whole = whole_count(decision.entrance, decision.outcome)
+    if whole.covers(bar) {
+      is_honored(choice, bar, decision.signage.signposts, show.score, whole)
+    }
+  }
+
+  prove if choice is some(asked)
+      and asked.is_heard(bar, show.score)
+      and has_room(parts[row], bar, asked.length) {
+    is_in_part
+  }
+}
+
+// These bars have 4 counted bars on each side, once the earlier signposts by hand are in.
+spec fn has_room(part: Part, from: Int, length: Int) -> Bool {
+  any decision in part.decisions {
+    end = decision.outcome.cue()?.from else decision.entrance.bar
+    decision.entrance.rest_from + 4 <= from <= end - 4 - length
+      and every it in decision.signage.signposts {
+        if it.placer is :by_hand and it.cue.from < from { it.cue.to + 4 <= from }
+      }
   }
 }
 

@@ -10,8 +10,8 @@ import ../music/signposts { Count, Flag, Signpost, SignpostChoice, margin }
 import ./bars { bar_count, bar_span }
 import ./reasons { Candidate, objection_words, placing }
 
-pub const no_room: Text = "There's no room here with {margin} counted bars on each side and an "
-  + "entrance to come"
+pub const no_room: Text =
+  "There's no room here with {margin} counted bars on each side and an " + "entrance to come"
 
 pub fn signpost_verdict(signpost: Signpost, show: Show) -> Text {
   cue = signpost.cue
@@ -45,13 +45,12 @@ pub fn signpost_sources(show: Show, entrance: Entrance, signpost: Signpost) -> L
   heard = sounding_throughout(score, cue.from, cue.bar_count())
   :by_rule(at, _) = signpost.placer else return heard
   rule = show.rules[at]
-  var candidates = audition_signpost(score, rule, entrance, cue.from, cue.bar_count()).map(
-    it => Candidate {
+  var candidates = audition_signpost(score, rule, entrance, cue.from, cue.bar_count())
+    .map(it => Candidate {
       row: it.source,
       note: placing(score, rule, entrance, it, cue),
       length: cue.bar_count(),
-    }
-  )
+    })
 
   for it in heard {
     (bar, reason) =
@@ -63,7 +62,8 @@ pub fn signpost_sources(show: Show, entrance: Entrance, signpost: Signpost) -> L
 }
 
 pub fn sounding_throughout(score: Score, from: Int, length: BarCount) -> List<Candidate> {
-  List.filled_by(score.players.size, row => Candidate { row, note: "", length })
+  List
+    .filled_by(score.players.size, row => Candidate { row, note: "", length })
     .filter(it => first_fault(score, [], Cue { source: it.row, from, to: from + length }) is none)
 }
 
