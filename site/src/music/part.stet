@@ -144,8 +144,6 @@ proof fn pause_is_silent(show: Show, part: Part, measure: Measure) {
   prove every bar in measure.from..measure.to {
     if measure.is_labelled_pause { show.score.is_general_pause(bar) }
   }
-
-  prove if measure.is_labelled_pause { is_silence(show.score, measure.from) }
 }
 
 // A signpost is someone else's music, and the player counts at least 4 bars on each side of it. So

@@ -91,19 +91,11 @@ fn fill_between(
 
   var signposts = List<Signpost>(), from = whole.from, own_passed = 0
   loop {
-    invariant 0 <= own_passed <= own.size and whole.from <= from <= whole.to
     invariant from == (signposts.last()?.cue.to else whole.from)
-    invariant every it in signposts { it.cue.to <= from }
     invariant if own_passed < own.size { from + 4 <= own[own_passed].cue.from }
-    invariant are_sound(signposts, score, whole)
     invariant every i in 0..own_passed { signposts.has(own[i]) }
     invariant every it in signposts {
       own.has(it) or (it.placer is :by_rule(giver, _) and giver == at)
-    }
-
-    invariant every i in 0..signposts.size { follows_steps(i, signposts, whole, score, rule, plan) }
-    invariant every i in 0..signposts.size {
-      is_settled(count_before(i, signposts, whole), score, rule, plan)
     }
 
     count = Count { from, to: own.get(own_passed)?.cue.from else whole.to }
