@@ -1,6 +1,8 @@
 import test_tabs
 import ./helpers { open_show, read_all }
 import ./music/level { dynamics }
+import ./music/part { part_for }
+import ./music/rule { Signposting }
 import ./music/sample { sample }
 import ./music/score { max_bars, max_players }
 import ./music/show { Show }
@@ -30,4 +32,16 @@ test "the largest show can be edited" with test_tabs {
   tab.type("Title", "Act One")
   tab.click("Oboe part")
   expect read_all(tab, ".tally") == ["799 played + 1,001 counted + 200 cued = 2,000 bars"]
+}
+
+// Each of the oboe's 50 counts is of 20 bars, and so takes two signposts at least.
+test "the largest show takes signposts at the lowest limit" with test_tabs {
+  set_time_limit(5m)
+  var show = largest_show()
+  show.rules[0].signposts = Signposting { length: 1, limit: 8 }
+  tab = open_show(show)
+  tally = part_for(show, 3).tally()
+  expect tally.cued >= 200 + 2 * 50 and read_all(tab, ".flagged").is_empty()
+  expect read_all(tab, ".tally")
+    == ["800 played + {tally.rested.with_commas()} counted + {tally.cued} cued = 2,000 bars"]
 }

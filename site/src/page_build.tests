@@ -7,10 +7,11 @@ import ./helpers { open_show, read_all, select }
 import ./music/layout { Content, Measure }
 import ./music/level { Level, dynamics }
 import ./music/part { Part, all_parts }
-import ./music/random_shows { random_show }
+import ./music/random_shows { long_show, random_show }
 import ./music/sample { sample }
 import ./music/score { Score }
 import ./music/show { Show }
+import ./music/signposts { SignpostChoice }
 import ./music/unused { unused_choices }
 import ./words/bars { bar_numbers, bar_span }
 import ./words/cue_lines { cue_lines }
@@ -25,6 +26,11 @@ test "the page draws the parts that the proved code lays out, under the sample's
 test "the page draws the parts that the proved code lays out, under any rules and choices" {
   set_time_limit(5m)
   expect_drawn(random_show(u64(each(0..24))))
+}
+
+test "the page draws the signposts and flags that the proved code places" {
+  set_time_limit(5m)
+  expect_drawn(long_show(u64(each(0..16))))
 }
 
 test "the page adds and cuts bars as the proved code does" {
@@ -69,11 +75,12 @@ test "the page moves, deletes and adds players as the proved code does" {
 
 fn saved_by(tab: BrowserTab) -> Show? { json.try_decode<Show>(try tab.stored(:unsent, "show")) }
 
-// Every bar and every player has a choice by hand, and a rule names the flute.
+// Every bar and every player has a choice and a signpost by hand, and a rule names the flute.
 fn sample_with_choices() -> Show {
   var show = sample
   for bar in 0..56 {
     show.choose(bar % 12, bar, if bar % 5 == 0 { :no_cue } else { :source(bar % 7 + 1, 2) })
+    show.set_signpost(bar % 12, bar, SignpostChoice { source: bar % 11 + 1, length: 2 })
   }
 
   show.rules[0].preferences.push(:among([:pit, :player(3), :player(4)]))
@@ -151,6 +158,8 @@ fn writing_on(measures: [Measure], at: Int, score: Score) -> Text {
 fn expect_lane(tab: BrowserTab, part: Part, score: Score) {
   var signs = List<Text>()
   for decision in part.decisions {
+    for flag in decision.signage.flags { signs.push("{flag.count.to - flag.count.from} to count") }
+    for it in decision.signage.signposts { signs.push(score.players[it.cue.source].name) }
     if decision.outcome.cue() is some(cue) { signs.push(score.players[cue.source].name) }
     if decision.outcome is :no_source(_) { signs.push("!") }
   }
@@ -160,19 +169,26 @@ fn expect_lane(tab: BrowserTab, part: Part, score: Score) {
 
 fn expect_cue_sheet(tab: BrowserTab, show: Show) {
   tab.click("All cues")
-  expect read_all(tab, "tbody tr > *") == cue_lines(show, all_parts(show))
+  var cells = read_all(tab, "tbody tr > *")
+  while tab.is_visible("Next page") and tab.is_enabled("Next page") {
+    tab.click("Next page")
+    cells += read_all(tab, "tbody tr > *")
+  }
+
+  expect cells == cue_lines(show, all_parts(show))
     .flat_map(line => [line.part, "{line.bar}", "{line.rest}", line.source, line.span, line.reason])
 }
 
 fn expect_unused(tab: BrowserTab, show: Show) {
   lines = unused_choices(show, all_parts(show)).map(it => {
-    reason = if it.reason is :no_entrance {
-      "There's no entrance there"
-    } else {
-      "The source is silent"
+    reason = match it.reason {
+      :no_entrance => "There's no entrance there"
+      :no_room => "There's no room"
+      :silent_source => "The source is silent"
     }
 
-    "{show.score.players[it.row].name}, bar {it.bar + 1} {reason}"
+    kind = if it.is_signpost { " (signpost)" } else { "" }
+    "{show.score.players[it.row].name}, bar {it.bar + 1}{kind} {reason}"
   })
 
   if lines.is_empty() {

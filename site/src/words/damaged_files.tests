@@ -1,10 +1,12 @@
 import json
 import ../music/part { all_parts }
-import ../music/random_shows { random_show }
+import ../music/random_shows { long_show, random_show }
 import ../music/show { read_show }
+import ../music/unused { unused_choices }
 import ./clauses { rule_words }
 import ./cue_lines { cue_lines }
 import ./reasons { reasons_at, verdict }
+import ./signpost_reasons { flag_words, signpost_verdict, waiting_words, why_there }
 
 // The proof that nothing panics ends at `all_parts`, and the page puts much more into words.
 test "a file with a wrong number is refused, or else all of it can be shown" (
@@ -12,7 +14,7 @@ test "a file with a wrong number is refused, or else all of it can be shown" (
   place: u16,
   number: Int,
 ) {
-  text = json.encode(random_show(seed))
+  text = json.encode(if each(false, true) { long_show(seed) } else { random_show(seed) })
   digits = List.filled_by(text.size, at => Int(at)).filter(at => text[at].is_digit())
   at = digits[place % digits.size]
   show = read_show("{text[..at]}{number}{text[at + 1..]}") else return
@@ -25,5 +27,16 @@ test "a file with a wrong number is refused, or else all of it can be shown" (
       expect reasons_at(show, part.row, decision.entrance.bar) is not none
       expect not verdict(decision.outcome, show).is_empty()
     }
+
+    for flag in part.flags() { expect not flag_words(flag, show).is_empty() }
+    for it in part.signposts() {
+      expect not signpost_verdict(it, show).is_empty() and not why_there(it, show).is_empty()
+    }
+  }
+
+  for it in unused_choices(show, parts).filter(it => it.is_signpost) {
+    choice = show.signpost_at(it.row, it.bar) else panic("it's listed")
+    words = waiting_words(show.score, parts[it.row], it.bar, choice)
+    expect words.contains("no room") == (it.reason is :no_room)
   }
 }
