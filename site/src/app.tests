@@ -1,4 +1,6 @@
 import test_tabs { css, open_blank_tab, open_tab }
+import ./helpers { open_show, select, with_three_flags }
+import ./music/signposts { SignpostChoice }
 
 with test_tabs
 
@@ -34,4 +36,13 @@ test "the help opens and closes, and a key that it names does nothing behind it"
 test "clicking and typing at random breaks nothing" {
   set_time_limit(5m)
   open_tab("/").run_random_steps(80)
+}
+
+test "nor does it with a signpost selected, and some counts flagged" {
+  set_time_limit(5m)
+  var show = with_three_flags()
+  show.set_signpost(3, 20, SignpostChoice { source: 6, length: 3 })
+  tab = open_show(show)
+  select(tab, "Oboe", 22, 22)
+  tab.run_random_steps(80)
 }

@@ -59,7 +59,7 @@ view Grid() {
     on.keydown={press(event)}
   >
     <Ruler score={desk.score}/>
-    for part in desk.parts { <Lane show={desk.show} part={part}/> }
+    for part in desk.parts { <Lane score={desk.score} part={part}/> }
     for at in desk.score.landmarks() {
       <Span class="landmark-line" from={at} to={at}/>
     }

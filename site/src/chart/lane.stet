@@ -1,9 +1,10 @@
 // The rows of the chart. Everything in one is placed by its first bar and its number of bars.
 import icons { Icon }
+import ../desk
 import ../music/level { runs }
 import ../music/part { Part }
 import ../music/score { Score }
-import ../music/show { Show }
+import ../music/signposts { Flag }
 import ../words/signpost_reasons { flag_words }
 
 // The rehearsal marks, the tempos and the bar numbers.
@@ -35,8 +36,7 @@ pub view Ruler(score: Score) {
 }
 
 // What one player plays, with their cues, any entrance that's missing one, and any flagged count.
-pub view Lane(show: Show, part: Part) {
-  score = show.score
+pub view Lane(score: Score, part: Part) {
   player = score.players[part.row]
 
   <div class="lane ruled family-{player.family.name}">
@@ -52,16 +52,7 @@ pub view Lane(show: Show, part: Part) {
     }
     for decision in part.decisions key decision.entrance.bar {
       bar = decision.entrance.bar
-      for flag in decision.signage.flags key flag.count.from {
-        <Span
-          class="flag"
-          from={flag.count.from}
-          to={flag.count.to}
-          data-tip={flag_words(flag, show)}
-        >
-          <Icon name={icons.flag}/>"{flag.count.bar_count().with_commas()} to count"
-        </Span>
-      }
+      for flag in decision.signage.flags key flag.count.from { <FlaggedCount flag={flag}/> }
       for cue in decision.cues() key cue.from {
         source = score.players[cue.source].label()
         <Span class="cue" from={cue.from} to={cue.to} data-tip={source}>{source}</Span>
@@ -71,6 +62,15 @@ pub view Lane(show: Show, part: Part) {
       }
     }
   </div>
+}
+
+// This reads the show itself, so that a whole lane needn't be drawn again when a title is typed.
+view FlaggedCount(flag: Flag) {
+  count = flag.count
+
+  <Span class="flag" from={count.from} to={count.to} data-tip={flag_words(flag, desk.show)}>
+    <Icon name={icons.flag}/>"{count.bar_count().with_commas()} to count"
+  </Span>
 }
 
 pub view Span(from: Int, to: Int, children: view(), ...span) {

@@ -1,4 +1,5 @@
 import test_tabs { BrowserTab, css, open_tab }
+import ../music/sample { blank }
 import ../helpers { open_show, read_all, select, signposted, with_horn_signpost, with_three_flags }
 
 with test_tabs
@@ -121,4 +122,20 @@ test "a signpost is offered at counted bars alone, with a warning where it has n
   tab.click("Use Piano for the signpost")
   expect verdict(tab) == ["Your signpost from Piano in bars 8–9 is unused. {no_room}."]
   expect read_all(tab, ".unused") == ["1 choice is unused"]
+}
+
+test "a selected signpost or flag can lose its rule, its source or its whole show" {
+  (show, bar) = each((with_three_flags(), 29), (with_three_flags(), 10), (with_horn_signpost(), 22))
+  tab = open_show(show)
+  select(tab, "Oboe", bar, bar)
+  expect read_all(tab, ".placed, .too-long").size == 1
+  for label in ["Edit clauses of Long rests", "Delete", "Players", "Delete Horn", "Close"] {
+    tab.click(label)
+  }
+
+  expect read_all(tab, ".placed, .too-long, .flag").is_empty()
+  for _ in 0..2 { tab.click("Undo") }
+  expect read_all(tab, ".placed, .too-long").size == 1
+  _ = open_show(blank)
+  expect read_all(tab, ".placed, .too-long, .flag").is_empty() and tab.value("Title") == blank.title
 }
