@@ -38,6 +38,10 @@ pub data Signage { signposts: List<Signpost> = [], flags: List<Flag> = [] }
 
 // All that's counted before an entrance's cue, or before the entrance if it has none.
 pub fn whole_count(entrance: Entrance, outcome: Outcome) -> Count {
+  claim result.from == entrance.rest_from
+  claim result.to
+    == if outcome is :by_rule(_, cue) | :by_hand(cue) { cue.from } else { entrance.bar }
+
   Count { from: entrance.rest_from, to: outcome.cue()?.from else entrance.bar }
 }
 
@@ -84,6 +88,7 @@ fn fill_between(
     own.has(it) or (it.placer is :by_rule(giver, _) and giver == at)
   }
 
+  claim every it in result { was_left_by(own, it.placer, whole) }
   claim every i in 0..result.size { follows_steps(i, result, whole, score, rule, plan) }
   claim every i in 0..=result.size {
     is_settled(count_before(i, result, whole), score, rule, plan)
@@ -93,7 +98,8 @@ fn fill_between(
   loop {
     invariant from == (signposts.last()?.cue.to else whole.from)
     invariant if own_passed < own.size { from + 4 <= own[own_passed].cue.from }
-    invariant every i in 0..own_passed { signposts.has(own[i]) }
+    invariant every i in 0..own_passed { signposts.has(own[i]) and own[i].cue.to <= from }
+    invariant every it in signposts { was_left_by(own, it.placer, whole) }
     invariant every it in signposts {
       own.has(it) or (it.placer is :by_rule(giver, _) and giver == at)
     }
@@ -281,6 +287,7 @@ pub spec fn Signage.follows(
   whole = whole_count(entrance, outcome)
   every it in @signposts {
     if it.placer is :by_rule(at, _) { keeps_count(rules, at, score, entrance, outcome) }
+      and was_left_by(@signposts, it.placer, whole)
   }
     and every flag in @flags { keeps_count(rules, flag.rule, score, entrance, outcome) }
     and every at, rule in rules {
@@ -378,6 +385,16 @@ spec fn follows_steps(
     count.from == count_before(i, signposts, whole).from
       and is_next_in(count, signposts[i].cue, score, rule, plan)
   }
+}
+
+// A count that a rule breaks up runs right to the next signpost by hand, or else to the end.
+spec fn was_left_by(signposts: [Signpost], placer: Placer, whole: Count) -> Bool {
+  :by_rule(_, count) = placer else return true
+  (count.to == whole.to
+      or any it in signposts { it.placer is :by_hand and it.cue.from == count.to })
+    and every it in signposts {
+      if it.placer is :by_hand { it.cue.to <= count.from or count.to <= it.cue.from }
+    }
 }
 
 // A count is flagged just when it's over the limit.
