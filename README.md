@@ -14,7 +14,7 @@ It's written in Stet, whose pages are experimental, and has only been tried in C
 It opens on a sample number, in which the oboe rests for forty bars.
 
 1. **Fill in the chart.** Select bars, and click a dynamic or press 0 to 6. Type rehearsal marks and tempos above it. You can also paste from a spreadsheet that has a row for each player.
-2. **Build rules.** Each says whose parts it's for, when it applies, how long its cue is, what a source has to be, and which sources it prefers. Drag the rules into the order in which to try them.
+2. **Build rules.** Each says whose parts it's for, when it applies, how long its cue is, what a source has to be, which sources it prefers, and whether it adds signposts to long rests. Drag the rules into the order in which to try them.
 3. **Check the cues.** Click one to see which rule gave it and why the other sources lost, or to choose a source yourself. A red ! marks an entrance for which no source qualifies.
 4. **Take them away.** Print the parts, or download the list under All cues. Every printed page has the player's name and the title.
 
@@ -55,22 +55,28 @@ These are **proved** for every chart and every set of rules, in site/src/music:
 - The bars between a cue and its entrance are counted rests that are marked as a general pause, and no other bars are.
 - A grouped rest never runs across a rehearsal mark or a tempo change, and two rests only stand side by side where there is one.
 - Every part adds up to exactly the score's number of bars, in order, with no gap or overlap.
-- A part never shows a rest or a cue where its player plays, nor the other way round. It shows just the cues that were decided on.
+- A part never shows a rest or a cue where its player plays, nor the other way round. It shows just the cues and signposts that were decided on.
+- A bar says "Play" just when it's an entrance that has a cue of its own.
 - Every player has a part, and it has exactly one decision for each of their entrances.
 - A choice by hand at an entrance is honored, unless its source is silent in the bar that the cue would end with, or the whole rest is pause.
 - The rules decide every other entrance. Its cue comes from the first of the show's rules that applies and has a source that qualifies. It has "No source" just when some rule applies, and none that applies has a source. What each clause means is only tested.
 - A cue has the length that was asked for, unless it reaches the start of the rest or its source doesn't qualify any further back. It's only under its rule's minimum if it reaches the start of the rest.
-- Every choice by hand either decides its entrance or is listed as unused, and never both. The list has nothing else, gives true reasons, and is in score order and then by bar.
+- A signpost comes from someone else, who sounds in every bar of it. It's in a rest that has an entrance, before that entrance's cue, and the part has 4 counted bars or more on each side of it. What's proved above of an entrance's cue holds whatever signposts there are.
+- A count is flagged just when it's over the limit of the first rule that applies and has signposts, and then no signpost by that rule would fit in it. A rest with no such rule, or with "Give no cue here", has no flags and no signposts by rule.
+- A signpost by rule is only put into a count that's over the limit. It has the rule's length, starts at the bar that steps 1 and 2 give, and has a source that meets the rule's clauses. Which of those sources wins is only tested.
+- Every choice by hand either decides its entrance or is listed as unused, and never both.
+- Every signpost by hand is either in its part, with the bar, length and source that you chose, or listed as unused, and never both. It's only unused if it has no room after your earlier ones, or its source is silent.
+- The list of unused choices has nothing else, gives true reasons, and is in score order and then by bar.
 - Working out the parts and the unused choices never panics.
 
 These are **proved** of editing, for every show:
 
 - Adding or cutting bars never changes the tempo in force at a bar that stays.
-- Adding or cutting bars keeps every other level, mark and choice by hand with its own bar and player. Tempos stay with their bars too, except that the opening one stays on bar 1, and the last one in a cut moves as described above. New bars are otherwise blank. It's only refused if it would leave no bars, or over 2,000.
-- Moving a player takes their levels and choices by hand along. The others keep theirs, and their order.
-- Deleting any player but the only one removes their line, their choices by hand, the choices of them as a source, and their name from the rules. The rest of the show stays as it was.
+- Adding or cutting bars keeps every other level, mark and choice by hand with its own bar and player, and every other signpost by hand with its first bar. Tempos stay with their bars too, except that the opening one stays on bar 1, and the last one in a cut moves as described above. New bars are otherwise blank. It's only refused if it would leave no bars, or over 2,000.
+- Moving a player takes their levels, choices and signposts by hand along. The others keep theirs, and their order.
+- Deleting any player but the only one removes their line, their choices and signposts by hand, those that have them as a source, and their name from the rules. The rest of the show stays as it was.
 - A new player is silent, and the rest of the chart stays as it was. No two players share an id.
-- Choosing by hand at one entrance changes the choice at no other.
+- Choosing by hand at one entrance changes the choice at no other. Placing, changing or removing a signpost by hand changes nothing else that's saved.
 
 The compiler **checks** that no control adds or cuts bars, or deletes a player, by a call that would leave the choices by hand behind.
 
@@ -78,13 +84,13 @@ The compiler **checks** that no control adds or cuts bars, or deletes a player, 
 
 These are **only tested**:
 
-- Whose parts a rule is for, its switch, the meaning of each clause, and the ranking of sources. music/plain_model.tests has a second, plain copyist, which has to agree on every decision and measure of hundreds of made-up shows. Those have up to 36 bars, 6 players and 6 rules.
+- Whose parts a rule is for, its switch, the meaning of each clause, and the ranking of sources. music/plain_model.tests has a second, plain copyist, which has to agree on every decision, signpost, flag and measure of hundreds of made-up shows. Those have up to 144 bars, 6 players and 6 rules. It also checks that each entrance is decided just as it would be with no signposts, down to which source wins.
 - Setting a level, a mark or a tempo, and that a new player inherits no choices. music/edits.tests compares runs of edits with a plain chart.
-- The explanations, the cue sheet, editing names and rules, pasting, a cut's notice, Undo, saving, files, the question before New and Open, and all that's drawn. test/printed_pages.mjs has Chromium print to PDFs, and reads back each page's heading and that there's room for it. The page hasn't been tried with a screen reader.
+- The explanations, the totals of cues and flags, the cue sheet, editing names and rules, pasting, a cut's notice, Undo, saving, files, the question before New and Open, and all that's drawn. test/printed_pages.mjs has Chromium print to PDFs, and reads back each page's heading and that there's room for it. That a label which is cut off ends in "…" has only been seen in pictures. The page hasn't been tried with a screen reader.
 
 These are **checked at run time**, whenever a file or a saved show is read: its limits, that its lines are all of one length, and that no two players or rules share an id.
 
-A proof also trusts the compiler, and Stet 56 got one comparison wrong in the page's build (see the comment in music/layout.stet). So page_build.tests compares the page with the tests' own build. For 27 shows it reads back the cue sheet, the unused choices and each measure: its bars, whether it's played, rested or cued, and its dynamic, source or "G.P.". It also compares what's saved after bars are added and cut, and after players are moved, deleted and added.
+A proof also trusts the compiler, and Stet 56 got one comparison wrong in the page's build (see the comment in music/layout.stet). So page_build.tests compares the page with the tests' own build. For 43 shows it reads back the cue sheet, the unused choices, the chart's cues and flags, and each measure: its bars, whether it's played, rested or cued, and its dynamic, source, "G.P." or "Play". It also compares what's saved after bars are added and cut, and after players are moved, deleted and added.
 
 ## What was decided where the brief is silent
 
@@ -93,8 +99,14 @@ A proof also trusts the compiler, and Stet 56 got one comparison wrong in the pa
 - "The loudest" goes by the cue's last bar. A tie on every preference goes to the longer cue, and then to the source that's higher in the score.
 - A tempo on the bar of the entrance counts as a change during the rest. The opening tempo doesn't.
 - Singers have parts, but "all instruments" leaves them out.
-- A file that was edited by hand may name a bar or a player that it hasn't got, or have a second choice for one entrance. Those are dropped when it's opened, with no notice, since none of them affects a cue.
+- A file that was edited by hand may name a bar or a player that it hasn't got, or have a second choice for one entrance or a second signpost at one bar. Those are dropped when it's opened, with no notice, since none of them affects a cue.
 - If the whole rest is pause, a source that was chosen by hand is listed as silent.
+- A signpost can be placed at a counted bar that has no room. The page warns of that first, and it then waits as unused.
+- A signpost by hand is judged for room against your earlier ones alone, so one whose source is silent is listed as silent even if a later one has taken its place.
+- Choosing another source for a rule's signpost makes it yours, at the same bar. One signpost by rule can't be removed alone.
+- A signpost and an entrance's choice can belong to the same bar, and neither replaces the other. The list of unused choices marks the first "(signpost)".
+- All cues is still in score order, and each part's lines are in order of bars.
+- A desktop's chart margin grows to fit its longest name, up to about 22 letters. Every cue and tempo in the chart shows whole on hover, cut off or not. Where a rehearsal mark fills the only bar that its tempo has, there's no space for the "…".
 - A tab remembers the file that it last saved or opened through a reload, until it's closed. A file counts as saved once it's handed to the browser, since a page can't tell if the download is then canceled.
 - Chromium only repeats a heading that takes under a quarter of the page, which a title of 200 letters still does.
 - A tab that has missed another's change catches up at its next edit, and says that it didn't make that edit.
