@@ -14,7 +14,7 @@ It's written in Stet, whose pages are experimental, and has only been tried in C
 It opens on a sample number, in which the oboe rests for forty bars.
 
 1. **Fill in the chart.** Select bars, and click a dynamic or press 0 to 6. Type rehearsal marks and tempos above it. You can also paste from a spreadsheet that has a row for each player.
-2. **Build rules.** Each says whose parts it's for, when it applies, how long its cue is, what a source has to be, which sources it prefers, and whether it adds signposts to long rests. Drag the rules into the order in which to try them.
+2. **Build rules.** Each says whose parts it's for, when it applies, how long its cue is, whether that may start earlier at a mark or tempo, what a source has to be, which sources it prefers, and whether it adds signposts to long rests. Drag the rules into the order in which to try them.
 3. **Check the cues.** Click one to see which rule gave it and why the other sources lost, or to choose a source yourself. A red ! marks an entrance for which no source qualifies.
 4. **Take them away.** Print the parts, or download the list under All cues. Every printed page has the player's name and the title.
 
@@ -27,6 +27,16 @@ The browser keeps one show as you work, which all of its tabs share. Save writes
 **A tempo outlives a cut.** The last tempo in the cut bars moves to the first bar after them, unless that bar has its own or there is no such bar. That goes for any words, "rit." too, so read the notice, which names the tempo that moved and counts what was lost. Marks and choices by hand are cut along with their bars. When bars are added before bar 1, the opening tempo stays on bar 1, and a mark there moves with its bar.
 
 **A choice by hand belongs to its bar.** It waits unused while there's no entrance there, or while its source is silent where the cue would end, and comes back when it can. Unused choices are counted beside the cues. Click the count to list them, and then to go to one or remove it.
+
+## Starting a cue at a mark
+
+Each rule has a box, "start at a mark or tempo up to 3 bars earlier". It's clear in the sample, in a new rule and in old shows.
+
+The rule chooses its source and its bars just as it would without the box. Then, if the cue's first bar has no mark or tempo, and one of the 3 bars before it in the same rest has one, the cue begins at the nearest such bar. The opening tempo counts. The added bars are a **run-up**: they may take the cue past its rule's length, and the source may be soft or drowned out in them.
+
+**A cue isn't lengthened if its source is silent in any bar of the run-up.** The ticket doesn't mention silence, but the brief says that a cue always comes from a source that is sounding in those bars, and that rule wins. The cue then stays as the rule chose it.
+
+Only the box of the rule that gave the cue counts. A cue that you chose by hand is never lengthened, and nor is a signpost. The run-up is part of the cue everywhere, so signposts, their room and the flags go by the longer cue. Select the cue to see which bar it reached back to and why, or which silence stopped it.
 
 ## Signposts
 
