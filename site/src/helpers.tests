@@ -26,6 +26,13 @@ pub fn with_horn_signpost() -> Show {
   show
 }
 
+// The sample, in which the rules in these positions start their cues at a mark or tempo.
+pub fn ticked(rules: [Int]) -> Show {
+  var show = sample
+  for at in rules { show.rules[at].starts_at_landmark = true }
+  show
+}
+
 pub fn open_show(show: Show) -> BrowserTab {
   tab = open_tab("/")
   tab.store(:unsent, "show", json.encode(show))

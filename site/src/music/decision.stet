@@ -4,6 +4,7 @@ import ./audition { audition, is_full_length, longest_cue, obeys, qualifies }
 import ./cue { Cue }
 import ./entrance { Entrance }
 import ./rule { BarCount, Rule }
+import ./run_up { with_run_up }
 import ./score { Score }
 
 // What a copyist has chosen by hand for one entrance, in place of the rules.
@@ -50,7 +51,10 @@ fn follow_rules(score: Score, rules: [Rule], entrance: Entrance) -> Outcome {
   var first_to_ask: Int? = none
   for at, rule in rules {
     if not rule.asks_for_cue(score, entrance) { continue }
-    if audition(score, rule, entrance).first() is some(best) { return :by_rule(at, best) }
+    if audition(score, rule, entrance).first() is some(best) {
+      return :by_rule(at, with_run_up(score, rule, entrance, best))
+    }
+
     if first_to_ask is none { first_to_ask = at }
   }
 

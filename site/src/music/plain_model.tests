@@ -5,7 +5,7 @@ import ./entrance { Entrance }
 import ./layout { Content, Measure }
 import ./level { Level }
 import ./part { Decision, Part, all_parts }
-import ./random_shows { long_show, random_show }
+import ./random_shows { long_show, random_show, unticked }
 import ./rule { Condition, Group, Preference, Requirement, Rule, Signposting }
 import ./score { Bar, Player, Score }
 import ./show { Show, SignpostPin }
@@ -77,11 +77,29 @@ fn chosen_by_rules(show: Show, entrance: Entrance) -> Outcome {
   var outcome = Outcome.not_needed
   for at, rule in show.rules {
     if not is_called_on(rule, show.score, entrance) { continue }
-    if winner(rule, show.score, entrance) is some(cue) { return :by_rule(at, cue) }
+    if winner(rule, show.score, entrance) is some(cue) {
+      return :by_rule(
+        at,
+        if rule.starts_at_landmark { backed_up(cue, show.score, entrance.row) } else { cue },
+      )
+    }
+
     if outcome is :not_needed { outcome = :no_source(at) }
   }
 
   outcome
+}
+
+// Steps back a bar at a time, while the player rests and the source sounds, until it finds a sign.
+fn backed_up(cue: Cue, score: Score, row: Int) -> Cue {
+  for gained in 0..=3 {
+    from = cue.from - gained
+    if from < 0 or score.players[row].levels[from] is not :rest { break }
+    if score.players[cue.source].levels[from] is :rest { break }
+    if not is_plain(score.bars[from]) { return Cue { ..cue, from } }
+  }
+
+  cue
 }
 
 fn is_called_on(rule: Rule, score: Score, entrance: Entrance) -> Bool {
@@ -392,12 +410,31 @@ test "signposts never change what's decided at an entrance" (seed: u64) {
     == all_parts(bare).map(part => part.decisions.map(it => it.outcome))
 }
 
+test "the made-up shows reach run-ups of every length, which change nothing else about a cue" {
+  var gains = List<Int>()
+  for seed in 0..1500 {
+    show = long_show(u64(seed))
+    before = all_parts(unticked(show)).flat_map(part => part.decisions)
+    for at, it in all_parts(show).flat_map(part => part.decisions) {
+      if it.outcome == before[at].outcome { continue }
+      (:by_rule(rule, cue), :by_rule(old_rule, old_cue)) =
+        (it.outcome, before[at].outcome) else panic("only a rule's cue can change")
+      expect (rule, cue.source, cue.to) == (old_rule, old_cue.source, old_cue.to)
+      expect not is_plain(show.score.bars[cue.from])
+      gains.push(old_cue.from - cue.from)
+    }
+  }
+
+  expect gains.all(it => 1 <= it <= 3)
+  for gain in 1..=3 { expect gains.count(it => it == gain) > 10 }
+}
+
 type Few = Int where 1 <= it <= 4
 
 // One bar of a generated score. The soloist, whose part is checked, plays when `luck` is 1.
 data Column { luck: Few, others: (Level, Level, Level), has_mark: Bool }
 
-data Style { rest: Few, length: Few, shortest: Few, softest: Level }
+data Style { rest: Few, length: Few, shortest: Few, softest: Level, is_ticked: Bool }
 
 fn score_of(columns: [Column]) -> Score {
   silence = ".".repeat(columns.size + 1)
@@ -423,10 +460,27 @@ test "a part matches one that's copied by hand" (columns: List<Column>, style: S
     conditions: [:rest_of(style.rest)],
     length: style.length,
     shortest: style.shortest,
+    starts_at_landmark: style.is_ticked,
     requirements: [:at_least(style.softest)],
     preferences: [:loudest],
   }
 
   show = Show { title: "", score, rules: [rule] }
   expect all_parts(show) == copied_by_hand(show)
+}
+
+test "a cue is backed up as it would be by hand, wherever the marks, a silence and the rest are" {
+  (rest_from, silent, length) = (each(0..6), each(0..6), each(1, 2))
+  oboe = "4".repeat(rest_from) + ".".repeat(7 - rest_from) + "4"
+  horn = "5".repeat(silent) + "." + "5".repeat(7 - silent)
+  rule = Rule { id: 1, name: "", length, starts_at_landmark: true }
+  for marks in 0..128 {
+    var score = sketch([("Oboe", :woodwinds, oboe), ("Horn", :brass, horn)])
+    for bar in 0..7 {
+      if (marks >> bar) % 2 == 1 { score.set_mark(bar, "X") }
+    }
+
+    show = Show { title: "", score, rules: [rule] }
+    expect all_parts(show) == copied_by_hand(show)
+  }
 }

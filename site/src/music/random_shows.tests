@@ -21,7 +21,14 @@ pub fn random_show(seed: u64) -> Show {
   score = dice.score()
   rule_count = dice.between(1, 6)
   rules = List.filled_by(rule_count, at => dice.rule(rule_count - at, score))
-  Show { title: "Show {seed}", score, rules, pins: dice.pins(score) }
+  var show = Show { title: "Show {seed}", score, rules, pins: dice.pins(score) }
+  for edit rule in show.rules { rule.starts_at_landmark = dice.one_in(2) }
+  show
+}
+
+// The same show, with no rule that starts its cues at a mark or tempo.
+pub fn unticked(show: Show) -> Show {
+  Show { ..show, rules: show.rules.map(rule => Rule { ..rule, starts_at_landmark: false }) }
 }
 
 // A show with rests that are long enough for signposts, which most of its rules add.

@@ -5,6 +5,7 @@ import ./level { Level }
 import ./score { Family, Player, Score, max_bars, max_players }
 
 pub const longest_signpost = 8
+pub const longest_run_up = 3
 
 pub type BarCount = Int where 1 <= it <= max_bars, "Give a number from 1 to 2,000."
 pub type HeadCount = Int where 0 <= it <= max_players, "Give a number from 0 to 60."
@@ -46,7 +47,8 @@ pub Preference is Json
 pub data Signposting { length: SignpostLength = 2, limit: CountLimit = 24 }
 pub Signposting is Json
 
-// A cue is `length` bars long if it can be, and may be cut down as far as `shortest`.
+// A cue is `length` bars long if it can be, and may be cut down as far as `shortest`. With
+// `starts_at_landmark`, it may then reach back to a rehearsal mark or a tempo.
 pub data Rule {
   key id: Int,
   name: Text,
@@ -55,6 +57,7 @@ pub data Rule {
   conditions: List<Condition> = [],
   length: BarCount = 2,
   shortest: BarCount = 1,
+  starts_at_landmark: Bool = false,
   requirements: List<Requirement> = [],
   preferences: List<Preference> = [],
   signposts: Signposting? = none,

@@ -59,6 +59,12 @@ test "a show that was saved before there were signposts opens with none" {
   expect show.signposts.is_empty() and show.rules[0].signposts is none
 }
 
+test "a rule that was saved before cues could start at a mark opens with its box clear" {
+  older = json.encode(trio).replace(`"starts_at_landmark":false,`, "")
+  expect not older.contains("starts_at_landmark")
+  expect read_show(older) == trio and not trio.rules[0].starts_at_landmark
+}
+
 test "a signpost is dropped from a file that hasn't its bar, player or source, or has it twice" {
   good = SignpostPin { player: 1, bar: 1, choice: SignpostChoice { source: 2, length: 8 } }
   stray = each(

@@ -1,11 +1,12 @@
 import ../music/part { all_parts }
-import ../music/random_shows { random_show }
+import ../music/random_shows { random_show, unticked }
 
 // The explanation runs the rules again by itself, so it could drift away from the part.
 test "an explanation agrees with what the rules put in the part" (seed: u64) {
   show = random_show(seed)
+  without_run_ups = all_parts(Show { ..unticked(show), pins: [] })
   for part in all_parts(Show { ..show, pins: [] }) {
-    for decision in part.decisions {
+    for i, decision in part.decisions {
       Entrance { rest_from, cue_to, bar, .. } = decision.entrance
       Reasons { steps, candidates } = reasons_at(show, part.row, bar) else panic("it's an entrance")
       for row, player in show.score.players {
@@ -17,11 +18,12 @@ test "an explanation agrees with what the rules put in the part" (seed: u64) {
       asker = steps.find_where(step => step.ends_with("but finds no source."))
       match decision.outcome {
         :by_rule(at, cue) => {
+          chosen = without_run_ups[part.row].decisions[i].outcome.cue() else panic("it has one too")
           expect giver == at and steps.size == at + 1
           expect candidates[0] == Candidate {
             row: cue.source,
             note: "The rule's first choice",
-            length: cue.to - cue.from,
+            length: cue.to - chosen.from,
           }
         }
         :no_source(at) => {
