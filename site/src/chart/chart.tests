@@ -1,5 +1,5 @@
 import test_tabs { BrowserTab, css, open_tab, role, wait }
-import ../helpers { open_show, read_all, signposted, with_three_flags }
+import ../helpers { open_show, read_all, signposted, ticked, with_three_flags }
 
 with test_tabs
 
@@ -38,6 +38,15 @@ test "music, cues and their sources are drawn at their own bars" {
   expect place_of(tab, ".landmark:nth-child(3)") == (-2, 17, 28)
   expect read_all(tab, ".bar-number")[..3] == ["1", "5", "9"]
   expect place_of(tab, ".bar-number:nth-child(3)") == (-1, 9, 12)
+}
+
+test "a run-up is drawn as part of its cue, and is outlined in its source" {
+  tab = open_show(ticked([1]))
+  expect place_of(tab, ".lane:nth-child(5) .cue:not(.cue ~ .cue)") == (2, 17, 21)
+  point(tab, 2, 17)
+  tab.pointer_down()
+  tab.pointer_up()
+  expect place_of(tab, ".heard") == (9, 17, 21)
 }
 
 test "a signpost is drawn as a cue, and selecting it outlines its source" {

@@ -1,6 +1,6 @@
 import csv
 import test_tabs { open_tab }
-import ../helpers { add_bars, open_show, read_all, select, signposted }
+import ../helpers { add_bars, open_show, read_all, select, signposted, ticked }
 import ../music/sample { blank }
 
 with test_tabs
@@ -90,4 +90,14 @@ test "after a general pause, those who rested only in the pause have no source" 
     "Violin|51|10|Cello|bars 43–44|Short reminders",
     "Cello|51|6|No source||Short reminders",
   ]
+}
+
+test "a run-up is part of its cue's line, on the page and in its file" {
+  tab = open_show(ticked([1]))
+  expect tab.is_visible("16 cues in all")
+  tab.click("All cues")
+  expect read_all(tab, "tbody tr > *").join("|")
+    == "Flute|22|15|Piano|bars 17–21|New tempo|{sample_cues[1..].join("|")}"
+  tab.click("Download these rows")
+  expect tab.downloads()[0].text().lines()[1] == "Flute,22,15,Piano,bars 17–21,New tempo"
 }

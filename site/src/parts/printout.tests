@@ -1,5 +1,5 @@
 import test_tabs { open_tab }
-import ../helpers { add_bars, open_show, read_all, with_three_flags }
+import ../helpers { add_bars, open_show, read_all, ticked, with_three_flags }
 
 test "paper gets the chosen parts and nothing else" with test_tabs {
   tab = open_tab("/")
@@ -32,4 +32,11 @@ test "paper has the signposts, and no flags" with test_tabs {
   tab.set_printing(true)
   expect read_all(tab, ".sheet:nth-child(4) .source") == ["Trumpet", "Mara"]
   expect read_all(tab, ".flag, .flagged").is_empty() and not tab.screen().contains("limit")
+}
+
+test "paper has a cue's run-up" with test_tabs {
+  tab = open_show(ticked([1]))
+  tab.set_printing(true)
+  expect read_all(tab, ".sheet:nth-child(3) .measure:has(.cue-note) .numbers")
+    == ["17", "18", "19", "20", "21", "47", "48"]
 }

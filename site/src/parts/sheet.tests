@@ -1,5 +1,5 @@
 import test_tabs { BrowserTab, open_tab }
-import ../helpers { add_bars, open_show, read_all, select, signposted }
+import ../helpers { add_bars, open_show, read_all, select, signposted, ticked }
 
 with test_tabs
 
@@ -71,4 +71,12 @@ test "after a general pause, “Play” is at the entrance" {
   expect read_all(tab, ".sheet .measure:has(.cue-note) .numbers")
     == ["29", "30", "41", "42", "43", "44"]
   expect pauses(tab) == ["30 G.P. 45–74"] and plays(tab) == ["75"]
+}
+
+test "a cue that starts at B still ends at its general pause, and then says “Play”" {
+  tab = open_show(ticked([0, 1]))
+  add_bars(tab, 2, before: 22)
+  tab.click("Flute part")
+  expect read_all(tab, ".sheet .measure")[7..14]
+    == ["B Con moto Tobias 17", "18", "19", "20", "21", "2 G.P. 22–23", "Play mp 24"]
 }

@@ -3,6 +3,7 @@ import icons { Icon }
 import widgets/menus { Menu, MenuItem }
 import ../desk
 import ../music/rule { Condition, Preference, Requirement, Rule, Signposting }
+import ../words/clauses { run_up_reach }
 import ./clause_views { ConditionClause, PreferenceClause, RequirementClause, SignpostingClause }
 import ./fields { GroupsField }
 
@@ -75,6 +76,14 @@ pub view RuleEditor(rule: Rule) {
         on.change={change(it => it.set_shortest(value))}
       />
     </div>
+    <label>
+      <input
+        type="checkbox"
+        checked={rule.starts_at_landmark}
+        on.change={change(it => it.starts_at_landmark = checked)}
+      />
+      "start {run_up_reach}"
+    </label>
     <Clauses
       title="From someone who"
       joiner="and"

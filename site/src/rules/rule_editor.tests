@@ -1,7 +1,8 @@
-import test_tabs { BrowserTab, open_tab, role }
+import test_tabs { BrowserTab, css, open_tab, role }
 import ../helpers { enter, open_show, read_all }
 import ../music/sample { sample }
 import ../music/show { Show }
+import ../music/signposts { SignpostChoice }
 
 with test_tabs
 
@@ -132,4 +133,57 @@ test "a signpost's length and the limit keep to their ranges" {
   tab.reload()
   tab.click("Edit clauses of Long rests")
   expect tab.value(field) == allowed
+}
+
+const start_earlier = "start at a mark or tempo up to 3 bars earlier"
+
+fn tick(tab: BrowserTab, rule: Str) {
+  tab.click("Edit clauses of {rule}")
+  tab.click(start_earlier)
+}
+
+test "the box to start earlier is clear in the sample and in a new rule" {
+  tab = open_tab("/")
+  tab.click(
+    each(
+      "Edit clauses of Long rests",
+      "Edit clauses of New tempo",
+      "Edit clauses of Short reminders",
+      "Add a rule",
+    )
+  )
+  expect not tab.is_checked(start_earlier)
+  expect not read_all(tab, ".sentence").any(it => it.contains("earlier"))
+}
+
+test "a ticked box is in its rule's sentence, its file and its duplicate, and can be cleared" {
+  tab = open_tab("/")
+  tick(tab, "New tempo")
+  expect read_all(tab, ".sentence").map(it => it.contains("earlier")) == [false, true, false]
+  expect read_all(tab, ".sentence")[1]
+    .ends_with("the longest cue. Start at a mark or tempo up to 3 bars earlier.")
+  for label in ["Done", "Save", "New", "Blank show"] { tab.click(label) }
+  tab.add_file("show.json", "application/json", tab.downloads()[0].body)
+  tab.type(css("input[type=file]"), "show.json")
+  tab.click("Flute part")
+  expect read_all(tab, ".tally") == ["22 played + 27 counted + 7 cued = 56 bars"]
+  for label in ["Edit clauses of New tempo", "Duplicate"] { tab.click(label) }
+  expect tab.value("Rule name") == "New tempo (copy)" and tab.is_checked(start_earlier)
+  tick(tab, "New tempo")
+  expect read_all(tab, ".sentence").map(it => it.contains("earlier")) == [false, false, false, true]
+  expect read_all(tab, ".tally") == ["22 played + 30 counted + 4 cued = 56 bars"]
+}
+
+test "Undo clears the box, and gives a signpost back its room" {
+  var show = sample
+  show.score.set_tempo(38, "rit.")
+  show.set_signpost(3, 34, SignpostChoice { source: 5, length: 2 })
+  tab = open_show(show)
+  tick(tab, "Long rests")
+  expect read_all(tab, ".measure:has(.cue-note) .numbers") == ["39", "40", "41", "42", "43", "44"]
+  tab.click("1 choice is unused")
+  expect read_all(tab, "#unused-choices li > div") == ["Oboe, bar 35 (signpost) There's no room"]
+  tab.click("Undo")
+  expect read_all(tab, ".measure:has(.cue-note) .numbers") == ["35", "36", "41", "42", "43", "44"]
+  expect not tab.is_checked(start_earlier) and read_all(tab, ".unused").is_empty()
 }

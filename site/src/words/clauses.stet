@@ -1,5 +1,5 @@
 // Puts rules and their clauses into words.
-import ../music/rule { Condition, Group, Preference, Requirement, Rule }
+import ../music/rule { Condition, Group, Preference, Requirement, Rule, longest_run_up }
 import ../music/score { Score }
 import ./bars { bar_count }
 
@@ -64,6 +64,9 @@ pub fn preference_words(preference: Preference, score: Score) -> Text {
   }
 }
 
+// This follows "start".
+pub const run_up_reach: Text = "at a mark or tempo up to {longest_run_up} bars earlier"
+
 pub fn rule_words(rule: Rule, score: Score) -> Text {
   var words = "For {group_names(rule.parts, score, "and")}, "
   if rule.conditions.is_empty() {
@@ -79,6 +82,7 @@ pub fn rule_words(rule: Rule, score: Score) -> Text {
     words += " Prefer {rule.preferences.map(it => preference_words(it, score)).join(", then ")}."
   }
 
+  if rule.starts_at_landmark { words += " Start {run_up_reach}." }
   if rule.signposts is some(plan) {
     words += " Add signposts of {bar_count(plan.length)}, "
       + "to keep counts within {bar_count(plan.limit)}."
