@@ -78,6 +78,9 @@ view Explanation(decision: Decision) {
   >
     {verdict(decision.outcome, desk.show)}
   </p>
+  if decision.outcome is :by_rule(_, _) and found.run_up is some(words) {
+    <p class="run-up">{words}</p>
+  }
   <ByHand decision={decision} key="{decision.entrance.row} {decision.entrance.bar}"/>
   if found.candidates.is_empty() {
     <p class="muted">"Nobody is sounding in {rest}, so there's nothing to cue."</p>

@@ -1,5 +1,5 @@
 import test_tabs { css, open_tab }
-import ../helpers { add_bars, enter, read_all, select }
+import ../helpers { add_bars, enter, open_show, read_all, select, ticked }
 
 with test_tabs
 
@@ -105,4 +105,33 @@ test "a rule that finds no source before a general pause hands over to the next"
   expect read_all(tab, ".verdict") == ["Cued from Clarinet in bars 34–35, by “New tempo”."]
   expect read_all(tab, ".steps li")
     == ["“Long rests” applies, but finds no source.", "“New tempo” applies, and finds a source."]
+}
+
+test "a lengthened cue says where it reached back to and why, from any of its bars" {
+  tab = open_show(ticked([1]))
+  tab.click("Flute part")
+  expect read_all(tab, ".run-up").is_empty()
+  tab.click(css(".numbers", text: each("17", "21")))
+  expect read_all(tab, ".verdict, .run-up") == [
+    "Cued from Piano in bars 17–21, by “New tempo”.",
+    "It reaches back 3 bars to bar 17, which has the mark “B” and the tempo “Con moto”, because "
+      + "“New tempo” starts its cues at a mark or tempo up to 3 bars earlier.",
+  ]
+  tab.click("Use Cello as the source")
+  expect read_all(tab, ".verdict, .run-up") == ["Cued from Cello in bars 20–21, by your choice."]
+}
+
+test "a cue that a silence keeps from its mark or tempo says so" {
+  var show = ticked([1])
+  show.score.set_level(9, 18, :rest)
+  is_mark = each(true, false)
+  if is_mark { show.score.set_tempo(16, "") } else { show.score.set_mark(16, "") }
+  sign = if is_mark { "the mark “B”" } else { "the tempo “Con moto”" }
+  show.rules[1].conditions = [:rest_of(12)]
+  tab = open_show(show)
+  select(tab, "Flute", 21, 21)
+  expect read_all(tab, ".verdict, .run-up") == [
+    "Cued from Piano in bars 20–21, by “New tempo”.",
+    "It can't reach back to bar 17, which has {sign}, because Piano is silent in bar 19.",
+  ]
 }

@@ -1,13 +1,16 @@
 // Explains what happened at an entrance: what each rule made of it, and how each source fared.
-import ../music/audition { Objection, audition, deciding_preference, longest_cue, objection }
+import ../music/audition {
+  Objection, audition, deciding_preference, first_fault, longest_cue, objection,
+}
 import ../music/cue { Cue }
 import ../music/decision { Outcome, decide }
 import ../music/entrance { Entrance, entrances }
 import ../music/rule { BarCount, Rule }
-import ../music/score { Score }
+import ../music/run_up { wanted_run_up }
+import ../music/score { Bar, Score }
 import ../music/show { Show }
-import ./bars { bar_span }
-import ./clauses { condition_words, preference_words }
+import ./bars { bar_count, bar_span }
+import ./clauses { condition_words, preference_words, run_up_reach }
 
 // This is the length of a cue that's chosen by hand where no rule asks for one.
 const usual_length = 2
@@ -15,7 +18,8 @@ const usual_length = 2
 // Someone who sounds where a cue would end. Choosing them by hand asks for `length` bars.
 pub data Candidate { key row: Int, note: Text, length: BarCount }
 
-pub data Reasons { steps: List<Text>, candidates: List<Candidate> }
+// `run_up` says why the rule's cue reached back to a mark or tempo, or what kept it from one.
+pub data Reasons { steps: List<Text>, candidates: List<Candidate>, run_up: Text? }
 
 pub fn verdict(outcome: Outcome, show: Show) -> Text {
   match outcome {
@@ -45,7 +49,36 @@ pub fn reasons_at(show: Show, row: Int, bar: Int) -> Reasons? {
       .map(it => Candidate { row: it, note: "", length: usual_length })
   }
 
-  Reasons { steps, candidates }
+  run_up = if outcome is :by_rule(at, _) {
+    run_up_words(show.score, show.rules[at], entrance)
+  } else {
+    none
+  }
+
+  Reasons { steps, candidates, run_up }
+}
+
+fn run_up_words(score: Score, rule: Rule, entrance: Entrance) -> Text? {
+  proved require entrance.is_in(score)
+
+  if not rule.starts_at_landmark { return none }
+  chosen = try audition(score, rule, entrance).first()
+  run_up = try wanted_run_up(score, rule, entrance, chosen)
+  place = "bar {run_up.from + 1}, which has {landmark_words(score.bars[run_up.from])}"
+  if first_fault(score, [], run_up) is some((bar, _)) {
+    name = score.players[run_up.source].label()
+    return "It can't reach back to {place}, because {name} is silent in bar {bar + 1}."
+  }
+
+  "It reaches back {bar_count(run_up.bar_count())} to {place}, "
+    + "because “{rule.label()}” starts its cues {run_up_reach}."
+}
+
+fn landmark_words(bar: Bar) -> Text {
+  var signs = List<Text>()
+  if bar.has_mark() { signs.push("the mark “{bar.mark.trim()}”") }
+  if bar.changes_tempo() { signs.push("the tempo “{bar.tempo.trim()}”") }
+  signs.join(" and ")
 }
 
 fn rule_step(rule: Rule, score: Score, entrance: Entrance) -> Text {

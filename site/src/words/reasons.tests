@@ -8,7 +8,8 @@ test "an explanation agrees with what the rules put in the part" (seed: u64) {
   for part in all_parts(Show { ..show, pins: [] }) {
     for i, decision in part.decisions {
       Entrance { rest_from, cue_to, bar, .. } = decision.entrance
-      Reasons { steps, candidates } = reasons_at(show, part.row, bar) else panic("it's an entrance")
+      Reasons { steps, candidates, run_up } =
+        reasons_at(show, part.row, bar) else panic("it's an entrance")
       for row, player in show.score.players {
         is_heard = rest_from < cue_to and player.levels[cue_to - 1] is not :rest
         expect candidates.count(it => it.row == row) == if is_heard { 1 } else { 0 }
@@ -19,6 +20,12 @@ test "an explanation agrees with what the rules put in the part" (seed: u64) {
       match decision.outcome {
         :by_rule(at, cue) => {
           chosen = without_run_ups[part.row].decisions[i].outcome.cue() else panic("it has one too")
+          says_it_did = run_up is some(words)
+            and words.starts_with(
+              "It reaches back {bar_count(chosen.from - cue.from)} to bar {cue.from + 1},"
+            )
+          expect says_it_did == (cue != chosen)
+          expect says_it_did or (run_up?.starts_with("It can't") else true)
           expect giver == at and steps.size == at + 1
           expect candidates[0] == Candidate {
             row: cue.source,
