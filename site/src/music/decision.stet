@@ -4,7 +4,7 @@ import ./audition { audition, is_full_length, longest_cue, obeys, qualifies }
 import ./cue { Cue }
 import ./entrance { Entrance }
 import ./rule { BarCount, Rule }
-import ./run_up { with_run_up }
+import ./run_up { has_mark_or_tempo, is_lengthened_from, with_run_up }
 import ./score { Score }
 
 // What a copyist has chosen by hand for one entrance, in place of the rules.
@@ -98,7 +98,9 @@ spec fn Outcome.follows(self, rules: [Rule], score: Score, entrance: Entrance) -
     :by_rule(at, cue) => 0 <= at < rules.size
       and rules[at].asks_for_cue(score, entrance)
       and cue.leads_into(entrance, score)
-      and obeys(cue, rules[at], score, entrance)
+      and audition(score, rules[at], entrance).first() is some(chosen)
+      and obeys(chosen, rules[at], score, entrance)
+      and is_lengthened_from(cue, chosen, rules[at], score, entrance)
       and every i in 0..at { not can_cue(rules[i], score, entrance) }
     else => false
   }
@@ -107,4 +109,52 @@ spec fn Outcome.follows(self, rules: [Rule], score: Score, entrance: Entrance) -
 spec fn can_cue(rule: Rule, score: Score, entrance: Entrance) -> Bool {
   rule.asks_for_cue(score, entrance)
     and any source in 0..score.players.size { qualifies(score, rule, entrance, source) }
+}
+
+// Whatever the boxes are, the same rule or choice decides, and a cue differs only in its start.
+pub proof fn outcomes_match(
+  score: Score,
+  entrance: Entrance,
+  choice: Choice?,
+  rules: [Rule],
+  outcome: Outcome,
+  unticked: [Rule],
+  plain: Outcome,
+) {
+  require entrance.is_in(score) and are_unticked(unticked, rules)
+  require outcome.is_due(score, rules, entrance, choice)
+  require plain.is_due(score, unticked, entrance, choice)
+
+  claim outcome.at_most_lengthens(plain, rules, score)
+
+  prove every at, rule in rules {
+    rule.asks_for_cue(score, entrance) == unticked[at].asks_for_cue(score, entrance)
+      and can_cue(rule, score, entrance) == can_cue(unticked[at], score, entrance)
+  }
+
+  if outcome is :by_rule(at, _) {
+    prove audition(score, rules[at], entrance).first()
+      == audition(score, unticked[at], entrance).first()
+  }
+}
+
+// These are the same rules, with every box to start at a mark or tempo clear.
+pub spec fn are_unticked(unticked: [Rule], rules: [Rule]) -> Bool {
+  unticked.size == rules.size
+    and every at, rule in rules { unticked[at] == Rule { ..rule, starts_at_landmark: false } }
+}
+
+// This is the outcome `plain`, except that a ticked rule's cue may start up to 3 bars earlier, at a
+// mark or tempo.
+pub spec fn Outcome.at_most_lengthens(self, plain: Outcome, rules: [Rule], score: Score) -> Bool {
+  self == plain
+    or (self is :by_rule(at, cue)
+      and plain is :by_rule(plain_at, short)
+      and at == plain_at
+      and 0 <= at < rules.size
+      and rules[at].starts_at_landmark
+      and cue.source == short.source
+      and cue.to == short.to
+      and short.from - 3 <= cue.from < short.from
+      and has_mark_or_tempo(score, cue.from))
 }

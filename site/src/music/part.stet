@@ -1,7 +1,7 @@
 // Applies a show's rules to one line of its score. The page gets every cue and measure from here.
 import ./audition { has_source }
 import ./cue { Cue }
-import ./decision { Outcome, decide }
+import ./decision { Outcome, are_unticked, decide, outcomes_match }
 import ./entrance { Entrance, comes_in_at, entrances }
 import ./layout {
   Content, Measure, adds_up, hides_no_landmark, is_true_to, lay_out, splits_rests_only_at_landmarks,
@@ -144,6 +144,36 @@ proof fn pause_is_silent(show: Show, part: Part, measure: Measure) {
   prove every bar in measure.from..measure.to {
     if measure.is_labelled_pause { show.score.is_general_pause(bar) }
   }
+}
+
+// Ticking boxes never changes whether an entrance has a cue, who it's from or where it ends. A cue
+// that does change has gained 3 bars at most, and begins at a mark or tempo.
+pub proof fn boxes_only_lengthen_cues(
+  show: Show,
+  unticked: Show,
+  row: Int,
+  decision: Decision,
+  plain: Decision,
+) {
+  require unticked.score == show.score and unticked.pins == show.pins
+  require are_unticked(unticked.rules, show.rules) and 0 <= row < show.score.players.size
+  require all_parts(show)[row].decisions.has(decision)
+  require all_parts(unticked)[row].decisions.has(plain)
+    and plain.entrance.bar == decision.entrance.bar
+
+  claim decision.outcome.at_most_lengthens(plain.outcome, show.rules, show.score)
+
+  spec entrance = decision.entrance
+  prove plain.entrance == entrance
+  outcomes_match(
+    show.score,
+    entrance,
+    show.choice_at(row, entrance.bar),
+    show.rules,
+    decision.outcome,
+    unticked.rules,
+    plain.outcome,
+  )
 }
 
 // A signpost is someone else's music, and the player counts at least 4 bars on each side of it. So
