@@ -126,16 +126,6 @@ pub proof fn outcomes_match(
   require plain.is_due(score, unticked, entrance, choice)
 
   claim outcome.at_most_lengthens(plain, rules, score)
-
-  prove every at, rule in rules {
-    rule.asks_for_cue(score, entrance) == unticked[at].asks_for_cue(score, entrance)
-      and can_cue(rule, score, entrance) == can_cue(unticked[at], score, entrance)
-  }
-
-  if outcome is :by_rule(at, _) {
-    prove audition(score, rules[at], entrance).first()
-      == audition(score, unticked[at], entrance).first()
-  }
 }
 
 // These are the same rules, with every box to start at a mark or tempo clear.

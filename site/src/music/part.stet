@@ -164,7 +164,6 @@ pub proof fn boxes_only_lengthen_cues(
   claim decision.outcome.at_most_lengthens(plain.outcome, show.rules, show.score)
 
   spec entrance = decision.entrance
-  prove plain.entrance == entrance
   outcomes_match(
     show.score,
     entrance,
