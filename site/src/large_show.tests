@@ -45,3 +45,15 @@ test "the largest show takes signposts at the lowest limit" with test_tabs {
   expect read_all(tab, ".tally")
     == ["800 played + {tally.rested.with_commas()} counted + {tally.cued} cued = 2,000 bars"]
 }
+
+// Every other one of the oboe's 50 cues starts 3 bars after a mark. Mara sings throughout.
+test "the largest show's cues start at their marks" with test_tabs {
+  set_time_limit(5m)
+  var show = largest_show()
+  for bar in 0..max_bars { show.score.set_level(0, bar, :ff) }
+  tab = open_show(show)
+  expect read_all(tab, ".tally") == ["800 played + 1,000 counted + 200 cued = 2,000 bars"]
+  tab.click("Edit clauses of Long rests")
+  tab.click("start at a mark or tempo up to 3 bars earlier")
+  expect read_all(tab, ".tally") == ["800 played + 925 counted + 275 cued = 2,000 bars"]
+}

@@ -7,7 +7,7 @@ import ./helpers { open_show, read_all, select }
 import ./music/layout { Content, Measure }
 import ./music/level { Level, dynamics }
 import ./music/part { Part, all_parts }
-import ./music/random_shows { long_show, random_show }
+import ./music/random_shows { long_show, random_show, unticked }
 import ./music/sample { sample }
 import ./music/score { Score }
 import ./music/show { Show }
@@ -31,6 +31,15 @@ test "the page draws the parts that the proved code lays out, under any rules an
 test "the page draws the signposts and flags that the proved code places" {
   set_time_limit(5m)
   expect_drawn(long_show(u64(each(0..16))))
+}
+
+test "the page draws the run-ups that the proved code adds" {
+  set_time_limit(5m)
+  var show = scrambled_sample(each(1, 2))
+  for edit rule in show.rules { rule.starts_at_landmark = true }
+  for bar in 0..56 by 5 { show.score.set_mark(bar, "X") }
+  expect all_parts(show) != all_parts(unticked(show))
+  expect_drawn(show)
 }
 
 test "the page adds and cuts bars as the proved code does" {
