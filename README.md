@@ -70,7 +70,9 @@ These are **proved** for every chart and every set of rules, in site/src/music:
 - Every player has a part, and it has exactly one decision for each of their entrances.
 - A choice by hand at an entrance is honored, unless its source is silent in the bar that the cue would end with, or the whole rest is pause.
 - The rules decide every other entrance. Its cue comes from the first of the show's rules that applies and has a source that qualifies. It has "No source" just when some rule applies, and none that applies has a source. What each clause means is only tested.
-- A cue has the length that was asked for, unless it reaches the start of the rest or its source doesn't qualify any further back. It's only under its rule's minimum if it reaches the start of the rest.
+- Not counting a run-up, a cue has the length that was asked for, unless it reaches the start of the rest or its source doesn't qualify any further back. It's only under its rule's minimum if it reaches the start of the rest.
+- A rule's cue has a run-up just when that rule's box is ticked, its first bar has no mark or tempo, one of the 3 bars before it in the rest has one, and its source sounds from the nearest such bar on. It then begins at that bar.
+- Compared with the same show with every box clear, the boxes never change whether an entrance has a cue, who it's from, where it ends or which rule gave it. A cue that differs begins at a mark or tempo, has gained 3 bars at most, and wasn't chosen by hand.
 - A signpost comes from someone else, who sounds in every bar of it. It's in a rest that has an entrance, before that entrance's cue, and the part has 4 counted bars or more on each side of it. What's proved above of an entrance's cue holds whatever signposts there are.
 - A count is flagged just when it's over the limit of the first rule that applies and has signposts, and then no signpost by that rule would fit in it. A rest with no such rule, or with "Give no cue here", has no flags and no signposts by rule.
 - A signpost by rule is only put into a count that's over the limit. It has the rule's length, starts at the bar that steps 1 and 2 give, and has a source that meets the rule's clauses. Which of those sources wins is only tested.
@@ -96,17 +98,18 @@ These are **only tested**:
 
 - Whose parts a rule is for, its switch, the meaning of each clause, and the ranking of sources. music/plain_model.tests has a second, plain copyist, which has to agree on every decision, signpost, flag and measure of hundreds of made-up shows. Those have up to 144 bars, 6 players and 6 rules. It also checks that each entrance is decided just as it would be with no signposts, down to which source wins.
 - Setting a level, a mark or a tempo, and that a new player inherits no choices. music/edits.tests compares runs of edits with a plain chart.
-- The explanations, the totals of cues and flags, the cue sheet, editing names and rules, pasting, a cut's notice, Undo, saving, files, the question before New and Open, and all that's drawn. test/printed_pages.mjs has Chromium print to PDFs, and reads back each page's heading and that there's room for it. That a label which is cut off ends in "…" has only been seen in pictures. The page hasn't been tried with a screen reader.
+- The explanations, including a run-up's, the totals of cues and flags, the cue sheet, editing names and rules, pasting, a cut's notice, Undo, saving, files, the question before New and Open, and all that's drawn. test/printed_pages.mjs has Chromium print to PDFs, and reads back each page's heading and that there's room for it. That a label which is cut off ends in "…" has only been seen in pictures. The page hasn't been tried with a screen reader.
 
 These are **checked at run time**, whenever a file or a saved show is read: its limits, that its lines are all of one length, and that no two players or rules share an id.
 
-A proof also trusts the compiler, and Stet 56 got one comparison wrong in the page's build (see the comment in music/layout.stet). So page_build.tests compares the page with the tests' own build. For 43 shows it reads back the cue sheet, the unused choices, the chart's cues and flags, and each measure: its bars, whether it's played, rested or cued, and its dynamic, source, "G.P." or "Play". It also compares what's saved after bars are added and cut, and after players are moved, deleted and added.
+A proof also trusts the compiler, and Stet 56 got one comparison wrong in the page's build (see the comment in music/layout.stet). So page_build.tests compares the page with the tests' own build. For 45 shows it reads back the cue sheet, the unused choices, the chart's cues and flags, and each measure: its bars, whether it's played, rested or cued, and its dynamic, source, "G.P." or "Play". It also compares what's saved after bars are added and cut, and after players are moved, deleted and added.
 
 ## What was decided where the brief is silent
 
 - The chart has no pitches or meters, so slashes and small notes only show where the music goes.
 - A cue is shortened if its source only qualifies for the last few bars, down to the rule's minimum. If the rest is shorter than that, not counting a general pause at its end, all of it is cued.
 - "The loudest" goes by the cue's last bar. A tie on every preference goes to the longer cue, and then to the source that's higher in the score.
+- A cue that was shortened can still gain a run-up, even over the soft bar that shortened it. Choosing another source by hand drops the run-up, as it's then your cue.
 - A tempo on the bar of the entrance counts as a change during the rest. The opening tempo doesn't.
 - Singers have parts, but "all instruments" leaves them out.
 - A file that was edited by hand may name a bar or a player that it hasn't got, or have a second choice for one entrance or a second signpost at one bar. Those are dropped when it's opened, with no notice, since none of them affects a cue.
