@@ -59,46 +59,65 @@ A signpost is drawn and counted as a cue, and has its own line under All cues. S
 
 ## The rules that it keeps
 
-These are **proved** for every chart and every set of rules, in site/src/music:
+The rules in these four lists are **proved** for every chart and every set of rules, in site/src/music. Read them with "Where the proofs stop", below.
 
-- A cue comes from someone else, who is sounding in every bar of it. It lies within the rest, and nobody sounds between its end and the entrance. That goes for a source that's chosen by hand too.
-- The bars between a cue and its entrance are counted rests that are marked as a general pause, and no other bars are.
+**Parts**
+
+- Every player has a part. It adds up to exactly the score's number of bars, in order, with no gap or overlap.
+- A part shows its player playing just where the chart does. It shows just the cues and signposts that were decided on.
 - A grouped rest never runs across a rehearsal mark or a tempo change, and two rests only stand side by side where there is one.
-- Every part adds up to exactly the score's number of bars, in order, with no gap or overlap.
-- A part never shows a rest or a cue where its player plays, nor the other way round. It shows just the cues and signposts that were decided on.
+- The bars between a cue and its entrance are counted rests that are labelled "G.P.", and no other bars are.
 - A bar says "Play" just when it's an entrance that has a cue of its own.
-- Every player has a part, and it has exactly one decision for each of their entrances.
-- A choice by hand at an entrance is honored, unless its source is silent in the bar that the cue would end with, or the whole rest is pause.
-- The rules decide every other entrance. Its cue comes from the first of the show's rules that applies and has a source that qualifies. It has "No source" just when some rule applies, and none that applies has a source. What each clause means is only tested.
+- Working out the parts and the unused choices never crashes.
+
+**An entrance's cue**
+
+- Each entrance is decided exactly once.
+- A cue comes from someone else, who is sounding in every bar of it. It lies within the rest, and nobody sounds between its end and the entrance. That goes for a source that's chosen by hand too.
+- "Give no cue here" is always honored. So is a source that you chose, unless it's silent in the bar that the cue would end with, or the whole rest is pause.
+- The rules decide every other entrance. Its cue comes from the first rule that applies and has a source that qualifies. It has "No source" just when some rule applies, and none that applies has a source.
 - Not counting a run-up, a cue has the length that was asked for, unless it reaches the start of the rest or its source doesn't qualify any further back. It's only under its rule's minimum if it reaches the start of the rest.
-- A rule's cue has a run-up just when that rule's box is ticked, its first bar has no mark or tempo, one of the 3 bars before it in the rest has one, and its source sounds from the nearest such bar on. It then begins at that bar.
-- Compared with the same show with every box clear, the boxes never change whether an entrance has a cue, who it's from, where it ends or which rule gave it. A cue that differs begins at a mark or tempo, has gained 3 bars at most, and wasn't chosen by hand.
-- A signpost comes from someone else, who sounds in every bar of it. It's in a rest that has an entrance, before that entrance's cue, and the part has 4 counted bars or more on each side of it. What's proved above of an entrance's cue holds whatever signposts there are.
-- A count is flagged just when it's over the limit of the first rule that applies and has signposts, and then no signpost by that rule would fit in it. A rest with no such rule, or with "Give no cue here", has no flags and no signposts by rule.
-- A signpost by rule is only put into a count that's over the limit. It has the rule's length, starts at the bar that steps 1 and 2 give, and has a source that meets the rule's clauses. Which of those sources wins is only tested.
+- A rule's cue gets a run-up just when "Starting a cue at a mark" says so, and then begins at the nearest mark or tempo.
+- Ticking "start at a mark or tempo" never changes whether an entrance has a cue, who it's from, where it ends or which rule gave it. A cue that it lengthens has gained 3 bars at most, and wasn't chosen by hand. That rest's signposts and flags may change.
+
+**Signposts and flags**
+
+- A signpost comes from someone else, who sounds in every bar of it. It's in a rest that has an entrance, before that entrance's cue, with 4 counted bars or more on each side.
+- A rest's limit is that of the first rule that applies and has signposts. With no such rule, or with "Give no cue here", the rest has no flags and no signposts by rule.
+- A count is flagged just when it's over that limit, and then no signpost by that rule would fit in it.
+- A signpost by rule is only put into a count that's over the limit. It has the rule's length, starts at the bar that steps 1 and 2 under "Signposts" give, and has a source that meets the rule's clauses.
+
+**Unused choices**
+
 - Every choice by hand either decides its entrance or is listed as unused, and never both.
-- Every signpost by hand is either in its part, with the bar, length and source that you chose, or listed as unused, and never both. It's only unused if it has no room after your earlier ones, or its source is silent.
-- The list of unused choices has nothing else, gives true reasons, and is in score order and then by bar.
-- Working out the parts and the unused choices never panics.
+- Every signpost by hand is either in its part, with the bar, length and source that you chose, or listed as unused, and never both. It's only unused if its source is silent, or it has no room once your signposts at earlier bars are in.
+- The list has nothing else, and is in score order and then by bar.
+- The reason that's listed for a signpost is true. For an entrance's choice, "no entrance" and "the source is silent" are true when they're given, but that it's always one of those two is only tested.
 
 These are **proved** of editing, for every show:
 
 - Adding or cutting bars never changes the tempo in force at a bar that stays.
-- Adding or cutting bars keeps every other level, mark and choice by hand with its own bar and player, and every other signpost by hand with its first bar. Tempos stay with their bars too, except that the opening one stays on bar 1, and the last one in a cut moves as described above. New bars are otherwise blank. It's only refused if it would leave no bars, or over 2,000.
-- Moving a player takes their levels, choices and signposts by hand along. The others keep theirs, and their order.
-- Deleting any player but the only one removes their line, their choices and signposts by hand, those that have them as a source, and their name from the rules. The rest of the show stays as it was.
+- A bar that stays keeps its dynamics, its mark, its choices by hand, and the signposts by hand that start in it. It keeps its tempo too, apart from the two moves under "A tempo outlives a cut". New bars are otherwise blank.
+- Adding or cutting bars is only refused if it would leave no bars, or over 2,000.
+- Moving a player takes their dynamics, choices and signposts by hand along. The others keep theirs, and their order.
+- Deleting a player removes their line, their choices and signposts by hand, those that have them as a source, and their name from the rules. The rest of the show stays as it was. A show's only player can't be deleted.
 - A new player is silent, and the rest of the chart stays as it was. No two players share an id.
 - Choosing by hand at one entrance changes the choice at no other. Placing, changing or removing a signpost by hand changes nothing else that's saved.
 
 The compiler **checks** that no control adds or cuts bars, or deletes a player, by a call that would leave the choices by hand behind.
 
-**Where the proofs stop.** The first list is claimed of `all_parts` and `unused_choices`, which give the page its parts and its list, and says nothing of how they're drawn. Its claims ask the code itself whether a rule applies and whether a source meets a clause, so they'd hold if no rule ever applied. Nor do they say which of the qualifying sources wins. The second list doesn't show that a control passes on the bars or the row that you selected, or that an edit never panics.
+**Where the proofs stop.**
+
+- They take the code's word for whether a rule applies, and whether a source meets a clause. So they'd still hold if no rule ever applied. Nor do they say which of the qualifying sources wins, for a cue or a signpost.
+- They cover the parts and the unused choices as they're worked out, by `all_parts` and `unused_choices`, and not how they're drawn, printed or downloaded.
+- They don't show that a click or a key makes the edit that you meant, at the bars and the player that you selected, or that an edit never crashes.
 
 These are **only tested**:
 
-- Whose parts a rule is for, its switch, the meaning of each clause, and the ranking of sources. music/plain_model.tests has a second, plain copyist, which has to agree on every decision, signpost, flag and measure of hundreds of made-up shows. Those have up to 144 bars, 6 players and 6 rules. It also checks that each entrance is decided just as it would be with no signposts, down to which source wins.
-- Setting a level, a mark or a tempo, and that a new player inherits no choices. music/edits.tests compares runs of edits with a plain chart.
-- The explanations, including a run-up's, the totals of cues and flags, the cue sheet, editing names and rules, pasting, a cut's notice, Undo, saving, files, the question before New and Open, and all that's drawn. test/printed_pages.mjs has Chromium print to PDFs, and reads back each page's heading and that there's room for it. That a label which is cut off ends in "…" has only been seen in pictures. The page hasn't been tried with a screen reader.
+- Whose parts a rule is for, its switch, the meaning of each clause, and the ranking of sources. music/plain_model.tests has a second, plain copyist, which has to agree on every decision, signpost, flag and measure of hundreds of made-up shows. Those have up to 144 bars, 6 players and 6 rules.
+- That signposts never change an entrance's cue. The rules above for that cue are proved whatever signposts there are, but not that the same source wins. The same file decides each entrance with and without them.
+- Setting a dynamic, a mark or a tempo, and that a new player inherits no choices. music/edits.tests compares runs of edits with a plain chart.
+- The explanations, including a run-up's, a part's tally, the totals of cues and flags, the cue sheet, editing names and rules, pasting, a cut's notice, Undo, saving, files, the question before New and Open, and all that's drawn. test/printed_pages.mjs has Chromium print to PDFs, and reads back each page's heading and that there's room for it. That a label which the chart cuts off ends in "…" has only been seen in pictures. The page hasn't been tried with a screen reader.
 
 These are **checked at run time**, whenever a file or a saved show is read: its limits, that its lines are all of one length, and that no two players or rules share an id.
 
