@@ -1,18 +1,12 @@
 #!/usr/bin/env node
 // A page test's printout isn't split into sheets. So this has Chromium print the built site to a
-// PDF, and reads back what's written on each page. Set KEEP_PDF to a file's name to look at it.
+// PDF, and reads back what's written on each page.
 import assert from "node:assert/strict";
-import { spawn, spawnSync } from "node:child_process";
-import { once } from "node:events";
-import fs from "node:fs";
-import http from "node:http";
-import os from "node:os";
-import path from "node:path";
-import zlib from "node:zlib";
+import { withTab } from "./support/chromium.mjs";
+import { papers, printPages } from "./support/pdf.mjs";
 
 const title = "No. 7, The Lighthouse Keeper";
 const players = "Mara Tobias Flute Oboe Clarinet Horn Trumpet Trombone Drums Piano Violin Cello";
-const papers = { "Letter": [8.5, 11], "A5 on its side": [8.27, 5.83] };
 
 // This runs in the page. It adds 600 bars at the end, in which the oboe plays mf.
 async function lengthenTheOboe() {
@@ -31,74 +25,6 @@ async function lengthenTheOboe() {
   (await find("At the end")).click();
   (await find("mf")).click();
   await find("mf");
-}
-
-function serveSite() {
-  const types = { ".html": "text/html", ".js": "text/javascript", ".css": "text/css" };
-  return http.createServer((request, response) => {
-    const file = path.join(process.env.SITE, request.url === "/" ? "index.html" : request.url);
-    if (!fs.existsSync(file)) return response.writeHead(404).end();
-    response.setHeader("content-type", types[path.extname(file)] ?? "application/octet-stream");
-    response.end(fs.readFileSync(file));
-  }).listen(0, "127.0.0.1");
-}
-
-// Returns a function that sends one command of the DevTools protocol, and gives its result.
-function connect(browser) {
-  const waiting = [];
-  let unread = "";
-  browser.stdio[4].setEncoding("utf8").on("data", text => {
-    const messages = (unread + text).split("\0");
-    unread = messages.pop();
-    for (const reply of messages.map(JSON.parse)) waiting[reply.id]?.(reply);
-  });
-
-  return (method, params, sessionId) => new Promise((resolve, reject) => {
-    const id = waiting.push(reply => reply.error ? reject(new Error(reply.error.message)) : resolve(reply.result)) - 1;
-    browser.stdio[3].write(JSON.stringify({ id, method, params, sessionId }) + "\0");
-  });
-}
-
-// Gives each page's pieces of text, and the ends of its straight lines, which include the staves'.
-// `y` is the height above the foot of the page. This only reads PDFs as Chromium writes them.
-function readPages(pdf) {
-  const objects = new Map([...pdf.matchAll(/^(\d+) 0 obj\n(.*?)\nendobj$/gms)].map(it => [it[1], it[2]]));
-  const streamOf = (object, key) => {
-    const body = objects.get(object.match(`/${key} (\\d+)`)[1]).match(/stream\n(.*)\nendstream/s)[1];
-    return zlib.inflateSync(Buffer.from(body, "latin1")).toString("latin1");
-  };
-
-  return [...objects.values()].filter(it => it.startsWith("<</Type /Page\n")).map(page => {
-    const fonts = new Map([...page.matchAll(/(\/F\d+) (\d+) 0 R/g)]
-      .map(([, name, id]) => [name, readLetters(streamOf(objects.get(id), "ToUnicode"))]));
-    const texts = [], lines = [], saved = [];
-    let scale = 1, offset = 0, letters, size;
-    for (const words of streamOf(page, "Contents").split("\n").map(line => line.split(" "))) {
-      const height = y => offset + scale * y;
-      switch (words.at(-1)) {
-        case "q": saved.push([scale, offset]); break;
-        case "Q": [scale, offset] = saved.pop(); break;
-        case "cm": [scale, offset] = [scale * words[3], height(words[5])]; break;
-        case "l": lines.push({ y: height(words[1]) }); break;
-        case "Tf": [letters, size] = [fonts.get(words[0]), Math.abs(scale * words[1])]; break;
-        case "Tm": texts.push({ text: "", y: height(words[5]), size }); break;
-        case "Tj": for (const code of words.at(-2).match(/\w{4}/g)) texts.at(-1).text += letters[parseInt(code, 16)];
-      }
-    }
-
-    return { texts, lines };
-  });
-}
-
-// A font numbers its glyphs, and has a table of the letters that they stand for.
-function readLetters(table) {
-  const letters = [];
-  for (const row of table.split("endcodespacerange")[1].matchAll(/^<(\w+)> (?:<(\w+)> )?<(\w{4})>$/gm)) {
-    const [first, last, letter] = [row[1], row[2] ?? row[1], row[3]].map(hex => parseInt(hex, 16));
-    for (let code = first; code <= last; code++) letters[code] = String.fromCharCode(letter + code - first);
-  }
-
-  return letters;
 }
 
 function check(pages) {
@@ -120,36 +46,11 @@ function check(pages) {
   assert.deepEqual(numbers.filter(number => number > 56), Array.from({ length: 600 }, (_, at) => at + 57));
 }
 
-const chromium = process.env.CHROME ?? process.env.CHROME_PATH ?? "chromium";
-if (spawnSync(chromium, ["--version"]).error) {
-  fs.writeFileSync(process.env.SKIP_FILE, "Chromium wasn't found.");
-  process.exit(0);
-}
-
-const server = serveSite();
-await once(server, "listening");
-const profile = fs.mkdtempSync(path.join(os.tmpdir(), "printed-pages-"));
-const browser = spawn(
-  chromium,
-  ["--headless", "--no-sandbox", "--remote-debugging-pipe", `--user-data-dir=${profile}`],
-  { stdio: ["ignore", "ignore", "ignore", "pipe", "pipe"], timeout: 180_000 },
-);
-const closed = once(browser, "close").then(() => server.close());
-const send = connect(browser);
-try {
-  const { targetId } = await send("Target.createTarget", { url: "about:blank" });
-  const { sessionId } = await send("Target.attachToTarget", { targetId, flatten: true });
-  await send("Page.navigate", { url: `http://127.0.0.1:${server.address().port}/` }, sessionId);
-  await send("Runtime.evaluate", { expression: `(${lengthenTheOboe})()`, awaitPromise: true }, sessionId);
-  for (const [paper, [paperWidth, paperHeight]] of Object.entries(papers)) {
-    const { data } = await send("Page.printToPDF", { paperWidth, paperHeight }, sessionId);
-    if (process.env.KEEP_PDF) fs.writeFileSync(process.env.KEEP_PDF, data, "base64");
-    const pages = readPages(Buffer.from(data, "base64").toString("latin1"));
+await withTab(async tab => {
+  await tab.run(lengthenTheOboe);
+  for (const [paper, size] of Object.entries(papers)) {
+    const pages = await printPages(tab, size);
     console.log(`${paper}: ${pages.length} pages`);
     check(pages);
   }
-} finally {
-  send("Browser.close");
-  await closed;
-  fs.rmSync(profile, { recursive: true, force: true, maxRetries: 5 });
-}
+});
