@@ -31,6 +31,7 @@ export async function withTab(use) {
     await tab.run(async () => {
       while (!document.querySelector("#grid")) await new Promise(resolve => setTimeout(resolve, 50));
     });
+    await tab.settle();
     await use(tab);
   } finally {
     send("Browser.close");
@@ -48,6 +49,42 @@ class Tab {
     const reply = await this.send("Runtime.evaluate", { expression, awaitPromise: true, returnByValue: true });
     if (reply.exceptionDetails) throw new Error(reply.result.description);
     return reply.result.value;
+  }
+
+  // Waits until what has been done so far is drawn.
+  settle() {
+    return this.run(() => new Promise(resolve => requestAnimationFrame(() => setTimeout(resolve))));
+  }
+
+  async resize(width, height) {
+    await this.send("Emulation.setDeviceMetricsOverride", { width, height, deviceScaleFactor: 1, mobile: false });
+
+    // The page takes a few frames to change to its other layout.
+    for (let frame = 0; frame < 5; frame++) await this.settle();
+  }
+
+  // These points are in the window, so they stay put if the page moves.
+  press(point) { return this.#mouse("mousePressed", point, 1); }
+  dragTo(point) { return this.#mouse("mouseMoved", point, 1); }
+  release(point) { return this.#mouse("mouseReleased", point, 0); }
+
+  async click(point) {
+    await this.press(point);
+    await this.release(point);
+  }
+
+  async #mouse(type, { x, y }, buttons) {
+    await this.send("Input.dispatchMouseEvent", { type, x, y, buttons, button: "left", clickCount: 1 });
+    await this.settle();
+  }
+
+  async type(text) {
+    for (const key of text) {
+      await this.send("Input.dispatchKeyEvent", { type: "keyDown", key, text: key });
+      await this.send("Input.dispatchKeyEvent", { type: "keyUp", key });
+    }
+
+    await this.settle();
   }
 }
 
