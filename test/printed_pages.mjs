@@ -8,25 +8,6 @@ import { papers, printPages } from "./support/pdf.mjs";
 const title = "No. 7, The Lighthouse Keeper";
 const players = "Mara Tobias Flute Oboe Clarinet Horn Trumpet Trombone Drums Piano Violin Cello";
 
-// This runs in the page. It adds 600 bars at the end, in which the oboe plays mf.
-async function lengthenTheOboe() {
-  const find = async name => {
-    for (;;) {
-      await new Promise(resolve => setTimeout(resolve, 100));
-      const found = [...document.querySelectorAll("button, label")].find(it => it.textContent.trim() === name);
-      if (found) return found;
-    }
-  };
-
-  (await find("Add or cut bars")).click();
-  const count = (await find("Silent bars to add")).control;
-  count.value = "600";
-  count.dispatchEvent(new Event("input", { bubbles: true }));
-  (await find("At the end")).click();
-  (await find("mf")).click();
-  await find("mf");
-}
-
 function check(pages) {
   const names = pages.map(page => page.texts[0].text);
   assert.equal(names.filter((name, at) => name !== names[at - 1]).join(" "), players);
@@ -47,7 +28,9 @@ function check(pages) {
 }
 
 await withTab(async tab => {
-  await tab.run(lengthenTheOboe);
+  // The oboe is selected, so it plays in the new bars.
+  await tab.addBarsAtTheEnd(600);
+  await tab.choose("mf");
   for (const [paper, size] of Object.entries(papers)) {
     const pages = await printPages(tab, size);
     console.log(`${paper}: ${pages.length} pages`);

@@ -73,9 +73,43 @@ class Tab {
     await this.release(point);
   }
 
+  async tap(point) {
+    await this.send("Input.dispatchTouchEvent", { type: "touchStart", touchPoints: [point] });
+    await this.send("Input.dispatchTouchEvent", { type: "touchEnd", touchPoints: [] });
+    await this.settle();
+  }
+
   async #mouse(type, { x, y }, buttons) {
     await this.send("Input.dispatchMouseEvent", { type, x, y, buttons, button: "left", clickCount: 1 });
     await this.settle();
+  }
+
+  // Types over what's in the field that has this label, and stays in it.
+  async typeIn(label, text) {
+    await this.run(label => {
+      const field = document.querySelector(`[aria-label="${label}"]`);
+      field.focus();
+      field.select();
+    }, label);
+    await this.type(text);
+  }
+
+  // Clicks the button or the label that has these words.
+  async choose(words) {
+    await this.run(async words => {
+      const find = () => [...document.querySelectorAll("button, label")].find(it => it.textContent.trim() === words);
+      while (!find()) await new Promise(resolve => setTimeout(resolve, 50));
+      find().click();
+    }, words);
+    await this.settle();
+  }
+
+  async addBarsAtTheEnd(count) {
+    await this.choose("Add or cut bars");
+    await this.choose("Silent bars to add");
+    await this.run(() => document.activeElement.select());
+    await this.type(`${count}`);
+    await this.choose("At the end");
   }
 
   async type(text) {
