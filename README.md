@@ -5,7 +5,7 @@ A page for copyists, which adds reminder cues to players' parts after long rests
 It's written in Stet, whose pages are experimental, and has only been tried in Chromium. It has no server.
 
     stet run --watch    # serves the page, and needs Node 22.15 or later
-    stet test           # runs the tests, and with --scripts prints to PDFs too
+    stet test           # runs the tests, and with --scripts the ones in test/ too
     stet prove          # proves the claims
     stet release        # writes the site to site/dist
 
@@ -19,6 +19,10 @@ It opens on a sample number, in which the oboe rests for forty bars.
 4. **Take them away.** Print the parts, or download the list under All cues. Every printed page has the player's name and the title.
 
 The browser keeps one show as you work, which all of its tabs share. Save writes it to a file. New and Open ask before they replace it, unless it's exactly the sample, the blank show, or the file that this tab last saved or opened. Undo goes back 100 steps, until the page is reloaded or another tab changes the show. A number is taken when you leave its field or press Enter. If the browser can't keep a change, the page says so, and asks before it's closed.
+
+## Pointing and typing
+
+**A click or a drag selects only the bars that you point at.** The chart stays where it is while you select, even if that leaves blank space under a shorter part. A press becomes a drag once the mouse has moved more than 3 pixels.
 
 ## Pauses, cuts and choices by hand
 
@@ -118,6 +122,7 @@ These are **only tested**:
 - That signposts never change an entrance's cue. The rules above for that cue are proved whatever signposts there are, but not that the same source wins. The same file decides each entrance with and without them.
 - Setting a dynamic, a mark or a tempo, and that a new player inherits no choices. music/edits.tests compares runs of edits with a plain chart.
 - The explanations, including a run-up's, a part's tally, the totals of cues and flags, the cue sheet, editing names and rules, pasting, a cut's notice, Undo, saving, files, the question before New and Open, and all that's drawn. test/printed_pages.mjs has Chromium print to PDFs, and reads back each page's heading and that there's room for it. That a label which the chart cuts off ends in "…" has only been seen in pictures. The page hasn't been tried with a screen reader.
+- What a click or a drag selects. test/pointing.mjs tries them in Chromium, with scroll bars, in windows from a phone's size up, scrolled and not.
 
 These are **checked at run time**, whenever a file or a saved show is read: its limits, that its lines are all of one length, and that no two players or rules share an id.
 

@@ -178,6 +178,19 @@ test("so does one that leaves a typed bar number, in a chart that scrolls sidewa
   }
 }));
 
+test("so does one that leaves a typed number which shortens the page", () => withTab(async tab => {
+  await tab.resize(1536, 730);
+  for (const isTap of [false, true]) {
+    await scrollTo(tab, 0);
+    await tab.click(middleOf(await measure(tab), cello, 1));
+    await tab.typeIn("From bar", "47");
+    await scrollTo(tab, 9999);
+    if (isTap) await tab.tap(middleOf(await measure(tab), violin, 24));
+    else await checkDrag(tab, [[violin, 24]], "after 47 in From bar");
+    assert.deepEqual(await selected(tab), ["Violin", 24, 24]);
+  }
+}));
+
 test("a click at the very edge of a bar doesn't slip into the next", () => withTab(async tab => {
   await tab.resize(1536, 730);
   const grid = await measure(tab);

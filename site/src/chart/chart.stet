@@ -1,4 +1,6 @@
 // The chart of who plays each bar, in which the pointer and the keys select as in a spreadsheet.
+import browser
+import page
 import extra/data_table/cells
 import ../desk
 import ../selection
@@ -6,7 +8,32 @@ import ./lane { Lane, Ruler, Span }
 
 const ruler_lanes = 2
 
+// A mouse that has moved no more pixels than this since it was pressed is still clicking.
+const shake = 3.0
+
+type Press = released | clicking(x: F64, y: F64) | dragging
+
+// How far down the window the chart was when it was last pointed at.
+var held_at: F64? = none
+
+fn hold_still() { @held_at = page.rect("#chart")?.y }
+
+// The number that a press takes can change the page's height too, before the grid hears the press.
+fn hold_still_for_typed_numbers() {
+  window.on_change(_ => if selection.is_grid_pressed() { hold_still() }, capture: true)
+}
+
+// Selecting changes the part that's on show, and so the page's height. If the page then ended above
+// the foot of the window, the browser would scroll it, and put other bars under the pointer. So a
+// strut reaches from the chart to where that foot was.
 pub view Chart() {
+  <div class="anchored" on.mount={hold_still_for_typed_numbers()}>
+    <Rows/>
+    if @held_at is some(top) { <div class="strut" style.--top="{top}px"></div> }
+  </div>
+}
+
+view Rows() {
   <div
     id="chart"
     class="chart"
@@ -34,7 +61,7 @@ pub view Chart() {
 }
 
 view Grid() {
-  var is_dragging = false
+  var mouse = Press.released
   var is_finger = false
 
   // allow(a11y): the arrow keys select whatever a click can.
@@ -45,12 +72,18 @@ view Grid() {
     aria-label="Chart"
     on.pointerdown={
       @is_finger = event.touch
-      @is_dragging = event.button == 0 and not event.touch
-      if @is_dragging { point_at(event, event.shift) }
+      if event.button != 0 or event.touch { return }
+      @mouse = :clicking(event.x, event.y)
+      point_at(event, event.shift)
     }
-    on.pointermove={if @is_dragging { point_at(event, true) }}
-    on.pointerup={@is_dragging = false}
-    on.pointercancel={@is_dragging = false}
+    on.pointermove={
+      if @mouse is :clicking(x, y) and max((event.x - x).abs(), (event.y - y).abs()) > shake {
+        @mouse = :dragging
+      }
+      if @mouse is :dragging { point_at(event, true) }
+    }
+    on.pointerup={@mouse = :released}
+    on.pointercancel={@mouse = :released}
     on.click={
       // A finger that moves is scrolling, so only a tap selects. Its click comes after any field
       // has been left, so the new selection can't remove one that still holds a typed number.
@@ -108,6 +141,7 @@ fn point_at(event: PointerEvent, extend: Bool) {
 
   // The ruler picks a bar, and leaves the same part on show.
   row = if lane < ruler_lanes { selection.cursor.line } else { lane - ruler_lanes }
+  hold_still()
   selection.go_to(row, bar, extend: extend)
 }
 

@@ -4,6 +4,7 @@
 .segmented { box-shadow: 0 0 0 1px var(--input) }
 .segmented button { color: var(--foreground); min-width: 2.3rem }
 .segmented .dynamic { font-size: 1rem }
+.at-bar span { display: inline-block; font-variant-numeric: tabular-nums }
 .mark-field { width: 3.8rem }
 .tempo-field { width: 8rem }
 hr { margin: 0 }

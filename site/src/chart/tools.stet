@@ -64,7 +64,10 @@ fn bar_numbered(number: Int) -> Int { number.clamp(1, desk.score.bars.size) - 1 
 
 view Landmarks(bar: Int) {
   <div class="group">
-    "At bar {bar + 1}"
+    // Any bar's number takes the same room, or a click could wrap the tools and move the chart.
+    <span class="at-bar">
+      "At bar " <span style.width="{"{desk.score.bars.size}".size}ch">"{bar + 1}"</span>
+    </span>
     <input
       class="mark-field"
       aria-label="Rehearsal mark"
