@@ -1,5 +1,5 @@
 import test_tabs { BrowserTab, css, open_tab }
-import ./helpers { enter, open_show, read_all }
+import ./helpers { enter, kept, open_show, read_all }
 
 with test_tabs
 
@@ -61,8 +61,6 @@ fn start_blank(tab: BrowserTab) {
 }
 
 fn question(tab: BrowserTab) -> List<Text> { read_all(tab, "dialog h2") }
-
-fn kept(tab: BrowserTab) -> Show? { read_show(try tab.stored(:unsent, "show")) }
 
 test "the sample and the blank show are replaced with no question" {
   tab = open_tab("/")

@@ -2,7 +2,7 @@ import json
 import test_tabs { BrowserTab, css, open_tab }
 import ./music/rule { CountLimit, Signposting }
 import ./music/sample { sample }
-import ./music/show { Show }
+import ./music/show { Show, read_show }
 import ./music/signposts { SignpostChoice }
 
 // The sample, in which "Long rests" adds signposts of 2 bars.
@@ -38,6 +38,9 @@ pub fn open_show(show: Show) -> BrowserTab {
   tab.store(:unsent, "show", json.encode(show))
   tab
 }
+
+// The show that the browser has saved, if there has been any change.
+pub fn kept(tab: BrowserTab) -> Show? { read_show(try tab.stored(:unsent, "show")) }
 
 // The texts of all the elements that match a selector.
 pub fn read_all(tab: BrowserTab, selector: Str) -> List<Text> { tab.texts(css(selector)) }

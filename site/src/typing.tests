@@ -1,8 +1,8 @@
 // A number only reaches the show when its field is left, so the page mustn't remove the field
-// first.
+// first. Nor may it remove the next field, since the digits meant for that would set dynamics.
 import json
 import test_tabs { BrowserTab, css, open_tab }
-import ./helpers { open_show, read_all }
+import ./helpers { kept, open_show, read_all, select }
 import ./music/sample { sample }
 import ./music/show { Show }
 
@@ -68,4 +68,33 @@ test "however a field is left, the show is as if Tab had been pressed" {
     way => saved_after(show, field, is_wide, tab => leave(tab, way, is_wide)) != expected
   )
   expect losing == []
+}
+
+// Types wherever the focus is, as a person does.
+fn type_keys(tab: BrowserTab, text: Str) {
+  for key in text.chars {
+    tab.press(if key == ' ' { "space" } else { "{key}" })
+  }
+}
+
+test "a tempo that's typed straight after a bar number goes to that bar" {
+  tab = open_tab("/")
+  select(tab, "Piano", 56, 56)
+  tab.type("From bar", "41")
+  tab.click("Tempo change")
+  type_keys(tab, "Allegro 120")
+  var expected = sample
+  expected.score.set_tempo(40, "Allegro 120")
+  expect (tab.value("From bar"), tab.value("To bar")) == ("41", "56")
+  expect kept(tab) == expected
+}
+
+test "a mark that's typed straight after the second bar number goes to the first bar" {
+  tab = open_tab("/")
+  tab.type("To bar", "30")
+  tab.click("Rehearsal mark")
+  type_keys(tab, "30")
+  var expected = sample
+  expected.score.set_mark(29, "30")
+  expect kept(tab) == expected
 }
