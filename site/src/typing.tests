@@ -98,3 +98,28 @@ test "a mark that's typed straight after the second bar number goes to the first
   expected.score.set_mark(29, "30")
   expect kept(tab) == expected
 }
+
+const number_fields: List<Text> = ["From bar", "To bar", "Bars of rest", "Bars of cue"]
+const word_fields: List<Text> = ["Rehearsal mark", "Tempo change", "Title", "Rule name"]
+
+test "whichever number is left for whichever field, it's taken, and the keys go to that field" {
+  set_time_limit(5m)
+  (left, is_tap) = (number_fields[each(0..number_fields.size)], each(false, true))
+  tab = open_tab("/")
+  tab.click("Edit clauses of Long rests")
+  for i, next in word_fields + number_fields {
+    if next == left { continue }
+
+    // Each number is lower than the last, so either bar number moves the selection's first bar.
+    number = "{8 - i}"
+    tab.type(left, number)
+    if is_tap { tab.tap(next) } else { tab.click(next) }
+    expect (next, tab.is_focused(next), tab.value(left)) == (next, true, number)
+    if not word_fields.has(next) { continue }
+    type_keys(tab, "60")
+    show = kept(tab) else panic("typing saves the show")
+    first = show.score.bars[(tab.value("From bar").to_int() else panic("it's a number")) - 1]
+    expect [first.mark, first.tempo, show.title, show.rules[0].name][i].contains("60")
+    expect show.score.players == sample.score.players
+  }
+}
