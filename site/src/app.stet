@@ -2,7 +2,7 @@ import icons { Icon }
 import extra/panes { Pane, Panes }
 import widgets/toasts { ToastList }
 import widgets/tooltips { Tooltips }
-import ./chart/chart { Chart }
+import ./chart/chart { Chart, hold_still_if_pressed }
 import ./chart/clipboard { copy_on_shortcut, paste }
 import ./chart/players { PlayersButton }
 import ./chart/tools { BarsPopover, ChartTools }
@@ -51,6 +51,7 @@ view Page() {
       copy_on_shortcut(event)
     }
     on.paste={if not event.in_text_field { paste(event.text) }}
+    on.change={hold_still_if_pressed()}
     on.focusout={desk.finish_typing()}
   >
     <TopBar/>

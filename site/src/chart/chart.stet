@@ -1,5 +1,4 @@
 // The chart of who plays each bar, in which the pointer and the keys select as in a spreadsheet.
-import browser
 import page
 import extra/data_table/cells
 import ../desk
@@ -19,15 +18,15 @@ var held_at: F64? = none
 fn hold_still() { @held_at = page.rect("#chart")?.y }
 
 // The number that a press takes can change the page's height too, before the grid hears the press.
-fn hold_still_for_typed_numbers() {
-  window.on_change(_ => if selection.is_grid_pressed() { hold_still() }, capture: true)
+pub fn hold_still_if_pressed() {
+  if selection.is_grid_pressed() { hold_still() }
 }
 
 // Selecting changes the part that's on show, and so the page's height. If the page then ended above
 // the foot of the window, the browser would scroll it, and put other bars under the pointer. So a
 // strut reaches from the chart to where that foot was.
 pub view Chart() {
-  <div class="anchored" on.mount={hold_still_for_typed_numbers()}>
+  <div class="anchored">
     <Rows/>
     if @held_at is some(top) { <div class="strut" style.--top="{top}px"></div> }
   </div>
