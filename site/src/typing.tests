@@ -123,3 +123,30 @@ test "whichever number is left for whichever field, it's taken, and the keys go 
     expect show.score.players == sample.score.players
   }
 }
+
+test "the field that's clicked after a bar number shows that bar's own words" {
+  tab = open_tab("/")
+  tab.type("Tempo change", "a tempo")
+  tab.type("From bar", "17")
+  if each(false, true) { tab.tap("Tempo change") } else { tab.click("Tempo change") }
+  expect (tab.value("Rehearsal mark"), tab.value("Tempo change")) == ("B", "Con moto")
+}
+
+test "the browser's own Undo and Redo never bring another bar's words into the field" {
+  tab = open_tab("/")
+  select(tab, "Oboe", 41, 45)
+  tab.tap("Tempo change")
+  type_keys(tab, "abc")
+  for key in ["ctrl+z", "ctrl+shift+z"] {
+    tab.press(key)
+    expect (tab.value("Tempo change") == "abc") == (key != "ctrl+z")
+  }
+
+  before = kept(tab)
+  if each(false, true) { tab.type("From bar", "42") } else { tab.click(css("#grid")) }
+  tab.click("Tempo change")
+  for key in ["ctrl+z", "ctrl+z", "ctrl+z", "ctrl+shift+z", "ctrl+shift+z", "ctrl+shift+z"] {
+    tab.press_in("Tempo change", key)
+    expect kept(tab) == before
+  }
+}

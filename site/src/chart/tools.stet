@@ -8,6 +8,28 @@ import ../music/score { max_bars }
 import ../selection
 import ../words/bars { bar_count, bar_span, cut_words }
 
+// Each bar gets new fields for its mark and tempo, or the browser's own Undo could bring in another
+// bar's words. But the click that takes a bar number may be on one of those fields, which then has
+// to stay. So they're replaced as the number is typed, and not when it's taken.
+var keys_typed = 0
+var typed_bar: Int? = none
+
+live landmarks_key = if @typed_bar == selection.block.left {
+  "key {@keys_typed}"
+} else {
+  "bar {selection.block.left}"
+}
+
+fn note_key() {
+  @keys_typed += 1
+  @typed_bar = selection.block.left
+}
+
+fn take_bars(first: Int, final: Int) {
+  selection.select_bars(first, final)
+  @typed_bar = selection.block.left
+}
+
 pub view ChartTools() {
   <div class="tools">
     <SelectedBars/>
@@ -25,14 +47,14 @@ pub view ChartTools() {
         </button>
       }
     </div>
-    <Landmarks bar={selection.block.left} key={selection.block.left}/>
+    <Landmarks bar={selection.block.left} key={@landmarks_key}/>
   </div>
 }
 
 view SelectedBars() {
   block = selection.block
 
-  <div class="group">
+  <div class="group" on.input={note_key()}>
     <strong class="selected-players">
       if block.top == block.bottom {
         {desk.score.players[block.top].label()}
@@ -46,7 +68,7 @@ view SelectedBars() {
       inputmode="numeric"
       aria-label="From bar"
       value={block.left + 1}
-      on.change={selection.select_bars(bar_numbered(value), max(bar_numbered(value), block.right))}
+      on.change={take_bars(bar_numbered(value), max(bar_numbered(value), block.right))}
     />
     "to"
     <input
@@ -54,7 +76,7 @@ view SelectedBars() {
       inputmode="numeric"
       aria-label="To bar"
       value={block.right + 1}
-      on.change={selection.select_bars(min(block.left, bar_numbered(value)), bar_numbered(value))}
+      on.change={take_bars(min(block.left, bar_numbered(value)), bar_numbered(value))}
     />
   </div>
 }
