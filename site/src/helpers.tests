@@ -51,6 +51,13 @@ pub fn enter(tab: BrowserTab, field: Str, text: Str) {
   tab.press_in(field, "tab")
 }
 
+// Types wherever the focus is, as a person does.
+pub fn type_keys(tab: BrowserTab, text: Str) {
+  for key in text.chars {
+    tab.press(if key == ' ' { "space" } else { "{key}" })
+  }
+}
+
 pub fn add_bars(tab: BrowserTab, count: Int, before: Int) {
   select(tab, "Oboe", before, before)
   tab.click("Add or cut bars")

@@ -2,7 +2,7 @@
 // first. Nor may it remove the next field, since the digits meant for that would set dynamics.
 import json
 import test_tabs { BrowserTab, css, open_tab }
-import ./helpers { kept, open_show, read_all, select }
+import ./helpers { kept, open_show, read_all, select, type_keys }
 import ./music/sample { sample }
 import ./music/show { Show }
 
@@ -68,13 +68,6 @@ test "however a field is left, the show is as if Tab had been pressed" {
     way => saved_after(show, field, is_wide, tab => leave(tab, way, is_wide)) != expected
   )
   expect losing == []
-}
-
-// Types wherever the focus is, as a person does.
-fn type_keys(tab: BrowserTab, text: Str) {
-  for key in text.chars {
-    tab.press(if key == ' ' { "space" } else { "{key}" })
-  }
 }
 
 test "a tempo that's typed straight after a bar number goes to that bar" {
