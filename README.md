@@ -26,6 +26,8 @@ The browser keeps one show as you work, which all of its tabs share. Save writes
 
 **What you type goes into the field that you clicked or tapped,** even if that click is what takes a bar number. A mark or a tempo is then for the bar that's now first in the selection.
 
+**Digits set no dynamic while the last thing that you clicked or tabbed to is in Cue rules,** or in a menu opened there. Nor do they if it's a text field, even one that the page has since replaced, as it does when a tablet is turned. The keys for Undo and Redo don't depend on that.
+
 ## Pauses, cuts and choices by hand
 
 **A general pause** is one or more bars in which nobody sounds. If one comes directly before an entrance, the cue ends where the pause begins, and the bars between the two are a counted rest that's labelled "G.P.". Whether a rule applies goes by the whole rest and the real entrance. All that concerns the source is judged as if the rest ended where the pause begins. If the whole rest is pause, there's nothing to cue. An entrance with no source has no warning on paper.
