@@ -67,3 +67,13 @@ test("a show with a long title is saved before it's replaced", () => withDownloa
     assert.equal(await titleOnPage(tab), title);
   }
 }));
+
+test("whatever its title, Save gives a file that has it whole", () => withDownloads(async (tab, nextFile) => {
+  const pieces = ["a", "é", "e\u0301", "한", "灯", "🎻", "👩‍👩‍👧", "ﷺ", "İ", ".", "../", "\\", ":", '"', "%2F", "%", "~", "\u202e", "a b", "CON"];
+  const titles = pieces.flatMap((piece, at) => [piece, "x".repeat(at % 4) + piece.repeat(at % 2 ? 250 : 3000)]);
+  for (const title of titles) {
+    await setTitle(tab, title);
+    await tab.choose("Save");
+    assert.equal(JSON.parse((await nextFile()).text).title, title);
+  }
+}));

@@ -8,6 +8,7 @@ import ./chart/players { PlayersButton }
 import ./chart/tools { BarsPopover, ChartTools }
 import ./commands
 import ./desk
+import ./downloads { hand_over }
 import ./music/score { Score }
 import ./music/show { Show }
 import ./parts/printout { Printout }
@@ -20,6 +21,9 @@ import ./top_bar { TopBar }
 claim never uses Score.insert_bars except [Show.insert_bars]
 claim never uses Score.remove_bars except [Show.remove_bars]
 claim never uses Score.remove_player except [Show.remove_player]
+
+// Every file goes the way that makes sure of its name.
+claim never uses Files.download except [hand_over]
 
 const columns = [
   Pane { label: "Rules", size: 340, least: 300 },

@@ -1,5 +1,4 @@
 // Starting a show, and keeping one in a file.
-import browser
 import icons { Icon }
 import json
 import uploads { FileButton }
@@ -7,6 +6,7 @@ import widgets/dialog { AlertDialog }
 import widgets/menus { Menu, MenuItem }
 import widgets/toasts
 import ./desk
+import ./downloads { hand_over }
 import ./music/sample { blank, sample }
 import ./music/show { Show, read_show }
 import ./selection
@@ -94,7 +94,7 @@ action open_file(file: File) {
 
 fn download() {
   text = json.encode(desk.show)
-  Files.download(File([text], "{show_name()}.json"))
+  hand_over(text, "{show_name()}.json")
   remember_file(text)
 }
 

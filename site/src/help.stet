@@ -43,7 +43,9 @@ view Keys() {
     <dt>"Select bars"</dt>
     <dd>"Drag, or Shift and the arrows"</dd>
     <dt>"Rest, or pp to ff"</dt>
-    <dd><KeyCaps keys="0"/>" or "<KeyCaps keys="1"/>" to "<KeyCaps keys="6"/>", except in Cue rules"</dd>
+    <dd>
+      <KeyCaps keys="0"/>" or "<KeyCaps keys="1"/>" to "<KeyCaps keys="6"/>", except in Cue rules"
+    </dd>
     <dt>"Copy and paste, also with a spreadsheet"</dt>
     <dd><KeyCaps keys="mod+c"/>" and "<KeyCaps keys="mod+v"/></dd>
     <dt>"Undo and redo"</dt>

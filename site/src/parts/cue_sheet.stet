@@ -1,7 +1,7 @@
-import browser
 import icons { Icon }
 import extra/data_table { DataTable, column }
 import ../desk
+import ../downloads { hand_over }
 import ../words/cue_lines { CueLine, as_csv, cue_lines, no_source }
 
 pub view CueSheet(on.open: CueLine) {
@@ -34,7 +34,7 @@ pub view CueSheet(on.open: CueLine) {
         }
       }
       view buttons() {
-        <button on.click={Files.download(File([as_csv(@table.matching_rows())], "cue sheet.csv"))}>
+        <button on.click={hand_over(as_csv(@table.matching_rows()), "cue sheet.csv")}>
           <Icon name={icons.download}/>"Download these rows"
         </button>
       }
