@@ -20,6 +20,8 @@ It opens on a sample number, in which the oboe rests for forty bars.
 
 The browser keeps one show as you work, which all of its tabs share. Save writes it to a file. New and Open ask before they replace it, unless it's exactly the sample, the blank show, or the file that this tab last saved or opened. Undo goes back 100 steps, until the page is reloaded or another tab changes the show. A number is taken when you leave its field or press Enter. If the browser can't keep a change, the page says so, and asks before it's closed.
 
+A file is named by the show's title. If that's over 200 bytes, the name has as many whole characters as fit in 200, which is 200 plain letters, 100 Cyrillic ones, 66 Chinese characters or 50 simple emoji. The title inside the file is always whole.
+
 ## Pointing and typing
 
 **A click or a drag selects only the bars that you point at.** The chart stays where it is while you select, even if that leaves blank space under a shorter part. A press becomes a drag once the mouse has moved more than 3 pixels.
@@ -111,6 +113,8 @@ These are **proved** of editing, for every show:
 - Deleting a player removes their line, their choices and signposts by hand, those that have them as a source, and their name from the rules. The rest of the show stays as it was. A show's only player can't be deleted.
 - A new player is silent, and the rest of the chart stays as it was. No two players share an id.
 - Choosing by hand at one entrance changes the choice at no other. Placing, changing or removing a signpost by hand changes nothing else that's saved.
+
+It's **proved** that the name of every file that the page hands to the browser is 210 bytes at most. That the file then arrives, with the whole title in it, is only tested, by test/saved_files.mjs.
 
 The compiler **checks** that no control adds or cuts bars, or deletes a player, by a call that would leave the choices by hand behind.
 

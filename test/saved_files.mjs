@@ -16,7 +16,7 @@ async function withDownloads(use) {
     for (let tries = 0; tries < 200; tries++) {
       await setTimeout(50);
       const names = fs.readdirSync(folder);
-      if (names.length !== 1 || !names[0].endsWith(".json")) continue;
+      if (names.length !== 1 || !names[0].endsWith("json")) continue;
       const text = fs.readFileSync(path.join(folder, names[0]), "utf8");
       fs.rmSync(path.join(folder, names[0]));
       return { name: names[0], text };
@@ -74,6 +74,10 @@ test("whatever its title, Save gives a file that has it whole", () => withDownlo
   for (const title of titles) {
     await setTitle(tab, title);
     await tab.choose("Save");
-    assert.equal(JSON.parse((await nextFile()).text).title, title);
+    const file = await nextFile();
+    assert.equal(JSON.parse(file.text).title, title);
+
+    // Chromium drops the dots that a name begins with.
+    assert.match(file.name, /^\.+$/.test(title) ? /^json$/ : /\.json$/);
   }
 }));

@@ -21,6 +21,9 @@ var asking: Next? = none
 const filed_key = "filed"
 var filed = Storage.get(:tab, filed_key)
 
+// This much holds any 50 characters.
+const title_bytes_in_name = 200
+
 pub view FileButtons() {
   <Menu class="ghost">
     view label() { <Icon name={icons.file_plus}/> "New" }
@@ -94,7 +97,7 @@ action open_file(file: File) {
 
 fn download() {
   text = json.encode(desk.show)
-  hand_over(text, "{show_name()}.json")
+  hand_over(text, "{show_name().first_bytes(title_bytes_in_name)}.json")
   remember_file(text)
 }
 

@@ -189,3 +189,20 @@ test "no answer replaces a show that the tab hadn't heard of" {
   expect kept(tab) == finale and tab.has_text(css(".toast"), "Another tab")
   expect question(tab).is_empty() and tab.downloads().is_empty()
 }
+
+test "a file's name has as many whole characters of the title as fit in 200 bytes" {
+  (letter, count, fitting) = each(
+    ("a", 50, 50),
+    ("a", 200, 200),
+    ("a", 201, 200),
+    ("ж", 130, 100),
+    ("灯", 90, 66),
+    ("🎻", 50, 50),
+    ("🎻", 70, 50),
+  )
+  show = Show { ..sample, title: " {letter.repeat(count)} " }
+  tab = open_show(show)
+  tab.click("Save")
+  expect tab.downloads().map(file => file.name) == ["{letter.repeat(fitting)}.json"]
+  expect read_show(tab.downloads()[0].text()) == show
+}
