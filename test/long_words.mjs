@@ -1,5 +1,5 @@
 #!/usr/bin/env node
-// Reads long tempos back from the parts, on paper and on screen. A page test sees an element's
+// Reads long tempos, marks and names back from the parts, on paper and on screen. A page test sees an element's
 // whole text even when its end is cut off.
 import assert from "node:assert/strict";
 import { test } from "node:test";
@@ -58,6 +58,7 @@ async function checkOnScreen(tab, tempo) {
 async function checkOnPaper(tab, paper, tempo) {
   const parts = new Map();
   for (const { texts: [name, , ...rest] } of await printPages(tab, paper)) {
+    assert.ok(rest.every(it => it.y + it.size < name.y), `a page for ${name.text} is clear of its heading`);
     parts.set(name.text, (parts.get(name.text) ?? "") + withoutSpaces(rest.map(it => it.text).join("")));
   }
 
@@ -77,3 +78,45 @@ for (const [name, tempo] of [["a line of dialogue", vamp], ["300 letters with no
     }));
   }
 }
+
+// No two stretches of these words are alike, so a line that's lost can't be mistaken for another.
+const counting = size => Array.from({ length: size }, (_, at) => `w${at}`).join(" ").slice(0, size).trim();
+
+test("no words in a part are cut off or cover anything, whatever their length", () => withTab(async tab => {
+  // Mara is the source of most cues.
+  await tab.choose("Players");
+  await fillIn(tab, "Name", counting(170));
+  await tab.choose("Close");
+  for (const [at, size] of [1, 20, 45, 70, 110, 125, 260, 900].entries()) {
+    const [spaced, solid] = [counting(size), withoutSpaces(counting(size))];
+
+    // These are the first bar, the start of a long rest, a cued bar, and the last bar.
+    await setAtBar(tab, 1, "Tempo change", spaced);
+    await setAtBar(tab, 17, "Tempo change", solid);
+    await setAtBar(tab, 43, "Tempo change", `${spaced} ${"🎻灯".repeat(at)}`);
+    await setAtBar(tab, 56, "Tempo change", solid.toUpperCase());
+    await setAtBar(tab, 17, "Rehearsal mark", at % 2 ? solid : "B");
+    await setAtBar(tab, 37, "Rehearsal mark", spaced);
+    for (const width of [360, 1000, 1920]) {
+      await tab.resize(width, 800);
+      await checkOnScreen(tab, solid);
+    }
+
+    await tab.resize(700, 800);
+    await tab.send("Emulation.setEmulatedMedia", { media: "print" });
+    await tab.run(() => dispatchEvent(new Event("beforeprint")));
+    await tab.settle();
+    assert.equal(await tab.run(() => document.querySelectorAll(".printout .sheet").length), 12);
+    assert.deepEqual(await tab.run(findFaults), []);
+    await tab.run(() => dispatchEvent(new Event("afterprint")));
+    await tab.send("Emulation.setEmulatedMedia", { media: "" });
+  }
+}));
+
+test("a tempo is printed whole after a long mark, and when it's longer than a page", () => withTab(async tab => {
+  await setAtBar(tab, 39, "Rehearsal mark", counting(150).toUpperCase());
+  for (const size of [30, 2000, 9000]) {
+    await setAtBar(tab, 39, "Tempo change", counting(size));
+    for (const paper of Object.values(papers)) await checkOnPaper(tab, paper, counting(size));
+  }
+}));
