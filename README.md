@@ -16,7 +16,7 @@ It opens on a sample number, in which the oboe rests for forty bars.
 1. **Fill in the chart.** Select bars, and click a dynamic or press 0 to 6. Type rehearsal marks and tempos above it. You can also paste from a spreadsheet that has a row for each player.
 2. **Build rules.** Each says whose parts it's for, when it applies, how long its cue is, whether that may start earlier at a mark or tempo, what a source has to be, which sources it prefers, and whether it adds signposts to long rests. Drag the rules into the order in which to try them.
 3. **Check the cues.** Click one to see which rule gave it and why the other sources lost, or to choose a source yourself. A red ! marks an entrance for which no source qualifies.
-4. **Take them away.** Print the parts, or download the list under All cues. Every printed page has the player's name and the title.
+4. **Take them away.** Print the parts, or download the list under All cues. Every printed page has the player's name and the title. A part shows every tempo, mark and source's name whole, on as many lines as it needs, on paper and on screen.
 
 The browser keeps one show as you work, which all of its tabs share. Save writes it to a file. New and Open ask before they replace it, unless it's exactly the sample, the blank show, or the file that this tab last saved or opened. Undo goes back 100 steps, until the page is reloaded or another tab changes the show. A number is taken when you leave its field or press Enter. If the browser can't keep a change, the page says so, and asks before it's closed.
 
@@ -129,8 +129,9 @@ These are **only tested**:
 - Whose parts a rule is for, its switch, the meaning of each clause, and the ranking of sources. music/plain_model.tests has a second, plain copyist, which has to agree on every decision, signpost, flag and measure of hundreds of made-up shows. Those have up to 144 bars, 6 players and 6 rules.
 - That signposts never change an entrance's cue. The rules above for that cue are proved whatever signposts there are, but not that the same source wins. The same file decides each entrance with and without them.
 - Setting a dynamic, a mark or a tempo, and that a new player inherits no choices. music/edits.tests compares runs of edits with a plain chart.
-- The explanations, including a run-up's, a part's tally, the totals of cues and flags, the cue sheet, editing names and rules, pasting, a cut's notice, Undo, saving, files, the question before New and Open, and all that's drawn. test/printed_pages.mjs has Chromium print to PDFs, and reads back each page's heading and that there's room for it. That a label which the chart cuts off ends in "…" has only been seen in pictures. The page hasn't been tried with a screen reader.
+- The explanations, including a run-up's, a part's tally, the totals of cues and flags, the cue sheet, editing names and rules, pasting, a cut's notice, Undo, saving, files, the question before New and Open, and all that's drawn. test/printed_pages.mjs has Chromium print to PDFs, and reads back each page's heading and that there's room for it. test/long_words.mjs reads back long tempos, and measures that no words in a part are cut off or cover anything. That a label which the chart cuts off ends in "…" has only been seen in pictures. The page hasn't been tried with a screen reader.
 - What a click or a drag selects. test/pointing.mjs tries them in Chromium, with scroll bars, in windows from a phone's size up, scrolled and not.
+- Which field gets what you type, and when digits set a dynamic, in typing.tests and commands.tests.
 
 These are **checked at run time**, whenever a file or a saved show is read: its limits, that its lines are all of one length, and that no two players or rules share an id.
 

@@ -23,7 +23,7 @@ pub view Sheet(title: Str, score: Score, part: Part, current_bar: Int? = none, o
           measure={measure}
           is_new={i == 0 or part.measures[i - 1].content != measure.content}
           id={if is_current { "current-measure" } else { none }}
-          on.click={on.pick(measure.from)}
+          on.pick={on.pick(measure.from)}
         />
       }
     </div>
@@ -37,15 +37,20 @@ pub view Sheet(title: Str, score: Score, part: Part, current_bar: Int? = none, o
 
 // A dynamic or a source's name is only written where it `is_new`. Tab skips the measures, since the
 // chart's keys reach every bar.
-view MeasureOnStaff(score: Score, measure: Measure, is_new: Bool, ...button) {
+view MeasureOnStaff(score: Score, measure: Measure, is_new: Bool, on.pick, ...div) {
   bar = score.bars[measure.from]
   next = score.bars.get(measure.to)
 
-  <button
-    class="plain measure"
+  // A browser can't break a real button between pages, and a tempo may be longer than a page.
+  <div
+    role="button"
+    class="measure"
     class.long={measure.bar_count() > 1}
     tabindex="-1"
     aria-label="{bar_span(measure.from, measure.to)}: {describe(measure, score)}"
+    on.click={on.pick()}
+    on.keydown.enter={on.pick()}
+    on.keydown.space.prevent={on.pick()}
     ...
   >
     <span class="landmarks">
@@ -67,7 +72,7 @@ view MeasureOnStaff(score: Score, measure: Measure, is_new: Bool, ...button) {
       if is_new and measure.content is :played(level) { <span class="dynamic">{level.name}</span> }
       <span class="numbers">{bar_numbers(measure.from, measure.to)}</span>
     </span>
-  </button>
+  </div>
 }
 
 fn describe(measure: Measure, score: Score) -> Text {
