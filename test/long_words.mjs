@@ -9,15 +9,9 @@ import { papers, printPages } from "./support/pdf.mjs";
 const vamp = "Safety vamp - on cue: “I never saw the light go out, not once in all those years, and I never will, so help me”, then go on in tempo";
 const withoutSpaces = text => text.replaceAll(/\s/g, "");
 
-async function fillIn(tab, label, text) {
-  await tab.typeIn(label, "");
-  await tab.send("Input.insertText", { text });
-  await tab.settle();
-}
-
 async function setAtBar(tab, bar, label, text) {
-  await fillIn(tab, "From bar", `${bar}`);
-  await fillIn(tab, label, text);
+  await tab.fillIn("From bar", `${bar}`);
+  await tab.fillIn(label, text);
 }
 
 // This runs in the page. It lists the words in the parts on show that are cut off, that leave their
@@ -85,7 +79,7 @@ const counting = size => Array.from({ length: size }, (_, at) => `w${at}`).join(
 test("no words in a part are cut off or cover anything, whatever their length", () => withTab(async tab => {
   // Mara is the source of most cues.
   await tab.choose("Players");
-  await fillIn(tab, "Name", counting(170));
+  await tab.fillIn("Name", counting(170));
   await tab.choose("Close");
   for (const [at, size] of [1, 20, 45, 70, 110, 125, 260, 900].entries()) {
     const [spaced, solid] = [counting(size), withoutSpaces(counting(size))];

@@ -35,12 +35,6 @@ async function withDownloads(use) {
   }
 }
 
-async function setTitle(tab, text) {
-  await tab.typeIn("Title", "");
-  await tab.send("Input.insertText", { text });
-  await tab.settle();
-}
-
 const titleOnPage = tab => tab.run(() => document.querySelector("[aria-label=Title]").value);
 
 async function open(tab, file) {
@@ -61,7 +55,7 @@ test("the sample's file is named by its title", () => withDownloads(async (tab, 
 
 test("a show with a long title is saved before it's replaced", () => withDownloads(async (tab, nextFile) => {
   for (const title of ["a".repeat(260), "灯".repeat(90), "ж".repeat(130), "🎻".repeat(70)]) {
-    await setTitle(tab, title);
+    await tab.fillIn("Title", title);
     for (const words of ["New", "Blank show", "Save and go on"]) await tab.choose(words);
     await open(tab, await nextFile());
     assert.equal(await titleOnPage(tab), title);
@@ -72,7 +66,7 @@ test("whatever its title, Save gives a file that has it whole", () => withDownlo
   const pieces = ["a", "é", "e\u0301", "한", "灯", "🎻", "👩‍👩‍👧", "ﷺ", "İ", ".", "../", "\\", ":", '"', "%2F", "%", "~", "\u202e", "a b", "CON"];
   const titles = pieces.flatMap((piece, at) => [piece, "x".repeat(at % 4) + piece.repeat(at % 2 ? 250 : 3000)]);
   for (const title of titles) {
-    await setTitle(tab, title);
+    await tab.fillIn("Title", title);
     await tab.choose("Save");
     const file = await nextFile();
     assert.equal(JSON.parse(file.text).title, title);

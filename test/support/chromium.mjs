@@ -94,6 +94,13 @@ class Tab {
     await this.type(text);
   }
 
+  // The same, all at once, as a paste or an input method would.
+  async fillIn(label, text) {
+    await this.typeIn(label, "");
+    await this.send("Input.insertText", { text });
+    await this.settle();
+  }
+
   // Clicks the button or the label that has these words.
   async choose(words) {
     await this.run(async words => {
