@@ -10,18 +10,18 @@ import ../words/bars { bar_count, bar_span, cut_words }
 
 // Each bar gets new fields for its mark and tempo, or the browser's own Undo could bring in another
 // bar's words. But the click that takes a bar number may be on one of those fields, which then has
-// to stay. So they're replaced as the number is typed, and not when it's taken.
-var keys_typed = 0
+// to stay. So they're replaced on the way into a number's field, and not when it's taken.
+var numbers_begun = 0
 var typed_bar: Int? = none
 
 live landmarks_key = if @typed_bar == selection.block.left {
-  "key {@keys_typed}"
+  "number {@numbers_begun}"
 } else {
   "bar {selection.block.left}"
 }
 
-fn note_key() {
-  @keys_typed += 1
+fn begin_bar_number() {
+  @numbers_begun += 1
   @typed_bar = selection.block.left
 }
 
@@ -54,7 +54,7 @@ pub view ChartTools() {
 view SelectedBars() {
   block = selection.block
 
-  <div class="group" on.input={note_key()}>
+  <div class="group" on.focusin={begin_bar_number()}>
     <strong class="selected-players">
       if block.top == block.bottom {
         {desk.score.players[block.top].label()}
