@@ -4,9 +4,9 @@
 import assert from "node:assert/strict";
 import { test } from "node:test";
 import { withTab } from "./support/chromium.mjs";
+import { players } from "./support/sample.mjs";
 
-const names = "Mara Tobias Flute Oboe Clarinet Horn Trumpet Trombone Drums Piano Violin Cello".split(" ");
-const [horn, violin, cello] = ["Horn", "Violin", "Cello"].map(name => names.indexOf(name));
+const [horn, violin, cello] = ["Horn", "Violin", "Cello"].map(name => players.indexOf(name));
 const rulerLanes = 2;
 
 // Where the grid is in the window, and the size of one bar of one player.
@@ -14,7 +14,7 @@ function measure(tab) {
   return tab.run(lanes => {
     const { x, y, width, height } = grid.getBoundingClientRect();
     return { x, y, bar: width / chart.style.getPropertyValue("--bars"), lane: height / lanes };
-  }, rulerLanes + names.length);
+  }, rulerLanes + players.length);
 }
 
 function middleOf(grid, row, bar) {
@@ -102,7 +102,7 @@ async function checkDrag(tab, cells, where) {
   for (const [row, bar] of cells) {
     const point = middleOf(grid, row, bar);
     await tab.dragTo({ ...point, x: point.x + 1 });
-    const who = row === firstRow ? names[row] : `${Math.abs(row - firstRow) + 1} players`;
+    const who = row === firstRow ? players[row] : `${Math.abs(row - firstRow) + 1} players`;
     const message = `${where}, along ${JSON.stringify(cells)}`;
     assert.deepEqual(await selected(tab), [who, Math.min(firstBar, bar), Math.max(firstBar, bar)], message);
     assert.deepEqual(await measure(tab), grid, message);
@@ -115,7 +115,7 @@ async function checkDrag(tab, cells, where) {
 // The rows and bars whose middles the pointer can reach.
 async function cellsInSight(tab) {
   const grid = await measure(tab);
-  const cells = names.flatMap((_, row) => Array.from({ length: 56 }, (_, at) => [row, at + 1]));
+  const cells = players.flatMap((_, row) => Array.from({ length: 56 }, (_, at) => [row, at + 1]));
   const inSight = await tab.run(
     points => points.map(({ x, y }) => Boolean(document.elementFromPoint(x, y)?.closest("#grid"))),
     cells.map(cell => middleOf(grid, ...cell)),

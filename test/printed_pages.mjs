@@ -4,13 +4,13 @@
 import assert from "node:assert/strict";
 import { withTab } from "./support/chromium.mjs";
 import { papers, printPages } from "./support/pdf.mjs";
+import { players } from "./support/sample.mjs";
 
 const title = "No. 7, The Lighthouse Keeper";
-const players = "Mara Tobias Flute Oboe Clarinet Horn Trumpet Trombone Drums Piano Violin Cello";
 
 function check(pages) {
   const names = pages.map(page => page.texts[0].text);
-  assert.equal(names.filter((name, at) => name !== names[at - 1]).join(" "), players);
+  assert.deepEqual(names.filter((name, at) => name !== names[at - 1]), players);
   assert.ok(names.filter(name => name === "Oboe").length > 3, "the oboe's part has several pages");
   for (const [at, { texts: [name, heading, ...rest], lines }] of pages.entries()) {
     assert.equal(heading.text, title, `page ${at + 1} has the title`);

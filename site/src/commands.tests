@@ -1,5 +1,5 @@
 import test_tabs { BrowserTab, css, open_tab, wait }
-import ./helpers { kept, type_keys }
+import ./helpers { click_bar, kept, set_wide, type_keys }
 import ./music/sample { sample }
 
 with test_tabs
@@ -16,17 +16,14 @@ test "digits set no dynamic after a clause is added, until the chart is clicked"
 
   type_keys(tab, "12")
   expect tab.is_visible("Oboe, bar 45: mp") and has_sample_dynamics(tab)
-  grid = tab.bounding_box(css("#grid"))
-  tab.point_at(css("#grid"), grid.width * 45.5 / 56.0, grid.height * 5.5 / 14.0)
-  tab.pointer_down()
-  tab.pointer_up()
+  click_bar(tab, 3, 46)
   tab.press("5")
   expect tab.is_visible("Oboe, bar 46: f")
 }
 
 fn open_editor(is_wide: Bool) -> BrowserTab {
   tab = open_tab("/")
-  if is_wide { tab.resize(1280, 1600) } else { tab.resize(900, 1280) }
+  set_wide(tab, is_wide)
   tab.click("Edit clauses of Long rests")
   tab
 }
@@ -109,7 +106,7 @@ test "a digit sets no dynamic when the page takes away what it was meant for" {
       tab.focus(target)
 
       // The other layout draws everything afresh.
-      tab.resize(900, 1280)
+      set_wide(tab, false)
     }
   }
 

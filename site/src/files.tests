@@ -1,12 +1,7 @@
 import test_tabs { BrowserTab, css, open_tab }
-import ./helpers { enter, kept, open_show, read_all }
+import ./helpers { choose_file, enter, kept, open_show, read_all }
 
 with test_tabs
-
-fn choose_file(tab: BrowserTab, text: Str) {
-  tab.add_file("show.json", "application/json", text.bytes)
-  tab.type(css("input[type=file]"), "show.json")
-}
 
 test "a saved file brings back the chart, the rules and the choices by hand" {
   tab = open_tab("/")

@@ -3,7 +3,7 @@
 import json
 import random
 import test_tabs { BrowserTab, css }
-import ./helpers { open_show, read_all, select }
+import ./helpers { cue_sheet_rows, cued_bars, open_show, read_all, select }
 import ./music/layout { Content, Measure }
 import ./music/level { Level, dynamics }
 import ./music/part { Part, all_parts }
@@ -49,18 +49,18 @@ test "the page adds and cuts bars as the proved code does" {
   tab.click("Add or cut bars")
   tab.click("Before bar 10")
   show.insert_bars(9, 4)
-  expect saved_by(tab) == show
+  expect saved_exactly(tab) == show
   select(tab, "Oboe", 20, 22)
   tab.click("Add or cut bars")
   tab.click("Cut bars 20–22 from every part")
   show.remove_bars(19, 22)
-  expect saved_by(tab) == show
+  expect saved_exactly(tab) == show
   tab.click("Add or cut bars")
   tab.click("At the end")
   show.insert_bars(57, 4)
-  expect saved_by(tab) == show
+  expect saved_exactly(tab) == show
   for _ in 0..3 { tab.click("Undo") }
-  expect saved_by(tab) == sample_with_choices()
+  expect saved_exactly(tab) == sample_with_choices()
 }
 
 test "the page moves, deletes and adds players as the proved code does" {
@@ -71,18 +71,22 @@ test "the page moves, deletes and adds players as the proved code does" {
     tab.press_in(css(".players > li:nth-child({from + 1}) > button"), "space")
     for pressed in [key, key, "space"] { tab.press(pressed) }
     show.move_player(from, to)
-    expect saved_by(tab) == show
+    expect saved_exactly(tab) == show
   }
 
   tab.click("Delete Flute")
   show.remove_player(1)
-  expect saved_by(tab) == show
+  expect saved_exactly(tab) == show
   tab.click("Add a player")
   show.score.add_player("", :woodwinds)
-  expect saved_by(tab) == show
+  expect saved_exactly(tab) == show
 }
 
-fn saved_by(tab: BrowserTab) -> Show? { json.try_decode<Show>(try tab.stored(:unsent, "show")) }
+// This is stricter than `kept`, which reads as the page does, and so drops any stray choice or name
+// that an edit has wrongly left behind.
+fn saved_exactly(tab: BrowserTab) -> Show? {
+  json.try_decode<Show>(try tab.stored(:unsent, "show"))
+}
 
 // Every bar and every player has a choice and a signpost by hand, and a rule names the flute.
 fn sample_with_choices() -> Show {
@@ -122,8 +126,7 @@ fn expect_sheet(tab: BrowserTab, measures: [Measure], score: Score) {
   expect read_all(tab, ".numbers") == numbers_where(measures, _ => true)
   expect read_all(tab, ".measure:has(.slash) .numbers")
     == numbers_where(measures, it => it is :played(_))
-  expect read_all(tab, ".measure:has(.cue-note) .numbers")
-    == numbers_where(measures, it => it is :cued(_))
+  expect cued_bars(tab) == numbers_where(measures, it => it is :cued(_))
   expect read_all(tab, ".measure:has(.rest) .numbers") == numbers_where(measures, it => it is :rest)
   expect read_all(tab, ".measure")
     == List.filled_by(measures.size, at => writing_on(measures, at, score))
@@ -178,14 +181,14 @@ fn expect_lane(tab: BrowserTab, part: Part, score: Score) {
 
 fn expect_cue_sheet(tab: BrowserTab, show: Show) {
   tab.click("All cues")
-  var cells = read_all(tab, "tbody tr > *")
+  var rows = cue_sheet_rows(tab)
   while tab.is_visible("Next page") and tab.is_enabled("Next page") {
     tab.click("Next page")
-    cells += read_all(tab, "tbody tr > *")
+    rows += cue_sheet_rows(tab)
   }
 
-  expect cells == cue_lines(show, all_parts(show))
-    .flat_map(line => [line.part, "{line.bar}", "{line.rest}", line.source, line.span, line.reason])
+  expect rows == cue_lines(show, all_parts(show))
+    .map(line => "{line.part}|{line.bar}|{line.rest}|{line.source}|{line.span}|{line.reason}")
 }
 
 fn expect_unused(tab: BrowserTab, show: Show) {

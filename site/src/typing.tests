@@ -2,7 +2,7 @@
 // first. Nor may it remove the next field, since the digits meant for that would set dynamics.
 import json
 import test_tabs { BrowserTab, css, open_tab }
-import ./helpers { kept, open_show, read_all, select, type_keys }
+import ./helpers { kept, open_show, read_all, select, set_wide, type_keys }
 import ./music/sample { sample }
 import ./music/show { Show }
 
@@ -37,10 +37,6 @@ fn leave(tab: BrowserTab, way: Leaving, is_wide: Bool) {
     :tap_done => tab.tap("Done")
     :turn => set_wide(tab, not is_wide)
   }
-}
-
-fn set_wide(tab: BrowserTab, is_wide: Bool) {
-  if is_wide { tab.resize(1280, 950) } else { tab.resize(950, 1280) }
 }
 
 // Gives what's saved after 7 is typed in a field, and the field is left in some way.

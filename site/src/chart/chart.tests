@@ -1,18 +1,9 @@
 import test_tabs { BrowserTab, css, open_tab, role, wait }
-import ../helpers { open_show, read_all, signposted, ticked, with_three_flags }
+import ../helpers {
+  cell_size, click_bar, open_show, point, read_all, signposted, ticked, with_three_flags,
+}
 
 with test_tabs
-
-// The sample's chart is 56 bars across, and 14 lanes down if the ruler's are counted.
-fn cell_size(tab: BrowserTab) -> (F64, F64) {
-  grid = tab.bounding_box(css("#grid"))
-  (grid.width / 56.0, grid.height / 14.0)
-}
-
-fn point(tab: BrowserTab, row: Int, bar_number: Int) {
-  (width, height) = cell_size(tab)
-  tab.point_at(css("#grid"), (F64(bar_number) - 0.5) * width, (F64(row) + 2.5) * height)
-}
 
 // Measures which row an element is drawn in, and the numbers of its first and last bars.
 fn place_of(tab: BrowserTab, selector: Str) -> (Int, Int, Int) {
@@ -43,9 +34,7 @@ test "music, cues and their sources are drawn at their own bars" {
 test "a run-up is drawn as part of its cue, and is outlined in its source" {
   tab = open_show(ticked([1]))
   expect place_of(tab, ".lane:nth-child(5) .cue:not(.cue ~ .cue)") == (2, 17, 21)
-  point(tab, 2, 17)
-  tab.pointer_down()
-  tab.pointer_up()
+  click_bar(tab, 2, 17)
   expect place_of(tab, ".heard") == (9, 17, 21)
 }
 
@@ -53,9 +42,7 @@ test "a signpost is drawn as a cue, and selecting it outlines its source" {
   tab = open_show(signposted(24))
   expect read_all(tab, ".lane:nth-child(6) .cue") == ["Mara", "Mara"]
   expect place_of(tab, ".lane:nth-child(6) .cue:not(.cue ~ .cue)") == (3, 29, 30)
-  point(tab, 7, 18)
-  tab.pointer_down()
-  tab.pointer_up()
+  click_bar(tab, 7, 18)
   expect place_of(tab, ".heard") == (1, 17, 18)
 }
 
@@ -135,9 +122,7 @@ test "the arrow keys move the selection, and stretch it with Shift" {
 
 test "a click on a rehearsal mark selects its bar in the same part" {
   tab = open_tab("/")
-  point(tab, -2, 17)
-  tab.pointer_down()
-  tab.pointer_up()
+  click_bar(tab, -2, 17)
   expect place_of(tab, ".selected") == (3, 17, 17) and tab.value("Rehearsal mark") == "B"
 }
 
@@ -158,9 +143,7 @@ test "what's being typed stays with its own bar when the chart is clicked" {
     ("From bar", "2", "4 8 12 5 3 4"),
   )
   tab.type(field, typed)
-  point(tab, 5, 21)
-  tab.pointer_down()
-  tab.pointer_up()
+  click_bar(tab, 5, 21)
   expect place_of(tab, ".selected") == (5, 21, 21)
   tab.click("Oboe part")
   expect read_all(tab, ".count").join(" ") == counts

@@ -1,6 +1,6 @@
 import csv
 import test_tabs { open_tab }
-import ../helpers { add_bars, open_show, read_all, select, signposted, ticked }
+import ../helpers { add_bars, cue_sheet_rows, open_show, read_all, select, signposted, ticked }
 import ../music/sample { blank }
 
 with test_tabs
@@ -28,7 +28,7 @@ const sample_cues: List<Text> = [
 test "the cue sheet lists every cue, on the page and in its file" {
   tab = open_tab("/")
   tab.click("All cues")
-  expect read_all(tab, "tbody tr > *").join("|") == sample_cues.join("|")
+  expect cue_sheet_rows(tab) == sample_cues
   tab.click("Download these rows")
   expect csv.rows(tab.downloads()[0].text(), ',')[1..].map(row => row.join("|")) == sample_cues
   tab.click("Show Horn at bar 21")
@@ -38,14 +38,12 @@ test "the cue sheet lists every cue, on the page and in its file" {
 test "a signpost has a line before its entrance's, which leads to its own bars" {
   tab = open_show(signposted(24))
   tab.click("All cues")
-  expect read_all(tab, "tbody tr > *").join("|")
-    == (
-      sample_cues[..2]
-        + ["Oboe|45|40|Mara|bars 29–30|Long rests (signpost)"]
-        + sample_cues[2..9]
-        + ["Trombone|31|30|Tobias|bars 17–18|Long rests (signpost)"]
-        + sample_cues[9..]
-    ).join("|")
+  expect cue_sheet_rows(tab)
+    == sample_cues[..2]
+      + ["Oboe|45|40|Mara|bars 29–30|Long rests (signpost)"]
+      + sample_cues[2..9]
+      + ["Trombone|31|30|Tobias|bars 17–18|Long rests (signpost)"]
+      + sample_cues[9..]
   tab.click("Download these rows")
   expect tab.downloads()[0].text().lines().filter(line => line.starts_with("Oboe"))
     == ["Oboe,45,40,Mara,bars 29–30,Long rests (signpost)", "Oboe,45,40,Mara,bars 41–44,Long rests"]
@@ -82,8 +80,7 @@ test "after a general pause, those who rested only in the pause have no source" 
   tab = open_tab("/")
   add_bars(tab, 6, before: 45)
   tab.click("All cues")
-  lines = read_all(tab, "tbody tr > *").chunks(6).map(cells => cells.join("|"))
-  expect lines.filter(line => line.contains("|51|")) == [
+  expect cue_sheet_rows(tab).filter(row => row.contains("|51|")) == [
     "Oboe|51|46|Mara|bars 41–44|Long rests",
     "Clarinet|51|6|No source||Short reminders",
     "Piano|51|6|No source||Short reminders",
@@ -96,8 +93,7 @@ test "a run-up is part of its cue's line, on the page and in its file" {
   tab = open_show(ticked([1]))
   expect tab.is_visible("16 cues in all")
   tab.click("All cues")
-  expect read_all(tab, "tbody tr > *").join("|")
-    == "Flute|22|15|Piano|bars 17–21|New tempo|{sample_cues[1..].join("|")}"
+  expect cue_sheet_rows(tab) == ["Flute|22|15|Piano|bars 17–21|New tempo"] + sample_cues[1..]
   tab.click("Download these rows")
   expect tab.downloads()[0].text().lines()[1] == "Flute,22,15,Piano,bars 17–21,New tempo"
 }

@@ -1,5 +1,5 @@
 import test_tabs { open_tab }
-import ../helpers { add_bars, open_show, read_all, ticked, with_three_flags }
+import ../helpers { add_bars, cued_bars, open_show, read_all, ticked, with_three_flags }
 
 test "paper gets the chosen parts and nothing else" with test_tabs {
   tab = open_tab("/")
@@ -37,6 +37,5 @@ test "paper has the signposts, and no flags" with test_tabs {
 test "paper has a cue's run-up" with test_tabs {
   tab = open_show(ticked([1]))
   tab.set_printing(true)
-  expect read_all(tab, ".sheet:nth-child(3) .measure:has(.cue-note) .numbers")
-    == ["17", "18", "19", "20", "21", "47", "48"]
+  expect cued_bars(tab, sheet: ".sheet:nth-child(3)") == ["17", "18", "19", "20", "21", "47", "48"]
 }

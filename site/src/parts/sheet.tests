@@ -1,5 +1,5 @@
 import test_tabs { BrowserTab, open_tab }
-import ../helpers { add_bars, open_show, read_all, select, signposted, ticked }
+import ../helpers { add_bars, cued_bars, open_show, read_all, select, signposted, ticked }
 
 with test_tabs
 
@@ -10,7 +10,7 @@ test "the oboe counts its forty bars between the landmarks, and then hears Mara"
   expect read_all(tab, ".sheet .long .numbers")
     == ["5–8", "9–16", "17–28", "29–33", "34–36", "37–40"]
   expect read_all(tab, ".sheet .source") == ["Mara"]
-  expect read_all(tab, ".sheet .measure:has(.cue-note) .numbers") == ["41", "42", "43", "44"]
+  expect cued_bars(tab) == ["41", "42", "43", "44"]
   expect read_all(tab, ".sheet .dynamic") == ["mp", "mp", "f", "ff"]
   expect read_all(tab, ".sheet .mark") == ["A", "B", "C", "D", "E"]
   expect read_all(tab, ".sheet .measure:has(.tempo) .numbers")
@@ -31,7 +31,7 @@ fn pauses(tab: BrowserTab) -> List<Text> { read_all(tab, ".sheet .measure:has(.p
 test "only the bars between a cue and its entrance are labelled as a general pause" {
   tab = open_tab("/")
   add_bars(tab, 2, before: 45)
-  expect read_all(tab, ".sheet .measure:has(.cue-note) .numbers") == ["41", "42", "43", "44"]
+  expect cued_bars(tab) == ["41", "42", "43", "44"]
   expect pauses(tab) == ["2 G.P. 45–46"]
   expect read_all(tab, ".tally") == ["16 played + 38 counted + 4 cued = 58 bars"]
   tab.click("Piano part")
@@ -68,8 +68,7 @@ test "an entrance that has a cue says “Play”, and the bar after a signpost d
 test "after a general pause, “Play” is at the entrance" {
   tab = open_show(signposted(24))
   add_bars(tab, 30, before: 45)
-  expect read_all(tab, ".sheet .measure:has(.cue-note) .numbers")
-    == ["29", "30", "41", "42", "43", "44"]
+  expect cued_bars(tab) == ["29", "30", "41", "42", "43", "44"]
   expect pauses(tab) == ["30 G.P. 45–74"] and plays(tab) == ["75"]
 }
 

@@ -1,12 +1,14 @@
 import test_tabs { BrowserTab, css, open_tab }
 import ../music/sample { blank }
-import ../helpers { open_show, read_all, select, signposted, with_horn_signpost, with_three_flags }
+import ../helpers {
+  choose_file, cue_sheet_rows, cued_bars, open_show, read_all, select, signposted,
+  with_horn_signpost, with_three_flags,
+}
 
 with test_tabs
 
 fn verdict(tab: BrowserTab) -> List<Text> { read_all(tab, ".placed, .why, .waiting") }
 fn sources(tab: BrowserTab) -> List<Text> { read_all(tab, ".signposts li > div") }
-fn cued(tab: BrowserTab) -> List<Text> { read_all(tab, ".measure:has(.cue-note) .numbers") }
 
 test "a rule's signpost says who placed it, why there, and who else could be its source" {
   tab = open_show(signposted(24))
@@ -58,20 +60,15 @@ test "a signpost is placed by hand, saved in a file, and outlasts the rule's" {
   tab.type("Bars of this signpost", "3 bars")
   expect sources(tab) == ["Clarinet", "Horn", "Drums", "Piano", "Cello"]
   tab.click("Use Horn for the signpost")
-  expect cued(tab) == ["21", "22", "23", "41", "42", "43", "44"]
+  expect cued_bars(tab) == ["21", "22", "23", "41", "42", "43", "44"]
   expect read_all(tab, ".tally") == ["16 played + 33 counted + 7 cued = 56 bars"]
   for label in ["Save", "New", "Blank show"] { tab.click(label) }
-  tab.add_file("show.json", "application/json", tab.downloads()[0].body)
-  tab.type(css("input[type=file]"), "show.json")
+  choose_file(tab, tab.downloads()[0].text())
   tab.click("All cues")
-  expect read_all(tab, "tbody tr > *")
-      .chunks(6)
-      .filter(it => it[0] == "Oboe")
-      .map(it => it.join("|"))
-    == [
-      "Oboe|45|40|Horn|bars 21–23|Your choice (signpost)",
-      "Oboe|45|40|Mara|bars 41–44|Long rests",
-    ]
+  expect cue_sheet_rows(tab).filter(row => row.starts_with("Oboe|")) == [
+    "Oboe|45|40|Horn|bars 21–23|Your choice (signpost)",
+    "Oboe|45|40|Mara|bars 41–44|Long rests",
+  ]
   for label in ["Edit clauses of Long rests", "Remove signposts", "Show Oboe at bar 21"] {
     tab.click(label)
   }
@@ -98,10 +95,10 @@ test "a signpost by hand is changed and removed from any of its bars, and Undo t
 test "giving no cue leaves a signpost by hand, and the rule doesn't take its place" {
   tab = open_show(with_horn_signpost())
   tab.click("Give no cue here")
-  expect cued(tab) == ["21", "22", "23"]
+  expect cued_bars(tab) == ["21", "22", "23"]
   select(tab, "Oboe", 21, 21)
   tab.click("Remove this signpost")
-  expect cued(tab).is_empty() and read_all(tab, ".flag, .play").is_empty()
+  expect cued_bars(tab).is_empty() and read_all(tab, ".flag, .play").is_empty()
 }
 
 test "a signpost is offered at counted bars alone, with a warning where it has no room" {

@@ -1,5 +1,5 @@
 import test_tabs { BrowserTab, css, open_tab, role }
-import ../helpers { enter, open_show, read_all }
+import ../helpers { choose_file, cued_bars, enter, open_show, read_all }
 import ../music/sample { sample }
 import ../music/show { Show }
 import ../music/signposts { SignpostChoice }
@@ -105,8 +105,7 @@ test "signposts are added to a rule, counted as its cues, and taken out again" {
     .ends_with("the loudest. Add signposts of 2 bars, to keep counts within 24 bars.")
   expect read_all(tab, ".sheet .long .numbers")
     == ["5–8", "9–16", "17–28", "31–33", "34–36", "37–40"]
-  expect read_all(tab, ".sheet .measure:has(.cue-note) .numbers")
-    == ["29", "30", "41", "42", "43", "44"]
+  expect cued_bars(tab) == ["29", "30", "41", "42", "43", "44"]
   expect read_all(tab, ".sheet .source") == ["Mara", "Mara"]
   expect read_all(tab, ".tally") == ["16 played + 34 counted + 6 cued = 56 bars"]
   expect tab.is_visible("18 cues in all") and read_all(tab, ".rule .badge")[0] == "8 cues"
@@ -163,8 +162,7 @@ test "a ticked box is in its rule's sentence, its file and its duplicate, and ca
   expect read_all(tab, ".sentence")[1]
     .ends_with("the longest cue. Start at a mark or tempo up to 3 bars earlier.")
   for label in ["Done", "Save", "New", "Blank show"] { tab.click(label) }
-  tab.add_file("show.json", "application/json", tab.downloads()[0].body)
-  tab.type(css("input[type=file]"), "show.json")
+  choose_file(tab, tab.downloads()[0].text())
   tab.click("Flute part")
   expect read_all(tab, ".tally") == ["22 played + 27 counted + 7 cued = 56 bars"]
   for label in ["Edit clauses of New tempo", "Duplicate"] { tab.click(label) }
@@ -180,10 +178,10 @@ test "Undo clears the box, and gives a signpost back its room" {
   show.set_signpost(3, 34, SignpostChoice { source: 5, length: 2 })
   tab = open_show(show)
   tick(tab, "Long rests")
-  expect read_all(tab, ".measure:has(.cue-note) .numbers") == ["39", "40", "41", "42", "43", "44"]
+  expect cued_bars(tab) == ["39", "40", "41", "42", "43", "44"]
   tab.click("1 choice is unused")
   expect read_all(tab, "#unused-choices li > div") == ["Oboe, bar 35 (signpost) There's no room"]
   tab.click("Undo")
-  expect read_all(tab, ".measure:has(.cue-note) .numbers") == ["35", "36", "41", "42", "43", "44"]
+  expect cued_bars(tab) == ["35", "36", "41", "42", "43", "44"]
   expect not tab.is_checked(start_earlier) and read_all(tab, ".unused").is_empty()
 }
