@@ -1,5 +1,6 @@
 import test_tabs { css, open_blank_tab, open_tab }
 import ./helpers { open_show, select, with_three_flags }
+import ./music/sample_names { horn, id_of, oboe }
 import ./music/signposts { SignpostChoice }
 
 with test_tabs
@@ -41,7 +42,7 @@ test "clicking and typing at random breaks nothing" {
 test "nor does it with a signpost selected, and some counts flagged" {
   set_time_limit(5m)
   var show = with_three_flags()
-  show.set_signpost(3, 20, SignpostChoice { source: 6, length: 3 })
+  show.set_signpost(oboe, 20, SignpostChoice { source: id_of(horn), length: 3 })
   tab = open_show(show)
   select(tab, "Oboe", 22, 22)
   tab.run_random_steps(80)

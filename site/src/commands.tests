@@ -1,6 +1,7 @@
 import test_tabs { BrowserTab, css, open_tab, wait }
 import ./helpers { click_bar, kept, set_wide, type_keys }
 import ./music/sample { sample }
+import ./music/sample_names { oboe }
 
 with test_tabs
 
@@ -16,7 +17,7 @@ test "digits set no dynamic after a clause is added, until the chart is clicked"
 
   type_keys(tab, "12")
   expect tab.is_visible("Oboe, bar 45: mp") and has_sample_dynamics(tab)
-  click_bar(tab, 3, 46)
+  click_bar(tab, oboe, 46)
   tab.press("5")
   expect tab.is_visible("Oboe, bar 46: f")
 }

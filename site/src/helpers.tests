@@ -2,27 +2,28 @@ import json
 import test_tabs { BrowserTab, css, open_tab }
 import ./music/rule { CountLimit, Signposting }
 import ./music/sample { sample }
+import ./music/sample_names { horn, id_of, long_rests, oboe, trumpet }
 import ./music/show { Show, read_show }
 import ./music/signposts { SignpostChoice }
 
 // The sample, in which "Long rests" adds signposts of 2 bars.
 pub fn signposted(limit: CountLimit) -> Show {
   var show = sample
-  show.rules[0].signposts = Signposting { length: 2, limit }
+  show.rules[long_rests].signposts = Signposting { length: 2, limit }
   show
 }
 
 // The same with a limit of 20, and only the trumpet as a source. That leaves three counts flagged.
 pub fn with_three_flags() -> Show {
   var show = signposted(20)
-  show.rules[0].requirements.push(:one_of([:player(7)]))
+  show.rules[long_rests].requirements.push(:one_of([:player(id_of(trumpet))]))
   show
 }
 
 // With a limit of 24, the oboe has a signpost by hand from the horn in bars 21 to 23.
 pub fn with_horn_signpost() -> Show {
   var show = signposted(24)
-  show.set_signpost(3, 20, SignpostChoice { source: 6, length: 3 })
+  show.set_signpost(oboe, 20, SignpostChoice { source: id_of(horn), length: 3 })
   show
 }
 
@@ -91,6 +92,9 @@ pub fn select(tab: BrowserTab, player: Str, first_bar: Int, last_bar: Int) {
   enter(tab, "From bar", "{first_bar}")
   enter(tab, "To bar", "{last_bar}")
 }
+
+// The selector of a player's lane in the chart, which comes after the ruler's two.
+pub fn lane(row: Int) -> Text { ".lane:nth-child({row + 3})" }
 
 // The sample's chart is 56 bars across, and 14 lanes down if the ruler's are counted.
 pub fn cell_size(tab: BrowserTab) -> (F64, F64) {

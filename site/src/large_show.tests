@@ -4,6 +4,7 @@ import ./music/level { dynamics }
 import ./music/part { part_for }
 import ./music/rule { Signposting }
 import ./music/sample { sample }
+import ./music/sample_names { long_rests, mara, oboe }
 import ./music/score { max_bars, max_players }
 import ./music/show { Show }
 
@@ -38,9 +39,9 @@ test "the largest show can be edited" with test_tabs {
 test "the largest show takes signposts at the lowest limit" with test_tabs {
   set_time_limit(5m)
   var show = largest_show()
-  show.rules[0].signposts = Signposting { length: 1, limit: 8 }
+  show.rules[long_rests].signposts = Signposting { length: 1, limit: 8 }
   tab = open_show(show)
-  tally = part_for(show, 3).tally()
+  tally = part_for(show, oboe).tally()
   expect tally.cued >= 200 + 2 * 50 and read_all(tab, ".flagged").is_empty()
   expect read_all(tab, ".tally")
     == ["800 played + {tally.rested.with_commas()} counted + {tally.cued} cued = 2,000 bars"]
@@ -50,7 +51,7 @@ test "the largest show takes signposts at the lowest limit" with test_tabs {
 test "the largest show's cues start at their marks" with test_tabs {
   set_time_limit(5m)
   var show = largest_show()
-  for bar in 0..max_bars { show.score.set_level(0, bar, :ff) }
+  for bar in 0..max_bars { show.score.set_level(mara, bar, :ff) }
   tab = open_show(show)
   expect read_all(tab, ".tally") == ["800 played + 1,000 counted + 200 cued = 2,000 bars"]
   tab.click("Edit clauses of Long rests")

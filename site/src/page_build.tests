@@ -3,12 +3,13 @@
 import json
 import random
 import test_tabs { BrowserTab, css }
-import ./helpers { cue_sheet_rows, cued_bars, open_show, read_all, select }
+import ./helpers { cue_sheet_rows, cued_bars, lane, open_show, read_all, select }
 import ./music/layout { Content, Measure }
 import ./music/level { Level, dynamics }
 import ./music/part { Part, all_parts }
 import ./music/random_shows { long_show, random_show, unticked }
 import ./music/sample { sample }
+import ./music/sample_names { cello, flute, id_of, long_rests, oboe, piano, tobias }
 import ./music/score { Score }
 import ./music/show { Show }
 import ./music/signposts { SignpostChoice }
@@ -67,7 +68,7 @@ test "the page moves, deletes and adds players as the proved code does" {
   var show = sample_with_choices()
   tab = open_show(show)
   tab.click("Players")
-  for (from, key, to) in [(1, "down", 3), (11, "up", 9)] {
+  for (from, key, to) in [(tobias, "down", oboe), (cello, "up", piano)] {
     tab.press_in(css(".players > li:nth-child({from + 1}) > button"), "space")
     for pressed in [key, key, "space"] { tab.press(pressed) }
     show.move_player(from, to)
@@ -75,7 +76,7 @@ test "the page moves, deletes and adds players as the proved code does" {
   }
 
   tab.click("Delete Flute")
-  show.remove_player(1)
+  show.remove_player(show.score.row_of(id_of(flute)) else panic("it has only moved"))
   expect saved_exactly(tab) == show
   tab.click("Add a player")
   show.score.add_player("", :woodwinds)
@@ -96,7 +97,11 @@ fn sample_with_choices() -> Show {
     show.set_signpost(bar % 12, bar, SignpostChoice { source: bar % 11 + 1, length: 2 })
   }
 
-  show.rules[0].preferences.push(:among([:pit, :player(3), :player(4)]))
+  show.rules[long_rests].preferences.push(:among([
+    :pit,
+    :player(id_of(flute)),
+    :player(id_of(oboe)),
+  ]))
   show
 }
 
@@ -166,7 +171,6 @@ fn writing_on(measures: [Measure], at: Int, score: Score) -> Text {
   [bar.mark, bar.tempo, play, word, bar_numbers(from, to)].filter(it => not it.is_blank()).join(" ")
 }
 
-// The chart's first two lanes are its ruler.
 fn expect_lane(tab: BrowserTab, part: Part, score: Score) {
   var signs = List<Text>()
   for decision in part.decisions {
@@ -176,7 +180,7 @@ fn expect_lane(tab: BrowserTab, part: Part, score: Score) {
     if decision.outcome is :no_source(_) { signs.push("!") }
   }
 
-  expect read_all(tab, ".lane:nth-child({part.row + 3}) .span:not(.run)") == signs
+  expect read_all(tab, "{lane(part.row)} .span:not(.run)") == signs
 }
 
 fn expect_cue_sheet(tab: BrowserTab, show: Show) {

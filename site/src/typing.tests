@@ -4,6 +4,7 @@ import json
 import test_tabs { BrowserTab, css, open_tab }
 import ./helpers { kept, open_show, read_all, select, set_wide, type_keys }
 import ./music/sample { sample }
+import ./music/sample_names { id_of, long_rests, oboe, piano }
 import ./music/show { Show }
 
 with test_tabs
@@ -57,7 +58,7 @@ test "however a field is left, the show is as if Tab had been pressed" {
   var show = sample
 
   // A cue of 8 bars takes as many measures as one of 7, so nothing moves from under a finger.
-  show.choose(3, 44, :source(10, 8))
+  show.choose(oboe, 44, :source(id_of(piano), 8))
   expected = saved_after(show, field, is_wide, tab => tab.press("tab"))
   expect expected != json.encode(show)
   losing = Leaving.all.filter(
@@ -108,7 +109,7 @@ test "whichever number is left for whichever field, it's taken, and the keys go 
     type_keys(tab, "60")
     show = kept(tab) else panic("typing saves the show")
     first = show.score.bars[(tab.value("From bar").to_int() else panic("it's a number")) - 1]
-    expect [first.mark, first.tempo, show.title, show.rules[0].name][i].contains("60")
+    expect [first.mark, first.tempo, show.title, show.rules[long_rests].name][i].contains("60")
     expect show.score.players == sample.score.players
   }
 }

@@ -1,9 +1,16 @@
 import test_tabs { BrowserTab, css, open_tab, role, wait }
 import ../helpers {
-  cell_size, click_bar, open_show, point, read_all, signposted, ticked, with_three_flags,
+  cell_size, click_bar, lane, open_show, point, read_all, signposted, ticked, with_three_flags,
+}
+import ../music/sample_names {
+  clarinet, drums, flute, horn, mara, new_tempo, oboe, piano, tobias, trombone, trumpet, violin,
 }
 
 with test_tabs
+
+// The ruler's two lanes are above the first row.
+const marks = -2
+const bar_numbers = -1
 
 // Measures which row an element is drawn in, and the numbers of its first and last bars.
 fn place_of(tab: BrowserTab, selector: Str) -> (Int, Int, Int) {
@@ -21,37 +28,37 @@ fn nearest(x: F64) -> Int { x.round().to_int_clamped(-99, 99) }
 
 test "music, cues and their sources are drawn at their own bars" {
   tab = open_tab("/")
-  expect place_of(tab, ".lane:nth-child(6) .level-f") == (3, 49, 52)
-  expect place_of(tab, ".lane:nth-child(6) .cue") == (3, 41, 44)
-  expect read_all(tab, ".lane:nth-child(6) .span") == ["mp", "mp", "f", "ff", "Mara"]
-  expect place_of(tab, ".heard") == (0, 41, 44)
-  expect place_of(tab, ".lane .missing") == (10, 36, 36)
-  expect place_of(tab, ".landmark:nth-child(3)") == (-2, 17, 28)
+  expect place_of(tab, "{lane(oboe)} .level-f") == (oboe, 49, 52)
+  expect place_of(tab, "{lane(oboe)} .cue") == (oboe, 41, 44)
+  expect read_all(tab, "{lane(oboe)} .span") == ["mp", "mp", "f", "ff", "Mara"]
+  expect place_of(tab, ".heard") == (mara, 41, 44)
+  expect place_of(tab, ".lane .missing") == (violin, 36, 36)
+  expect place_of(tab, ".landmark:nth-child(3)") == (marks, 17, 28)
   expect read_all(tab, ".bar-number")[..3] == ["1", "5", "9"]
-  expect place_of(tab, ".bar-number:nth-child(3)") == (-1, 9, 12)
+  expect place_of(tab, ".bar-number:nth-child(3)") == (bar_numbers, 9, 12)
 }
 
 test "a run-up is drawn as part of its cue, and is outlined in its source" {
-  tab = open_show(ticked([1]))
-  expect place_of(tab, ".lane:nth-child(5) .cue:not(.cue ~ .cue)") == (2, 17, 21)
-  click_bar(tab, 2, 17)
-  expect place_of(tab, ".heard") == (9, 17, 21)
+  tab = open_show(ticked([new_tempo]))
+  expect place_of(tab, "{lane(flute)} .cue:not(.cue ~ .cue)") == (flute, 17, 21)
+  click_bar(tab, flute, 17)
+  expect place_of(tab, ".heard") == (piano, 17, 21)
 }
 
 test "a signpost is drawn as a cue, and selecting it outlines its source" {
   tab = open_show(signposted(24))
-  expect read_all(tab, ".lane:nth-child(6) .cue") == ["Mara", "Mara"]
-  expect place_of(tab, ".lane:nth-child(6) .cue:not(.cue ~ .cue)") == (3, 29, 30)
-  click_bar(tab, 7, 18)
-  expect place_of(tab, ".heard") == (1, 17, 18)
+  expect read_all(tab, "{lane(oboe)} .cue") == ["Mara", "Mara"]
+  expect place_of(tab, "{lane(oboe)} .cue:not(.cue ~ .cue)") == (oboe, 29, 30)
+  click_bar(tab, trombone, 18)
+  expect place_of(tab, ".heard") == (tobias, 17, 18)
 }
 
 test "a count that's over its limit is flagged along its bars, until its rule is off" {
   tab = open_show(with_three_flags())
   expect read_all(tab, ".flag") == ["24 to count", "26 to count", "28 to count"]
-  expect [6, 9, 10].map(lane => place_of(tab, ".lane:nth-child({lane}) .flag"))
-    == [(3, 5, 28), (6, 1, 26), (7, 1, 28)]
-  expect tab.attribute(css(".lane:nth-child(6) .flag"), "data-tip")
+  expect [oboe, trumpet, trombone].map(row => place_of(tab, "{lane(row)} .flag"))
+    == [(oboe, 5, 28), (trumpet, 1, 26), (trombone, 1, 28)]
+  expect tab.attribute(css("{lane(oboe)} .flag"), "data-tip")
     == "The count of 24 in bars 5–28 is over the limit of 20 bars, "
       + "and no signpost by “Long rests” fits in it."
   tab.click("Use Long rests")
@@ -61,7 +68,7 @@ test "a count that's over its limit is flagged along its bars, until its rule is
 test "the number of flags leads to each in turn" {
   tab = open_show(with_three_flags())
   tab.click("All cues")
-  for place in [(6, 1, 1), (7, 1, 1), (3, 5, 5), (6, 1, 1)] {
+  for place in [(trumpet, 1, 1), (trombone, 1, 1), (oboe, 5, 5), (trumpet, 1, 1)] {
     tab.click("3 counts are too long")
     expect place_of(tab, ".selected") == place
   }
@@ -73,14 +80,14 @@ test "the number of flags leads to each in turn" {
 
 test "the margin fits a long name, and what the chart cuts off shows whole on hover" {
   var show = signposted(24)
-  show.score.set_name(3, "Reed 2 (Ob/Eng Hn)")
-  show.score.set_name(0, "The Lighthouse Keeper's Daughter")
+  show.score.set_name(oboe, "Reed 2 (Ob/Eng Hn)")
+  show.score.set_name(mara, "The Lighthouse Keeper's Daughter")
   show.score.set_tempo(33, "molto rallentando")
   tab = open_show(show)
   tab.resize(1440, 900)
   expect not tab.overflows_horizontally("Reed 2 (Ob/Eng Hn) part")
   for (selector, whole) in [
-    (".lane:nth-child(6) .cue:not(.cue ~ .cue)", "The Lighthouse Keeper's Daughter"),
+    ("{lane(oboe)} .cue:not(.cue ~ .cue)", "The Lighthouse Keeper's Daughter"),
     (".landmark:nth-child(5)", "molto rallentando"),
   ] {
     expect tab.overflows_horizontally(css(selector))
@@ -92,7 +99,7 @@ test "the margin fits a long name, and what the chart cuts off shows whole on ho
 
 test "the grid stays where it is when the longest name is selected" {
   var show = signposted(24)
-  show.score.set_name(5, "Reed 2 (Ob/Eng Hn)")
+  show.score.set_name(horn, "Reed 2 (Ob/Eng Hn)")
   tab = open_show(show)
   tab.resize(1440, 900)
   grid = tab.bounding_box(css("#grid"))
@@ -103,12 +110,12 @@ test "the grid stays where it is when the longest name is selected" {
 
 test "a drag selects a block, even backward and past the edge, and ends when it's let go" {
   tab = open_tab("/")
-  point(tab, 5, 10)
+  point(tab, horn, 10)
   tab.pointer_down()
-  point(tab, 4, -3)
+  point(tab, clarinet, -3)
   tab.pointer_up()
-  point(tab, 8, 20)
-  expect place_of(tab, ".selected") == (4, 1, 10)
+  point(tab, drums, 20)
+  expect place_of(tab, ".selected") == (clarinet, 1, 10)
   expect read_all(tab, ".sheet h3") == ["Clarinet"]
 }
 
@@ -116,14 +123,14 @@ test "the arrow keys move the selection, and stretch it with Shift" {
   tab = open_tab("/")
   tab.press_in(css("#grid"), "up")
   tab.press("shift+left")
-  expect place_of(tab, ".selected") == (2, 44, 45)
+  expect place_of(tab, ".selected") == (flute, 44, 45)
   expect read_all(tab, ".sheet h3") == ["Flute"]
 }
 
 test "a click on a rehearsal mark selects its bar in the same part" {
   tab = open_tab("/")
-  click_bar(tab, -2, 17)
-  expect place_of(tab, ".selected") == (3, 17, 17) and tab.value("Rehearsal mark") == "B"
+  click_bar(tab, marks, 17)
+  expect place_of(tab, ".selected") == (oboe, 17, 17) and tab.value("Rehearsal mark") == "B"
 }
 
 test "a tap selects a bar" {
@@ -131,7 +138,7 @@ test "a tap selects a bar" {
   (width, height) = cell_size(tab)
   tab.finger_down(css("#grid"), 20.5 * width, 7.5 * height)
   tab.finger_up()
-  expect place_of(tab, ".selected") == (5, 21, 21)
+  expect place_of(tab, ".selected") == (horn, 21, 21)
 }
 
 test "what's being typed stays with its own bar when the chart is clicked" {
@@ -143,8 +150,8 @@ test "what's being typed stays with its own bar when the chart is clicked" {
     ("From bar", "2", "4 8 12 5 3 4"),
   )
   tab.type(field, typed)
-  click_bar(tab, 5, 21)
-  expect place_of(tab, ".selected") == (5, 21, 21)
+  click_bar(tab, horn, 21)
+  expect place_of(tab, ".selected") == (horn, 21, 21)
   tab.click("Oboe part")
   expect read_all(tab, ".count").join(" ") == counts
 }

@@ -2,23 +2,15 @@
 import ./part { Tally, all_parts, cue_count, part_for }
 import ./rule { Signposting }
 import ./sample { sample }
+import ./sample_names {
+  cello, clarinet, flute, id_of, long_rests, mara, new_tempo, oboe, piano, short_reminders, tobias,
+}
 import ./show { Show }
 import ./signposts { Count, SignpostChoice }
 import ./sketch { sketch }
 import ./unused { Unused, unused_choices }
 import ../helpers { ticked }
 import ../words/bars { bar_numbers }
-
-const long_rests = 0
-const new_tempo = 1
-const short_reminders = 2
-
-const mara = 0
-const flute = 2
-const oboe = 3
-const clarinet = 4
-const piano = 9
-const cello = 11
 
 // The part's signposts and cues, in order.
 fn cues_of(show: Show, row: Int) -> List<Text> {
@@ -53,7 +45,7 @@ test "a cue reaches back to the nearest mark, unless it starts at one" {
 
 test "a cue that's chosen by hand isn't lengthened" {
   var show = ticked([new_tempo])
-  show.choose(flute, 21, :source(show.score.players[cello].id, 2))
+  show.choose(flute, 21, :source(id_of(cello), 2))
   expect cues_of(show, flute)[0] == "Cello 20–21"
 }
 
@@ -84,7 +76,7 @@ test "a cue isn't lengthened at all if its source is silent in any bar of the ru
 
 test "a cue that was cut short by a soft bar is lengthened from where it starts" {
   var show = ticked([new_tempo])
-  show.rules[new_tempo].preferences = [:among([:player(show.score.players[piano].id)])]
+  show.rules[new_tempo].preferences = [:among([:player(id_of(piano))])]
   show.score.set_level(piano, 19, :pp)
   expect cues_of(show, flute)[0] == "Piano 21"
   show.score.set_mark(17, "X")
@@ -126,7 +118,7 @@ test "a signpost isn't lengthened, whether it's by rule or by hand" {
 
 test "a flag ends where the longer cue starts" {
   var show = slowing([long_rests])
-  show.rules[long_rests].requirements = [:one_of([:player(show.score.players[mara].id)])]
+  show.rules[long_rests].requirements = [:one_of([:player(id_of(mara))])]
   show.rules[long_rests].signposts = Signposting { length: 2, limit: 8 }
   for bar in 16..38 { show.score.set_level(mara, bar, :rest) }
   expect cues_of(show, oboe) == ["Mara 9–10", "Mara 15–16", "Mara 39–44"]
@@ -135,7 +127,7 @@ test "a flag ends where the longer cue starts" {
 
 test "a longer cue can take the room of a signpost by hand" {
   var show = slowing([])
-  show.set_signpost(oboe, 34, SignpostChoice { source: show.score.players[clarinet].id, length: 2 })
+  show.set_signpost(oboe, 34, SignpostChoice { source: id_of(clarinet), length: 2 })
   expect cues_of(show, oboe) == ["Clarinet 35–36", "Mara 41–44"]
   show.rules[long_rests].starts_at_landmark = true
   expect cues_of(show, oboe) == ["Mara 39–44"]
@@ -147,7 +139,7 @@ test "a cue before a general pause is lengthened by its own rule's box" {
   var show = ticked([new_tempo])
   show.insert_bars(21, 2)
   expect part_for(show, flute).decisions[1].outcome
-    == :by_rule(long_rests, Cue { source: 1, from: 17, to: 21 })
+    == :by_rule(long_rests, Cue { source: tobias, from: 17, to: 21 })
   show.rules[long_rests].starts_at_landmark = true
   expect cues_of(show, flute)[0] == "Tobias 17–21"
 }

@@ -2,6 +2,7 @@ import csv
 import test_tabs { open_tab }
 import ../helpers { add_bars, cue_sheet_rows, open_show, read_all, select, signposted, ticked }
 import ../music/sample { blank }
+import ../music/sample_names { new_tempo }
 
 with test_tabs
 
@@ -90,7 +91,7 @@ test "after a general pause, those who rested only in the pause have no source" 
 }
 
 test "a run-up is part of its cue's line, on the page and in its file" {
-  tab = open_show(ticked([1]))
+  tab = open_show(ticked([new_tempo]))
   expect tab.is_visible("16 cues in all")
   tab.click("All cues")
   expect cue_sheet_rows(tab) == ["Flute|22|15|Piano|bars 17–21|New tempo"] + sample_cues[1..]

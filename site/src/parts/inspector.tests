@@ -1,5 +1,6 @@
 import test_tabs { css, open_tab }
 import ../helpers { add_bars, enter, open_show, read_all, select, ticked }
+import ../music/sample_names { new_tempo, piano }
 
 with test_tabs
 
@@ -108,7 +109,7 @@ test "a rule that finds no source before a general pause hands over to the next"
 }
 
 test "a lengthened cue says where it reached back to and why, from any of its bars" {
-  tab = open_show(ticked([1]))
+  tab = open_show(ticked([new_tempo]))
   tab.click("Flute part")
   expect read_all(tab, ".run-up").is_empty()
   tab.click(css(".numbers", text: each("17", "21")))
@@ -122,12 +123,12 @@ test "a lengthened cue says where it reached back to and why, from any of its ba
 }
 
 test "a cue that a silence keeps from its mark or tempo says so" {
-  var show = ticked([1])
-  show.score.set_level(9, 18, :rest)
+  var show = ticked([new_tempo])
+  show.score.set_level(piano, 18, :rest)
   is_mark = each(true, false)
   if is_mark { show.score.set_tempo(16, "") } else { show.score.set_mark(16, "") }
   sign = if is_mark { "the mark “B”" } else { "the tempo “Con moto”" }
-  show.rules[1].conditions = [:rest_of(12)]
+  show.rules[new_tempo].conditions = [:rest_of(12)]
   tab = open_show(show)
   select(tab, "Flute", 21, 21)
   expect read_all(tab, ".verdict, .run-up") == [

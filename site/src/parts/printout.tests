@@ -1,5 +1,6 @@
 import test_tabs { open_tab }
 import ../helpers { add_bars, cued_bars, open_show, read_all, ticked, with_three_flags }
+import ../music/sample_names { flute, new_tempo, oboe }
 
 test "paper gets the chosen parts and nothing else" with test_tabs {
   tab = open_tab("/")
@@ -30,12 +31,13 @@ test "paper has the signposts, and no flags" with test_tabs {
   tab = open_show(with_three_flags())
   expect read_all(tab, ".flag, .flagged").size == 4
   tab.set_printing(true)
-  expect read_all(tab, ".sheet:nth-child(4) .source") == ["Trumpet", "Mara"]
+  expect read_all(tab, ".sheet:nth-child({oboe + 1}) .source") == ["Trumpet", "Mara"]
   expect read_all(tab, ".flag, .flagged").is_empty() and not tab.screen().contains("limit")
 }
 
 test "paper has a cue's run-up" with test_tabs {
-  tab = open_show(ticked([1]))
+  tab = open_show(ticked([new_tempo]))
   tab.set_printing(true)
-  expect cued_bars(tab, sheet: ".sheet:nth-child(3)") == ["17", "18", "19", "20", "21", "47", "48"]
+  expect cued_bars(tab, sheet: ".sheet:nth-child({flute + 1})")
+    == ["17", "18", "19", "20", "21", "47", "48"]
 }

@@ -1,5 +1,6 @@
 import test_tabs { BrowserTab, open_tab }
 import ../helpers { add_bars, cued_bars, open_show, read_all, select, signposted, ticked }
+import ../music/sample_names { long_rests, new_tempo }
 
 with test_tabs
 
@@ -73,7 +74,7 @@ test "after a general pause, “Play” is at the entrance" {
 }
 
 test "a cue that starts at B still ends at its general pause, and then says “Play”" {
-  tab = open_show(ticked([0, 1]))
+  tab = open_show(ticked([long_rests, new_tempo]))
   add_bars(tab, 2, before: 22)
   tab.click("Flute part")
   expect read_all(tab, ".sheet .measure")[7..14]

@@ -1,6 +1,7 @@
 import test_tabs { BrowserTab, css, open_tab }
 import ../helpers { open_show, read_all, select, with_horn_signpost }
 import ../music/sample { sample }
+import ../music/sample_names { cello, horn, id_of, mara, oboe, trumpet }
 
 with test_tabs
 
@@ -43,10 +44,10 @@ test "a choice whose source is silent is listed, and Undo takes back its removal
 
 fn open_list_of_three() -> BrowserTab {
   var show = sample
-  show.choose(11, 3, :no_cue)
-  show.choose(3, 44, :source(7, 2))
-  show.choose(5, 20, :no_cue)  // This one is in use.
-  show.choose(3, 9, :source(1, 2))
+  show.choose(cello, 3, :no_cue)
+  show.choose(oboe, 44, :source(id_of(trumpet), 2))
+  show.choose(horn, 20, :no_cue)  // This one is in use.
+  show.choose(oboe, 9, :source(id_of(mara), 2))
   tab = open_show(show)
   tab.click("All cues")
   tab.click("3 choices are unused")
@@ -76,8 +77,8 @@ test "a line leads to its bar of the part" {
 test "the list opens in place, and a line scrolls to a bar that's far down the part" {
   var show = sample
   show.insert_bars(56, 600)
-  for bar in 56..656 { show.score.set_level(3, bar, :mf) }
-  show.choose(3, 600, :no_cue)
+  for bar in 56..656 { show.score.set_level(oboe, bar, :mf) }
+  show.choose(oboe, 600, :no_cue)
   tab = open_show(show)
   count = tab.bounding_box(css(".unused"))
   tab.click("1 choice is unused")
@@ -114,8 +115,8 @@ test "a signpost by hand waits while its source is silent, or it has no room" {
 
 test "a signpost and an entrance's choice wait at one bar, and each is removed alone" {
   var show = with_horn_signpost()
-  show.score.set_level(5, 22, :rest)
-  show.choose(3, 20, :no_cue)
+  show.score.set_level(horn, 22, :rest)
+  show.choose(oboe, 20, :no_cue)
   tab = open_show(show)
   tab.click("2 choices are unused")
   expect lines(tab)

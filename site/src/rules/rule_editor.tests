@@ -1,6 +1,7 @@
 import test_tabs { BrowserTab, css, open_tab, role }
 import ../helpers { choose_file, cued_bars, enter, open_show, read_all }
 import ../music/sample { sample }
+import ../music/sample_names { clarinet, id_of, oboe }
 import ../music/show { Show }
 import ../music/signposts { SignpostChoice }
 
@@ -175,7 +176,7 @@ test "a ticked box is in its rule's sentence, its file and its duplicate, and ca
 test "Undo clears the box, and gives a signpost back its room" {
   var show = sample
   show.score.set_tempo(38, "rit.")
-  show.set_signpost(3, 34, SignpostChoice { source: 5, length: 2 })
+  show.set_signpost(oboe, 34, SignpostChoice { source: id_of(clarinet), length: 2 })
   tab = open_show(show)
   tick(tab, "Long rests")
   expect cued_bars(tab) == ["39", "40", "41", "42", "43", "44"]
