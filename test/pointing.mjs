@@ -142,7 +142,7 @@ test("any click or drag selects what it points at, in any window, however it's s
   }
 }));
 
-test("so does one in a window that only just has room for the tools on one line", () => withTab(async tab => {
+test("a drag selects what it points at when the tools only just fit on one line", () => withTab(async tab => {
   await tab.resize(950, 800);
   await tab.click(middleOf(await measure(tab), horn, 1));
   const toolsHeight = () => tab.run(() => document.querySelector(".tools").offsetHeight);
@@ -158,7 +158,7 @@ test("so does one in a window that only just has room for the tools on one line"
   for (const [row, bar] of [[violin, 11], [7, 24], [cello, 40]]) await checkDrag(tab, [[row, bar], [0, 1]], `at ${enough} × 800`);
 }));
 
-test("so does one that leaves a typed bar number, in a chart that scrolls sideways", () => withTab(async tab => {
+test("a click or tap that leaves a typed bar number selects its own bar, in a chart that scrolls sideways", () => withTab(async tab => {
   await tab.resize(1536, 730);
   await tab.addBarsAtTheEnd(200);
   for (const field of ["From bar", "To bar"]) {
@@ -178,7 +178,7 @@ test("so does one that leaves a typed bar number, in a chart that scrolls sidewa
   }
 }));
 
-test("so does one that leaves a typed number which shortens the page", () => withTab(async tab => {
+test("a click or tap selects its own bar when the number that it takes shortens the page", () => withTab(async tab => {
   await tab.resize(1536, 730);
   for (const isTap of [false, true]) {
     await scrollTo(tab, 0);

@@ -39,7 +39,7 @@ test "clicking and typing at random breaks nothing" {
   open_tab("/").run_random_steps(80)
 }
 
-test "nor does it with a signpost selected, and some counts flagged" {
+test "random clicks and keys break nothing with a signpost selected, and some counts flagged" {
   set_time_limit(5m)
   var show = with_three_flags()
   show.set_signpost(oboe, 20, SignpostChoice { source: id_of(horn), length: 3 })

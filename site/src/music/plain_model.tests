@@ -299,7 +299,7 @@ test "every part of a made-up show matches one that's copied by hand" (seed: u64
   expect all_parts(show) == copied_by_hand(show)
 }
 
-test "so does every part of a show with long rests and signposts" (seed: u64) {
+test "every part of a show with signposts matches one that's copied by hand" (seed: u64) {
   show = long_show(seed)
   expect all_parts(show) == copied_by_hand(show)
 }
