@@ -18,6 +18,19 @@ test "a burst of typing is one step of Undo" {
   expect tab.is_visible("Oboe, bar 45: ff")
 }
 
+test "Undo goes back 100 steps, and no further" {
+  set_time_limit(5m)
+  tab = open_tab("/")
+  for press in 0..101 {
+    tab.press(if press % 2 == 0 { "5" } else { "6" })
+  }
+
+  for _ in 0..99 { tab.click("Undo") }
+  expect tab.is_visible("Oboe, bar 45: ff")
+  tab.click("Undo")
+  expect tab.is_visible("Oboe, bar 45: f") and tab.is_disabled("Undo")
+}
+
 test "the selection stays in the score when its bars are undone" {
   tab = open_tab("/")
   tab.click("Add or cut bars")

@@ -1,5 +1,6 @@
 import test_tabs { BrowserTab, css, open_tab }
-import ./helpers { choose_file, enter, kept, open_show, read_all }
+import ./helpers { add_bars, choose_file, enter, kept, open_show, read_all, rename, select }
+import ./music/sample_names { mara }
 
 with test_tabs
 
@@ -200,4 +201,46 @@ test "a file's name has as many whole characters of the title as fit in 200 byte
   tab.click("Save")
   expect tab.downloads().map(file => file.name) == ["{letter.repeat(fitting)}.json"]
   expect read_show(tab.downloads()[0].text()) == show
+}
+
+test "a player, a rule and a show that have no name are each given one" {
+  tab = open_tab("/")
+  rename(tab, mara, "")
+  tab.click("Edit clauses of Long rests")
+  for field in ["Rule name", "Title"] { tab.type(field, "") }
+  expect read_all(tab, ".verdict") == ["Cued from Unnamed in bars 41–44, by “Unnamed rule”."]
+  tab.click("Save")
+  expect tab.downloads().map(file => file.name) == ["Untitled.json"]
+}
+
+// The oboe gets a cue and a signpost by hand, and then 4 more bars before them both.
+fn save_choices_by_hand() -> BrowserTab {
+  tab = open_tab("/")
+  tab.click("Use Piano as the source")
+  select(tab, "Oboe", 21, 21)
+  tab.click("Place a signpost at bar 21")
+  tab.click("Use Horn for the signpost")
+  add_bars(tab, 4, before: 10)
+  tab.click("Save")
+  tab
+}
+
+test "choices and signposts by hand are saved in the form that old files have" {
+  expect save_choices_by_hand()
+    .downloads()[0]
+    .text()
+    .ends_with(
+      `"pins":[{"player":4,"bar":48,"choice":{"source":[10,4]}}],`
+        + `"signposts":[{"player":4,"bar":24,"choice":{"source":6,"length":2}}]}`
+    )
+}
+
+test "a new number has none of the last one's marks, tempos, choices or signposts" {
+  tab = save_choices_by_hand()
+  tab.click("New")
+  tab.click("Number with these players and rules")
+  expect tab.value("Title") == "New number"
+  expect read_all(tab, ".mark, .tempo, .unused").is_empty()
+  expect tab.stored(:unsent, "show") is some(text) and text.ends_with(`"pins":[],"signposts":[]}`)
+  expect read_all(tab, ".tally") == ["0 played + 32 counted + 0 cued = 32 bars"]
 }

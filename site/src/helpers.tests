@@ -87,6 +87,12 @@ pub fn add_bars(tab: BrowserTab, count: Int, before: Int) {
   tab.click("Before bar {before}")
 }
 
+pub fn rename(tab: BrowserTab, row: Int, name: Str) {
+  tab.click("Players")
+  tab.type(css("#player-{id_of(row)}"), name)
+  tab.click("Close")
+}
+
 pub fn select(tab: BrowserTab, player: Str, first_bar: Int, last_bar: Int) {
   tab.click("{player} part")
   enter(tab, "From bar", "{first_bar}")

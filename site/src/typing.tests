@@ -23,7 +23,7 @@ test "a rule's number is kept when a tablet is turned" {
   tab.click("Edit clauses of Long rests")
   tab.type("Bars of cue", "7")
   tab.resize(800, 1280)
-  expect read_all(tab, ".sentence")[0].contains("cue 2 to 7 bars")
+  expect read_all(tab, ".sentence")[long_rests].contains("cue 2 to 7 bars")
 }
 
 type Leaving = tap_chart | click_chart | tap_measure | tap_name | tap_results | tap_done | turn

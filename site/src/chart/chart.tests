@@ -1,7 +1,9 @@
 import test_tabs { BrowserTab, css, open_tab, role, wait }
 import ../helpers {
-  cell_size, click_bar, lane, open_show, point, read_all, signposted, ticked, with_three_flags,
+  cell_size, click_bar, kept, lane, open_show, point, read_all, signposted, ticked,
+  with_three_flags,
 }
+import ../music/sample { sample }
 import ../music/sample_names {
   clarinet, drums, flute, horn, mara, new_tempo, oboe, piano, tobias, trombone, trumpet, violin,
 }
@@ -117,6 +119,28 @@ test "a drag selects a block, even backward and past the edge, and ends when it'
   point(tab, drums, 20)
   expect place_of(tab, ".selected") == (clarinet, 1, 10)
   expect read_all(tab, ".sheet h3") == ["Clarinet"]
+}
+
+test "a right click selects nothing, and a Shift-click selects a block that the keys then fill" {
+  tab = open_tab("/")
+  point(tab, horn, 20)
+  tab.right_click(css("#grid"))
+  expect place_of(tab, ".selected") == (oboe, 45, 45) and tab.is_visible("Oboe, bar 45: mp")
+  click_bar(tab, flute, 10)
+  tab.key_down("shift")
+  click_bar(tab, clarinet, 12)
+  tab.key_up("shift")
+  expect read_all(tab, ".selected-players, .sheet h3") == ["3 players", "Clarinet"]
+  expect (tab.value("From bar"), tab.value("To bar")) == ("10", "12")
+  tab.press("3")
+  var filled = sample
+  for row in [flute, oboe, clarinet] {
+    for bar in 9..12 { filled.score.set_level(row, bar, :mp) }
+  }
+
+  expect kept(tab) == filled
+  tab.press("backspace")
+  expect kept(tab) == sample
 }
 
 test "the arrow keys move the selection, and stretch it with Shift" {

@@ -48,3 +48,17 @@ test "the toast goes once something else has changed" {
   tab.click("Add a player")
   expect not tab.is_visible("Undo that")
 }
+
+test "a show has 1 player at least, and 60 at most" {
+  set_time_limit(5m)
+  tab = open_tab("/")
+  for label in ["New", "Blank show", "Players", "Delete Singer", "Delete Flute"] {
+    tab.click(label)
+  }
+
+  expect tab.is_disabled("Delete Piano")
+  for _ in 0..58 { tab.click("Add a player") }
+  expect tab.is_enabled("Add a player")
+  tab.click("Add a player")
+  expect tab.count(css(".player")) == 60 and tab.is_disabled("Add a player")
+}

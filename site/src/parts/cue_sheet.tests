@@ -1,8 +1,10 @@
 import csv
-import test_tabs { open_tab }
-import ../helpers { add_bars, cue_sheet_rows, open_show, read_all, select, signposted, ticked }
+import test_tabs { css, open_tab }
+import ../helpers {
+  add_bars, cue_sheet_rows, open_show, read_all, rename, select, signposted, ticked,
+}
 import ../music/sample { blank }
-import ../music/sample_names { new_tempo }
+import ../music/sample_names { mara, new_tempo }
 
 with test_tabs
 
@@ -34,6 +36,20 @@ test "the cue sheet lists every cue, on the page and in its file" {
   expect csv.rows(tab.downloads()[0].text(), ',')[1..].map(row => row.join("|")) == sample_cues
   tab.click("Show Horn at bar 21")
   expect read_all(tab, ".verdict") == ["Cued from Tobias in bars 17–20, by “Long rests”."]
+}
+
+test "the file has just the rows that a search finds, and quotes a name with a comma" {
+  tab = open_tab("/")
+  rename(tab, mara, "Mara, the Keeper")
+  tab.click("All cues")
+  tab.type(css(".cue-sheet input[type=search]"), "Trumpet")
+  tab.click("Download these rows")
+  expect tab.downloads()[0].text().lines() == [
+    "Part,Enters at,Bars of rest,Source,Cue,Decided by",
+    `Trumpet,29,28,"Mara, the Keeper",bars 25–28,Long rests`,
+    `Trumpet,53,18,"Mara, the Keeper",bars 49–52,Long rests`,
+    "Drums,31,6,Trumpet,bars 29–30,Short reminders",
+  ]
 }
 
 test "a signpost has a line before its entrance's, which leads to its own bars" {

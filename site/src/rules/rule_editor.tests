@@ -1,7 +1,7 @@
 import test_tabs { BrowserTab, css, open_tab, role }
 import ../helpers { choose_file, cued_bars, enter, open_show, read_all }
 import ../music/sample { sample }
-import ../music/sample_names { clarinet, id_of, oboe }
+import ../music/sample_names { clarinet, id_of, long_rests, new_tempo, oboe }
 import ../music/show { Show }
 import ../music/signposts { SignpostChoice }
 
@@ -59,6 +59,16 @@ test "each condition's number is its exact limit" {
   expect read_all(tab, ".sheet .source").is_empty()
 }
 
+test "an entrance that's exposed to no others is one where the player enters alone" {
+  tab = open_tab("/")
+  tab.click("Edit clauses of Long rests")
+  add(tab, "condition", "The entrance is exposed")
+  enter(tab, "Others sounding", "0")
+  expect read_all(tab, ".sentence")[long_rests]
+    .contains("when the rest is at least 16 bars and the player enters alone,")
+  expect read_all(tab, ".verdict") == ["Cued from Mara in bars 43–44, by “New tempo”."]
+}
+
 test "a cue's two lengths push each other along, and nonsense changes neither" {
   tab = open_new_rule()
   enter(tab, "Fewest bars of cue", "5")
@@ -102,14 +112,14 @@ fn add_signposts() -> BrowserTab {
 
 test "signposts are added to a rule, counted as its cues, and taken out again" {
   tab = add_signposts()
-  expect read_all(tab, ".sentence")[0]
+  expect read_all(tab, ".sentence")[long_rests]
     .ends_with("the loudest. Add signposts of 2 bars, to keep counts within 24 bars.")
   expect read_all(tab, ".sheet .long .numbers")
     == ["5–8", "9–16", "17–28", "31–33", "34–36", "37–40"]
   expect cued_bars(tab) == ["29", "30", "41", "42", "43", "44"]
   expect read_all(tab, ".sheet .source") == ["Mara", "Mara"]
   expect read_all(tab, ".tally") == ["16 played + 34 counted + 6 cued = 56 bars"]
-  expect tab.is_visible("18 cues in all") and read_all(tab, ".rule .badge")[0] == "8 cues"
+  expect tab.is_visible("18 cues in all") and read_all(tab, ".rule .badge")[long_rests] == "8 cues"
   enter(tab, "Longest count", "8")
   expect read_all(tab, ".sheet .source") == ["Mara", "Tobias", "Mara", "Trumpet", "Mara"]
   tab.reload()
@@ -117,7 +127,7 @@ test "signposts are added to a rule, counted as its cues, and taken out again" {
   tab.click("Edit clauses of Long rests")
   tab.click("Remove signposts")
   expect tab.is_visible("16 cues in all")
-    and not read_all(tab, ".sentence")[0].contains("signposts")
+    and not read_all(tab, ".sentence")[long_rests].contains("signposts")
 }
 
 test "a signpost's length and the limit keep to their ranges" {
@@ -160,7 +170,7 @@ test "a ticked box is in its rule's sentence, its file and its duplicate, and ca
   tab = open_tab("/")
   tick(tab, "New tempo")
   expect read_all(tab, ".sentence").map(it => it.contains("earlier")) == [false, true, false]
-  expect read_all(tab, ".sentence")[1]
+  expect read_all(tab, ".sentence")[new_tempo]
     .ends_with("the longest cue. Start at a mark or tempo up to 3 bars earlier.")
   for label in ["Done", "Save", "New", "Blank show"] { tab.click(label) }
   choose_file(tab, tab.downloads()[0].text())

@@ -1,11 +1,12 @@
 import test_tabs { css, open_tab }
 import ../helpers { read_all }
+import ../music/sample_names { long_rests }
 
 with test_tabs
 
 test "each rule reads as a sentence, and counts the cues that it gave" {
   tab = open_tab("/")
-  expect read_all(tab, ".sentence")[0]
+  expect read_all(tab, ".sentence")[long_rests]
     == "For all instruments, when the rest is at least 16 bars, "
       + "cue 2 to 4 bars from someone who is sounding, is at least p and is within one dynamic of "
       + "the loudest. Prefer singers, then the loudest."
