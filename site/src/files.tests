@@ -1,5 +1,7 @@
 import test_tabs { BrowserTab, css, open_tab }
 import ./helpers { add_bars, choose_file, enter, kept, open_show, read_all, rename, select }
+import ./music/decision { Choice }
+import ./music/pins { Pin }
 import ./music/sample_names { mara }
 
 with test_tabs
@@ -41,7 +43,7 @@ test "a new number keeps the players and the rules, and can be undone" {
 
 test "a file with a choice far outside its score opens, and takes more bars" {
   tab = open_tab("/")
-  stray = show.Pin { player: 1, bar: Int.max_value(), choice: :no_cue }
+  stray = Pin { player: 1, bar: Int.max_value(), choice: Choice.no_cue }
   choose_file(tab, json.encode(Show { ..blank, pins: [stray] }))
   tab.click("Add or cut bars")
   tab.click("At the end")

@@ -3,6 +3,7 @@ import json { Json }
 import ./audition { audition, is_full_length, longest_cue, obeys, qualifies }
 import ./cue { Cue }
 import ./entrance { Entrance }
+import ./pins { Sourced }
 import ./rule { BarCount, Rule }
 import ./run_up { has_mark_or_tempo, is_lengthened_from, with_run_up }
 import ./score { Score }
@@ -10,6 +11,12 @@ import ./score { Score }
 // What a copyist has chosen by hand for one entrance, in place of the rules.
 pub type Choice = no_cue | source(id: Int, length: BarCount)
 pub Choice is Json
+
+pub Choice is Sourced {
+  fn source_id(self) -> Int? {
+    if self is :source(id, _) { id } else { none }
+  }
+}
 
 // A `rule` is a position in the list of rules.
 pub type Outcome =

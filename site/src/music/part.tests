@@ -1,6 +1,6 @@
+import ./pins { Pin }
 import ./rule { Rule }
 import ./score { max_bars }
-import ./show { Pin }
 import ./sketch { sketch }
 import ./cue { Cue }
 

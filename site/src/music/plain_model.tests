@@ -5,11 +5,12 @@ import ./entrance { Entrance }
 import ./layout { Content, Measure }
 import ./level { Level }
 import ./part { Decision, Part, all_parts }
+import ./pins { Pin }
 import ./random_shows { long_show, random_show, unticked }
 import ./rule { Condition, Group, Preference, Requirement, Rule, Signposting }
 import ./score { Bar, Player, Score }
-import ./show { Show, SignpostPin }
-import ./signposts { Count, Flag, Signage, Signpost }
+import ./show { Show }
+import ./signposts { Count, Flag, Signage, Signpost, SignpostChoice }
 import ./sketch { sketch }
 import ./unused { Reason, Unused, unused_choices }
 
@@ -143,11 +144,11 @@ fn write_signposts(
   }
 }
 
-fn own_signposts(show: Show, row: Int) -> List<SignpostPin> {
+fn own_signposts(show: Show, row: Int) -> List<Pin<SignpostChoice>> {
   show.signposts.filter(it => it.player == show.score.players[row].id).sorted_by(it => it.bar)
 }
 
-fn cue_for(pin: SignpostPin, score: Score) -> Cue {
+fn cue_for(pin: Pin<SignpostChoice>, score: Score) -> Cue {
   source = score.players.find_where(it => it.id == pin.choice.source) else panic("it's there")
   Cue { source, from: pin.bar, to: pin.bar + pin.choice.length }
 }

@@ -2,9 +2,10 @@
 import random
 import ./decision { Choice }
 import ./level { Level, dynamics }
+import ./pins { Pin }
 import ./rule { Condition, Group, Preference, Requirement, Rule, Signposting }
 import ./score { Family, Score }
-import ./show { Pin, Show }
+import ./show { Show }
 import ./signposts { SignpostChoice }
 
 // With only a few, players often share a section.
@@ -159,8 +160,8 @@ fn Dice.preference(edit self, score: Score) -> Preference {
 }
 
 // Many of these are at no entrance, or name a source who is silent.
-fn Dice.pins(edit self, score: Score) -> List<Pin> {
-  var pins = List<Pin>()
+fn Dice.pins(edit self, score: Score) -> List<Pin<Choice>> {
+  var pins = List<Pin<Choice>>()
   for player in score.players {
     for bar in 0..score.bars.size {
       if @one_in(4) {

@@ -18,7 +18,7 @@ test "a file in which two rules share an id isn't read" {
 }
 
 test "bars can be added to a file that has a choice outside its score" {
-  stray = Pin { player: 1, bar: each(Int.max_value(), 3, -1), choice: :no_cue }
+  stray = Pin { player: 1, bar: each(Int.max_value(), 3, -1), choice: Choice.no_cue }
   var show = reopened(Show { ..trio, pins: [stray] + trio.pins })
   show.insert_bars(0, 1)
   expect show.pins.map(pin => pin.bar) == [3]
@@ -33,7 +33,7 @@ test "a new player inherits nothing from a file that names someone who isn't in 
     preferences: [:among([:player(7)])],
   }
 
-  pins: List<Pin> = [
+  pins: List<Pin<Choice>> = [
     Pin { player: 4, bar: 2, choice: :no_cue },
     Pin { player: 1, bar: 2, choice: :source(4, 1) },
   ]
@@ -66,13 +66,13 @@ test "a rule that was saved before cues could start at a mark opens with its box
 }
 
 test "a signpost is dropped from a file that hasn't its bar, player or source, or has it twice" {
-  good = SignpostPin { player: 1, bar: 1, choice: SignpostChoice { source: 2, length: 8 } }
+  good = Pin { player: 1, bar: 1, choice: SignpostChoice { source: 2, length: 8 } }
   stray = each(
-    SignpostPin { ..good, bar: Int.max_value() },
-    SignpostPin { ..good, bar: -1 },
-    SignpostPin { ..good, player: 4 },
-    SignpostPin { ..good, bar: 0, choice: SignpostChoice { source: 4, length: 1 } },
-    SignpostPin { ..good, choice: SignpostChoice { source: 3, length: 1 } },
+    Pin { ..good, bar: Int.max_value() },
+    Pin { ..good, bar: -1 },
+    Pin { ..good, player: 4 },
+    Pin { ..good, bar: 0, choice: SignpostChoice { source: 4, length: 1 } },
+    Pin { ..good, choice: SignpostChoice { source: 3, length: 1 } },
   )
   expect reopened(Show { ..trio, signposts: [good, stray] }).signposts == [good]
 }

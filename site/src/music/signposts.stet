@@ -4,6 +4,7 @@ import ./audition { audition_signpost, can_signpost, first_fault, has_source, su
 import ./cue { Cue }
 import ./decision { Outcome }
 import ./entrance { Entrance }
+import ./pins { Sourced }
 import ./rule { Rule, SignpostLength, Signposting }
 import ./score { Score, max_bars }
 import ./show { Show }
@@ -24,6 +25,10 @@ pub fn Count.has_room(self, from: Int, length: Int) -> Bool {
 // A signpost that a copyist has asked for by hand, from the player whose id is `source`.
 pub data SignpostChoice { source: Int, length: SignpostLength }
 pub SignpostChoice is Json
+
+pub SignpostChoice is Sourced {
+  fn source_id(self) -> Int? { @source }
+}
 
 // A `rule` is a position in the list of rules, and `count` is the one that it had to break up.
 pub type Placer = by_hand | by_rule(rule: Int, count: Count)
