@@ -44,7 +44,7 @@ test "a new number keeps the players and the rules, and can be undone" {
 test "a file with a choice far outside its score opens, and takes more bars" {
   tab = open_tab("/")
   stray = Pin { player: 1, bar: Int.max_value(), choice: Choice.no_cue }
-  choose_file(tab, json.encode(Show { ..blank, pins: [stray] }))
+  choose_file(tab, json.encode(Show { ..blank, entrance_pins: [stray] }))
   tab.click("Add or cut bars")
   tab.click("At the end")
   expect read_all(tab, ".count") == ["36"]

@@ -50,7 +50,7 @@ fn chart_of(show: Show) -> Chart {
   }
 
   ids = players.map(player => player.id)
-  for pin in show.pins {
+  for pin in show.entrance_pins {
     edit square = columns[pin.bar].squares[ids.find(pin.player) else panic("its player has gone")]
     (square.source, square.length) = match pin.choice {
       :no_cue => ("none", 0)
@@ -58,7 +58,7 @@ fn chart_of(show: Show) -> Chart {
     }
   }
 
-  for pin in show.signposts {
+  for pin in show.signpost_pins {
     source = players[ids.find(pin.choice.source) else panic("its source has gone")]
     columns[pin.bar].signposts[ids.find(pin.player) else panic("its player has gone")] =
       (source.name, pin.choice.length)

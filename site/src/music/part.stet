@@ -43,7 +43,7 @@ pub fn part_for(show: Show, row: Int) -> Part {
   claim result.labels_just_its_pauses()
   claim result.says_play_just_after_cues()
 
-  chosen = show.signposts_of(row)
+  chosen = show.signpost_choices(row)
   var decisions = List<Decision>()
   for entrance in entrances(show.score, row) {
     // The proof is much slower without this.
@@ -155,7 +155,7 @@ pub proof fn boxes_only_lengthen_cues(
   decision: Decision,
   plain: Decision,
 ) {
-  require unticked.score == show.score and unticked.pins == show.pins
+  require unticked.score == show.score and unticked.entrance_pins == show.entrance_pins
   require are_unticked(unticked.rules, show.rules) and 0 <= row < show.score.players.size
   require all_parts(show)[row].decisions.has(decision)
   require all_parts(unticked)[row].decisions.has(plain)

@@ -70,7 +70,7 @@ test "a choice by hand follows its entrance through added and cut bars" {
   show.remove_bars(6, 8)
   expect oboe_outcome(show) == :declined
   show.remove_bars(6, 7)
-  expect show.pins.is_empty()
+  expect show.entrance_pins.is_empty()
 }
 
 test "a new player inherits nothing from one who was removed" {
@@ -84,14 +84,14 @@ test "a new player inherits nothing from one who was removed" {
   ])
   show.choose(0, 5, :source(2, 2))
   show.remove_player(1)
-  expect show.pins.is_empty()
+  expect show.entrance_pins.is_empty()
   expect show.rules == [Rule { ..loudest, requirements: [:none_of([])], preferences: [:among([])] }]
 }
 
 test "deleting a source doesn't uncover a second choice for the same entrance" {
   var show = quartet([loudest])
   show.choose(0, 5, :source(3, 2))
-  show.pins.push(Pin { player: 1, bar: 5, choice: :no_cue })
+  show.entrance_pins.push(Pin { player: 1, bar: 5, choice: :no_cue })
   show.remove_player(2)
   expect oboe_outcome(show) == :by_rule(0, from_horn)
 }

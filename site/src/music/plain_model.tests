@@ -66,7 +66,7 @@ fn is_plain(bar: Bar) -> Bool { (bar.mark + bar.tempo).trim() == "" }
 
 fn chosen_by_hand(show: Show, entrance: Entrance) -> Outcome? {
   players = show.score.players
-  pin = try show.pins.first_where(
+  pin = try show.entrance_pins.first_where(
     it => it.player == players[entrance.row].id and it.bar == entrance.bar
   )
   :source(id, length) = pin.choice else return :declined
@@ -145,7 +145,7 @@ fn write_signposts(
 }
 
 fn own_signposts(show: Show, row: Int) -> List<Pin<SignpostChoice>> {
-  show.signposts.filter(it => it.player == show.score.players[row].id).sorted_by(it => it.bar)
+  show.signpost_pins.filter(it => it.player == show.score.players[row].id).sorted_by(it => it.bar)
 }
 
 fn cue_for(pin: Pin<SignpostChoice>, score: Score) -> Cue {
@@ -308,7 +308,7 @@ test "every part of a show with signposts matches one that's copied by hand" (se
 fn left_over(show: Show) -> List<Unused> {
   parts = copied_by_hand(show)
   var found = List<Unused>()
-  for pin in show.pins {
+  for pin in show.entrance_pins {
     row = show.score.players.find_where(it => it.id == pin.player) else panic("it's in the score")
     match parts[row].decisions.first_where(it => it.entrance.bar == pin.bar) {
       none => found.push(Unused { row, bar: pin.bar, reason: :no_entrance })
@@ -332,14 +332,18 @@ fn left_over(show: Show) -> List<Unused> {
 
 // Copies the part as it stood when this signpost's turn came.
 fn had_room(show: Show, row: Int, cue: Cue) -> Bool {
-  earlier = show.signposts.filter(it => it.bar < cue.from)
-  part = copy_part(Show { ..without_signposts(show), signposts: earlier }, row)
+  earlier = show.signpost_pins.filter(it => it.bar < cue.from)
+  part = copy_part(Show { ..without_signposts(show), signpost_pins: earlier }, row)
   contents = part.measures.flat_map(it => List.filled(it.to - it.from, it.content))
   fits(cue, part.decisions.flat_map(it => counts_in(contents, it.entrance, it.outcome)))
 }
 
 fn without_signposts(show: Show) -> Show {
-  Show { ..show, rules: show.rules.map(rule => Rule { ..rule, signposts: none }), signposts: [] }
+  Show {
+    ..show,
+    rules: show.rules.map(rule => Rule { ..rule, signposts: none }),
+    signpost_pins: [],
+  }
 }
 
 test "the unused choices are those that a copyist would have left over" (seed: u64) {

@@ -22,7 +22,7 @@ pub fn random_show(seed: u64) -> Show {
   score = dice.score()
   rule_count = dice.between(1, 6)
   rules = List.filled_by(rule_count, at => dice.rule(rule_count - at, score))
-  var show = Show { title: "Show {seed}", score, rules, pins: dice.pins(score) }
+  var show = Show { title: "Show {seed}", score, rules, entrance_pins: dice.pins(score) }
   for edit rule in show.rules { rule.starts_at_landmark = dice.one_in(2) }
   show
 }

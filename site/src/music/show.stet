@@ -15,11 +15,12 @@ pub data Show {
   title: Text,
   score: Score,
   rules: List<Rule>,
-  pins: List<Pin<Choice>> = [],
-  signposts: List<Pin<SignpostChoice>> = [],
+  entrance_pins: List<Pin<Choice>> = [],
+  signpost_pins: List<Pin<SignpostChoice>> = [],
 }
 
-pub Show is Json
+// Saved shows have these names for the two lists.
+pub Show is Json { entrance_pins as "pins", signpost_pins as "signposts" }
 
 // Returns none unless the text is a saved show, in which no two players or rules share an id.
 // A file that was edited by hand may name a player or a bar that it hasn't got. That mention is
@@ -27,8 +28,8 @@ pub Show is Json
 pub fn read_show(text: Str) -> Show? {
   var show = try json.try_decode<Show>(text)
   if has_repeats(show.rules.map(rule => rule.id)) { return none }
-  drop_stray_pins(edit show.pins, show.score)
-  drop_stray_pins(edit show.signposts, show.score)
+  drop_stray_pins(edit show.entrance_pins, show.score)
+  drop_stray_pins(edit show.signpost_pins, show.score)
   for edit rule in show.rules {
     for group in rule.groups() {
       if group is :player(id) and show.score.row_of(id) is none { rule.forget(group) }
@@ -50,28 +51,28 @@ pub fn Show.next_number(self, bar_count: Int) -> Show {
 pub fn Show.choice_at(self, row: Int, bar: Int) -> Choice? {
   require 0 <= row < @score.players.size
 
-  claim result == pinned_at(@pins, @score.players[row].id, bar)
+  claim result == pinned_at(@entrance_pins, @score.players[row].id, bar)
 
-  pinned_at(@pins, @score.players[row].id, bar)
+  pinned_at(@entrance_pins, @score.players[row].id, bar)
 }
 
 pub fn Show.signpost_at(self, row: Int, bar: Int) -> SignpostChoice? {
   require 0 <= row < @score.players.size
 
-  claim result == pinned_at(@signposts, @score.players[row].id, bar)
+  claim result == pinned_at(@signpost_pins, @score.players[row].id, bar)
 
-  pinned_at(@signposts, @score.players[row].id, bar)
+  pinned_at(@signpost_pins, @score.players[row].id, bar)
 }
 
 // All of one player's signposts by hand, under their first bars.
-pub fn Show.signposts_of(self, row: Int) -> Map<Int, SignpostChoice> {
+pub fn Show.signpost_choices(self, row: Int) -> Map<Int, SignpostChoice> {
   require 0 <= row < @score.players.size
 
   claim every bar: Int { result.get(bar) == @signpost_at(row, bar) }
 
   id = @score.players[row].id
   var found = Map<Int, SignpostChoice>()
-  for pin in @signposts {
+  for pin in @signpost_pins {
     if pin.player == id and not found.has(pin.bar) { found[pin.bar] = pin.choice }
   }
 
@@ -82,20 +83,20 @@ pub fn Show.signposts_of(self, row: Int) -> Map<Int, SignpostChoice> {
 pub fn Show.choose(edit self, row: Int, bar: Int, choice: Choice?) {
   require 0 <= row < @score.players.size
 
-  claim identical(self, Show { ..old self, pins: @pins })
-  claim differ_just_at(@pins, old @pins, @score.players[row].id, bar, choice)
+  claim identical(self, Show { ..old self, entrance_pins: @entrance_pins })
+  claim differ_just_at(@entrance_pins, old @entrance_pins, @score.players[row].id, bar, choice)
 
-  set_pin(edit @pins, @score.players[row].id, bar, choice)
+  set_pin(edit @entrance_pins, @score.players[row].id, bar, choice)
 }
 
 // Places or changes the signpost by hand that starts at this bar, or with none removes it.
 pub fn Show.set_signpost(edit self, row: Int, bar: Int, choice: SignpostChoice?) {
   require 0 <= row < @score.players.size
 
-  claim identical(self, Show { ..old self, signposts: @signposts })
-  claim differ_just_at(@signposts, old @signposts, @score.players[row].id, bar, choice)
+  claim identical(self, Show { ..old self, signpost_pins: @signpost_pins })
+  claim differ_just_at(@signpost_pins, old @signpost_pins, @score.players[row].id, bar, choice)
 
-  set_pin(edit @signposts, @score.players[row].id, bar, choice)
+  set_pin(edit @signpost_pins, @score.players[row].id, bar, choice)
 }
 
 // Adds the rule at the end under an id of its own, and returns that.
@@ -118,8 +119,8 @@ pub fn Show.insert_bars(edit self, at: Int, count: Int) {
 
   if count > max_bars - @score.bars.size { return }
   @score.insert_bars(at, count)
-  splice_pins(edit @pins, at, at, count)
-  splice_pins(edit @signposts, at, at, count)
+  splice_pins(edit @entrance_pins, at, at, count)
+  splice_pins(edit @signpost_pins, at, at, count)
 }
 
 pub fn Show.remove_bars(edit self, from: Int, to: Int) {
@@ -133,8 +134,8 @@ pub fn Show.remove_bars(edit self, from: Int, to: Int) {
 
   if to - from == @score.bars.size { return }
   @score.remove_bars(from, to)
-  splice_pins(edit @pins, from, to, 0)
-  splice_pins(edit @signposts, from, to, 0)
+  splice_pins(edit @entrance_pins, from, to, 0)
+  splice_pins(edit @signpost_pins, from, to, 0)
 }
 
 // This is the show `before`, with `added` blank bars in place of those in from..to. Every other bar
@@ -144,8 +145,8 @@ spec fn Show.is_spliced_from(self, before: Show, from: Int, to: Int, added: Int)
     and @rules == before.rules
     and @score.is_spliced_from(before.score, from, to, added)
     and @score.keeps_tempos_of(before.score, from, to, added)
-    and are_spliced_from(@pins, before.pins, from, to, added)
-    and are_spliced_from(@signposts, before.signposts, from, to, added)
+    and are_spliced_from(@entrance_pins, before.entrance_pins, from, to, added)
+    and are_spliced_from(@signpost_pins, before.signpost_pins, from, to, added)
 }
 
 // Each player's choices by hand go with them, to whichever row they're now in.
@@ -177,8 +178,8 @@ pub fn Show.remove_player(edit self, row: Int) {
   if @score.players.size == 1 { return }
   id = @score.players[row].id
   @score.remove_player(row)
-  drop_stray_pins(edit @pins, @score)
-  drop_stray_pins(edit @signposts, @score)
+  drop_stray_pins(edit @entrance_pins, @score)
+  drop_stray_pins(edit @signpost_pins, @score)
   for edit rule in @rules { rule.forget(:player(id)) }
 }
 
@@ -193,6 +194,6 @@ spec fn Show.lacks_just(self, gone: Int, before: Show) -> Bool {
     and @score.players == without(before.score.players, gone)
     and @rules.size == before.rules.size
     and every at, rule in @rules { rule.lacks_just(:player(id), before.rules[at]) }
-    and lack_just_strays(@pins, before.pins, @score)
-    and lack_just_strays(@signposts, before.signposts, @score)
+    and lack_just_strays(@entrance_pins, before.entrance_pins, @score)
+    and lack_just_strays(@signpost_pins, before.signpost_pins, @score)
 }

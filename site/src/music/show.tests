@@ -4,7 +4,7 @@ const trio = Show {
   title: "Trio",
   score: sketch([("Oboe", :woodwinds, "..4"), ("Horn", :brass, "555"), ("Mara", :voices, ".3.")]),
   rules: [Rule { id: 1, name: "", parts: [:player(1)], requirements: [:none_of([:player(3)])] }],
-  pins: [Pin { player: 1, bar: 2, choice: :source(2, 1) }],
+  entrance_pins: [Pin { player: 1, bar: 2, choice: :source(2, 1) }],
 }
 
 fn reopened(show: Show) -> Show {
@@ -19,9 +19,9 @@ test "a file in which two rules share an id isn't read" {
 
 test "bars can be added to a file that has a choice outside its score" {
   stray = Pin { player: 1, bar: each(Int.max_value(), 3, -1), choice: Choice.no_cue }
-  var show = reopened(Show { ..trio, pins: [stray] + trio.pins })
+  var show = reopened(Show { ..trio, entrance_pins: [stray] + trio.entrance_pins })
   show.insert_bars(0, 1)
-  expect show.pins.map(pin => pin.bar) == [3]
+  expect show.entrance_pins.map(pin => pin.bar) == [3]
 }
 
 test "a new player inherits nothing from a file that names someone who isn't in it" {
@@ -38,9 +38,9 @@ test "a new player inherits nothing from a file that names someone who isn't in 
     Pin { player: 1, bar: 2, choice: :source(4, 1) },
   ]
 
-  var show = reopened(Show { ..trio, rules: [rule], pins })
+  var show = reopened(Show { ..trio, rules: [rule], entrance_pins: pins })
   show.score.add_player("Harp", :strings)
-  expect show.score.players[3].id == 4 and show.pins.is_empty()
+  expect show.score.players[3].id == 4 and show.entrance_pins.is_empty()
   expect show.rules == [
     Rule {
       ..rule,
@@ -56,7 +56,7 @@ test "a show that was saved before there were signposts opens with none" {
     `{"title":"","score":{"bars":[{}],"players":[{"id":1,"name":"","family":"brass",`
       + `"levels":["p"]}]},"rules":[{"id":1,"name":""}],"pins":[]}`
   ) else panic("it can be read")
-  expect show.signposts.is_empty() and show.rules[0].signposts is none
+  expect show.signpost_pins.is_empty() and show.rules[0].signposts is none
 }
 
 test "a rule that was saved before cues could start at a mark opens with its box clear" {
@@ -74,5 +74,5 @@ test "a signpost is dropped from a file that hasn't its bar, player or source, o
     Pin { ..good, bar: 0, choice: SignpostChoice { source: 4, length: 1 } },
     Pin { ..good, choice: SignpostChoice { source: 3, length: 1 } },
   )
-  expect reopened(Show { ..trio, signposts: [good, stray] }).signposts == [good]
+  expect reopened(Show { ..trio, signpost_pins: [good, stray] }).signpost_pins == [good]
 }

@@ -48,8 +48,8 @@ pub fn unused_choices(show: Show, parts: [Part]) -> List<Unused> {
 
   var found = List<Unused>()
   for row, player in show.score.players {
-    chosen = Set.of(show.pins.filter(pin => pin.player == player.id).map(pin => pin.bar))
-    signposts = show.signposts_of(row)
+    chosen = Set.of(show.entrance_pins.filter(pin => pin.player == player.id).map(pin => pin.bar))
+    signposts = show.signpost_choices(row)
     if chosen.size == 0 and signposts.size == 0 { continue }
     for bar in 0..show.score.bars.size {
       if chosen.has(bar) and why_unused(parts[row], bar) is some(reason) {

@@ -4,8 +4,8 @@ import ../music/random_shows { random_show, unticked }
 // The explanation runs the rules again by itself, so it could drift away from the part.
 test "an explanation agrees with what the rules put in the part" (seed: u64) {
   show = random_show(seed)
-  without_run_ups = all_parts(Show { ..unticked(show), pins: [] })
-  for part in all_parts(Show { ..show, pins: [] }) {
+  without_run_ups = all_parts(Show { ..unticked(show), entrance_pins: [] })
+  for part in all_parts(Show { ..show, entrance_pins: [] }) {
     for i, decision in part.decisions {
       Entrance { rest_from, cue_to, bar, .. } = decision.entrance
       Reasons { steps, candidates, run_up } =
