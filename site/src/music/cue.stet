@@ -7,6 +7,17 @@ pub data Cue { source: Int, from: Int, to: Int }
 pub fn Cue.bar_count(self) -> Int { @to - @from }
 pub fn Cue.covers(self, bar: Int) -> Bool { @from <= bar < @to }
 
+// Returns none if the source sounds throughout.
+pub fn Cue.first_silent_bar(self, score: Score) -> Int? {
+  claim (result is none) == @is_audible(score)
+
+  for bar in @from..@to {
+    if not score.is_sounding(@source, bar) { return bar }
+  }
+
+  none
+}
+
 pub spec fn Cue.is_audible(self, score: Score) -> Bool {
   every bar in @from..@to { score.is_sounding(@source, bar) }
 }

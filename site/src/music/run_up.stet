@@ -1,5 +1,4 @@
 // Lengthens the cue that a rule has chosen, so that it starts at a rehearsal mark or a tempo.
-import ./audition { first_fault }
 import ./cue { Cue }
 import ./entrance { Entrance }
 import ./rule { Rule, longest_run_up }
@@ -13,7 +12,7 @@ pub fn with_run_up(score: Score, rule: Rule, entrance: Entrance, chosen: Cue) ->
   claim is_lengthened_from(result, chosen, rule, score, entrance)
 
   run_up = wanted_run_up(score, rule, entrance, chosen) else return chosen
-  if first_fault(score, [], run_up) is none { Cue { ..chosen, from: run_up.from } } else { chosen }
+  if run_up.first_silent_bar(score) is none { Cue { ..chosen, from: run_up.from } } else { chosen }
 }
 
 // Returns the bars that the rule would put before its cue, whether or not the source sounds there.

@@ -1,6 +1,6 @@
 // Breaks up the count before one entrance with signposts, and flags what's still too long.
 import json { Json }
-import ./audition { audition_signpost, can_signpost, first_fault, has_source, suits }
+import ./audition { audition_signpost, can_signpost, has_source, suits }
 import ./cue { Cue }
 import ./decision { Outcome }
 import ./entrance { Entrance }
@@ -163,7 +163,7 @@ fn SignpostChoice.cue_at(self, bar: Int, score: Score) -> Cue? {
   claim (result is not none) == @is_heard(bar, score)
 
   cue = Cue { source: try score.row_of(@source), from: bar, to: bar + @length }
-  if first_fault(score, [], cue) is none { cue } else { none }
+  if cue.first_silent_bar(score) is none { cue } else { none }
 }
 
 // Only an earlier signpost by hand can be in the way, since all the others go in afterward.

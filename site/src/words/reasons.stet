@@ -1,7 +1,5 @@
 // Explains what happened at an entrance: what each rule made of it, and how each source fared.
-import ../music/audition {
-  Objection, audition, deciding_preference, first_fault, longest_cue, objection,
-}
+import ../music/audition { Objection, audition, deciding_preference, longest_cue, objection }
 import ../music/cue { Cue }
 import ../music/decision { Outcome, decide }
 import ../music/entrance { Entrance, entrances }
@@ -65,7 +63,7 @@ fn run_up_words(score: Score, rule: Rule, entrance: Entrance) -> Text? {
   chosen = try audition(score, rule, entrance).first()
   run_up = try wanted_run_up(score, rule, entrance, chosen)
   place = "bar {run_up.from + 1}, which has {landmark_words(score.bars[run_up.from])}"
-  if first_fault(score, [], run_up) is some((bar, _)) {
+  if run_up.first_silent_bar(score) is some(bar) {
     name = score.players[run_up.source].label()
     return "It can't reach back to {place}, because {name} is silent in bar {bar + 1}."
   }

@@ -64,7 +64,7 @@ pub fn signpost_sources(show: Show, entrance: Entrance, signpost: Signpost) -> L
 pub fn sounding_throughout(score: Score, from: Int, length: BarCount) -> List<Candidate> {
   List
     .filled_by(score.players.size, row => Candidate { row, note: "", length })
-    .filter(it => first_fault(score, [], Cue { source: it.row, from, to: from + length }) is none)
+    .filter(it => Cue { source: it.row, from, to: from + length }.first_silent_bar(score) is none)
 }
 
 // This is for a signpost by hand that isn't in its part.
@@ -74,7 +74,7 @@ pub fn waiting_words(score: Score, part: Part, from: Int, choice: SignpostChoice
   name = score.players[source].label()
   unused = "Your signpost from {name} in {bar_span(cue.from, cue.to)} is unused."
   if not part.has_room(from, choice.length) { return "{unused} {no_room}." }
-  (bar, _) = first_fault(score, [], cue) else panic("otherwise it would be in use")
+  bar = cue.first_silent_bar(score) else panic("otherwise it would be in use")
   "{unused} {name} is silent in bar {bar + 1}."
 }
 
