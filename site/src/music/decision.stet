@@ -142,7 +142,7 @@ pub spec fn are_unticked(unticked: [Rule], rules: [Rule]) -> Bool {
 }
 
 // This is the outcome `plain`, except that a ticked rule's cue may start up to 3 bars earlier, at a
-// mark or tempo.
+// mark or tempo. It says 3, and not `longest_run_up`, so that it checks that constant too.
 pub spec fn Outcome.at_most_lengthens(self, plain: Outcome, rules: [Rule], score: Score) -> Bool {
   self == plain
     or (self is :by_rule(at, cue)

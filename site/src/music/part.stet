@@ -379,10 +379,11 @@ pub fn Part.is_counted(self, bar: Int) -> Bool {
 }
 
 // Whether there's room at this bar for a signpost by hand.
-pub fn Part.has_room(self, bar: Int, length: Int) -> Bool {
-  @decisions.any(
-    it => it.signage.has_room_by_hand(whole_count(it.entrance, it.outcome), bar, length)
-  )
+pub fn Part.has_room_for_signpost(self, bar: Int, length: Int) -> Bool {
+  @decisions.any(it => {
+    whole = whole_count(it.entrance, it.outcome)
+    whole.fits_with_margins(bar, length) and not it.signage.blocks_signpost_at(bar)
+  })
 }
 
 pub fn Part.uses_signpost_by_hand(self, bar: Int) -> Bool {

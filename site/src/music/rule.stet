@@ -5,6 +5,9 @@ import ./level { Level }
 import ./score { Family, Player, Score, max_bars, max_players }
 
 pub const longest_signpost = 8
+
+// The specs and proofs write 3 on purpose: if they read this constant, a slip here would change the
+// rule and its check together.
 pub const longest_run_up = 3
 
 pub type BarCount = Int where 1 <= it <= max_bars, "Give a number from 1 to 2,000."

@@ -24,7 +24,7 @@ pub fn wanted_run_up(score: Score, rule: Rule, entrance: Entrance, chosen: Cue) 
 }
 
 // The cue is the one that the rule chose, except that it starts at the bar to reach back to, if
-// there is one.
+// there is one. These specs say 3, and not `longest_run_up`, so that they check that constant too.
 pub spec fn is_lengthened_from(
   cue: Cue,
   chosen: Cue,

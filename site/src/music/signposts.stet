@@ -9,7 +9,8 @@ import ./rule { Rule, SignpostLength, Signposting }
 import ./score { Score, max_bars }
 import ./show { Show }
 
-// A signpost needs this many counted bars on each side.
+// A signpost needs this many counted bars on each side. The specs and proofs write 4 on purpose: if
+// they read this constant, a slip here would change the rule and its check together.
 pub const margin = 4
 
 // A run of counted bars, across marks and tempos, up to the next cue or entrance.
@@ -18,7 +19,8 @@ pub data Count { from: Int, to: Int }
 pub fn Count.bar_count(self) -> Int { @to - @from }
 pub fn Count.covers(self, bar: Int) -> Bool { @from <= bar < @to }
 
-pub fn Count.has_room(self, from: Int, length: Int) -> Bool {
+// A signpost in these bars would leave enough of the count on each side.
+pub fn Count.fits_with_margins(self, from: Int, length: Int) -> Bool {
   @from <= from - margin and from + length + margin <= @to
 }
 
@@ -149,7 +151,7 @@ fn usable_by_hand(score: Score, whole: Count, chosen: Map<Int, SignpostChoice>) 
 
     choice = chosen.get(bar) else continue
     cue = choice.cue_at(bar, score) else continue
-    if left.has_room(bar, choice.length) {
+    if left.fits_with_margins(bar, choice.length) {
       signposts.push(Signpost { cue, placer: :by_hand })
       left.from = cue.to
     }
@@ -167,11 +169,8 @@ fn SignpostChoice.cue_at(self, bar: Int, score: Score) -> Cue? {
 }
 
 // Only an earlier signpost by hand can be in the way, since all the others go in afterward.
-pub fn Signage.has_room_by_hand(self, whole: Count, bar: Int, length: Int) -> Bool {
-  whole.has_room(bar, length)
-    and @signposts.all(
-      it => it.placer is :by_rule(_, _) or it.cue.from >= bar or it.cue.to <= bar - margin
-    )
+pub fn Signage.blocks_signpost_at(self, bar: Int) -> Bool {
+  @signposts.any(it => it.placer is :by_hand and it.cue.from < bar and bar - margin < it.cue.to)
 }
 
 // Finds the first rule that applies and has signposts. "Give no cue here" turns them all away.
@@ -263,7 +262,7 @@ fn flags_left(
   proved require 0 <= whole.from <= whole.to <= max_bars
   proved require every it in signposts { 0 <= it.cue.from <= it.cue.to <= max_bars }
 
-  claim flag_just(result, signposts, whole, row, rule, plan)
+  claim are_just_the_long_counts(result, signposts, whole, row, rule, plan)
 
   var flags = List<Flag>()
   for i in 0..=signposts.size {
@@ -297,7 +296,7 @@ pub spec fn Signage.follows(
     and every flag in @flags { keeps_count(rules, flag.rule, score, entrance, outcome) }
     and every at, rule in rules {
       if keeps_count(rules, at, score, entrance, outcome) and rule.signposts is some(plan) {
-        flag_just(@flags, @signposts, whole, entrance.row, at, plan)
+        are_just_the_long_counts(@flags, @signposts, whole, entrance.row, at, plan)
           and every i in 0..@signposts.size {
             follows_steps(i, @signposts, whole, score, rule, plan)
           }
@@ -403,7 +402,7 @@ spec fn was_left_by(signposts: [Signpost], placer: Placer, whole: Count) -> Bool
 }
 
 // A count is flagged just when it's over the limit.
-spec fn flag_just(
+spec fn are_just_the_long_counts(
   flags: [Flag],
   signposts: [Signpost],
   whole: Count,

@@ -79,7 +79,7 @@ fn why_signpost_waits(part: Part, bar: Int, length: SignpostLength) -> Reason? {
   claim never panics
 
   if part.uses_signpost_by_hand(bar) { return none }
-  if part.has_room(bar, length) { :silent_source } else { :no_room }
+  if part.has_room_for_signpost(bar, length) { :silent_source } else { :no_room }
 }
 
 spec fn Unused.comes_before(self, other: Unused) -> Bool {
@@ -135,7 +135,7 @@ pub proof fn no_signpost_goes_unseen(show: Show, row: Int, bar: Int) {
   claim every it in listed {
     if it.row == row and it.bar == bar and it.is_signpost {
       choice is some(asked)
-        and if has_room(parts[row], bar, asked.length) {
+        and if has_four_bars_each_side(parts[row], bar, asked.length) {
           it.reason is :silent_source and not asked.is_heard(bar, show.score)
         } else {
           it.reason is :no_room
@@ -151,7 +151,8 @@ pub proof fn no_signpost_goes_unseen(show: Show, row: Int, bar: Int) {
 
   prove is_in_part == parts[row].uses_signpost_by_hand(bar)
   prove if choice is some(asked) {
-    has_room(parts[row], bar, asked.length) == parts[row].has_room(bar, asked.length)
+    has_four_bars_each_side(parts[row], bar, asked.length)
+      == parts[row].has_room_for_signpost(bar, asked.length)
   }
 
   prove every decision in parts[row].decisions {
@@ -163,13 +164,14 @@ pub proof fn no_signpost_goes_unseen(show: Show, row: Int, bar: Int) {
 
   prove if choice is some(asked)
       and asked.is_heard(bar, show.score)
-      and has_room(parts[row], bar, asked.length) {
+      and has_four_bars_each_side(parts[row], bar, asked.length) {
     is_in_part
   }
 }
 
-// These bars have 4 counted bars on each side, once the earlier signposts by hand are in.
-spec fn has_room(part: Part, from: Int, length: Int) -> Bool {
+// These bars have 4 counted bars on each side, once the earlier signposts by hand are in. This
+// says 4, and not `margin`, so that it checks that constant too.
+spec fn has_four_bars_each_side(part: Part, from: Int, length: Int) -> Bool {
   any decision in part.decisions {
     end = decision.outcome.cue()?.from else decision.entrance.bar
     decision.entrance.rest_from + 4 <= from <= end - 4 - length

@@ -89,7 +89,7 @@ view NewSignpost(row: Int, from: Int) {
   </button>
   if @is_open {
     <div class="controls"><Length length={@length} on.change={@length = value}/></div>
-    if not selection.part.has_room(from, @length) {
+    if not selection.part.has_room_for_signpost(from, @length) {
       <p class="waiting">"{no_room}, so it would wait among the unused choices."</p>
     }
     <Sources

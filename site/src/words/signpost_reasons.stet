@@ -73,7 +73,7 @@ pub fn waiting_words(score: Score, part: Part, from: Int, choice: SignpostChoice
   cue = Cue { source, from, to: from + choice.length }
   name = score.players[source].label()
   unused = "Your signpost from {name} in {bar_span(cue.from, cue.to)} is unused."
-  if not part.has_room(from, choice.length) { return "{unused} {no_room}." }
+  if not part.has_room_for_signpost(from, choice.length) { return "{unused} {no_room}." }
   bar = cue.first_silent_bar(score) else panic("otherwise it would be in use")
   "{unused} {name} is silent in bar {bar + 1}."
 }
