@@ -2,17 +2,12 @@ import icons { Icon }
 import extra/data_table { DataTable, column }
 import ../desk
 import ../downloads { hand_over }
-import ../words/cue_lines { CueLine, as_csv, cue_lines, no_source }
+import ../words/cue_lines { CueLine, Heading, as_csv, cue_lines, no_source }
 
 pub view CueSheet(on.open: CueLine) {
-  live columns = [
-    column("part", "Part", filter: true),
-    column("bar", "Enters at"),
-    column("rest", "Bars of rest"),
-    column("source", "Source", filter: true),
-    column("span", "Cue", sortable: false),
-    column("reason", "Decided by"),
-  ]
+  live columns = Heading.all.map(
+    it => column(it.name, it.label, sortable: it is not :span, filter: it is :part | :source)
+  )
   live lines = cue_lines(desk.show, desk.parts)
   live table = data_table.table(@lines, line => "{line.row} {line.leads_to}", @columns)
 
@@ -22,7 +17,7 @@ pub view CueSheet(on.open: CueLine) {
         if field == "part" {
           <button
             class="link"
-            aria-label="Show {line.part} at bar {line.leads_to}"
+            aria-label="Show {line.part} at bar {line.leads_to + 1}"
             on.click={on.open(line)}
           >
             {line.part}

@@ -6,7 +6,7 @@ import ../music/entrance { Entrance }
 import ../music/part { Decision }
 import ../selection
 import ../words/bars { bar_count, bar_span }
-import ../words/reasons { reasons_at, verdict }
+import ../words/reasons { Offer, reasons_at, verdict }
 import ./candidates { Candidates }
 import ./signpost_panel { SignpostPanel }
 
@@ -82,17 +82,17 @@ view Explanation(decision: Decision) {
     <p class="run-up">{words}</p>
   }
   <ByHand decision={decision} key="{decision.entrance.row} {decision.entrance.bar}"/>
-  if found.candidates.is_empty() {
+  if found.offers.is_empty() {
     <p class="muted">"Nobody is sounding in {rest}, so there's nothing to cue."</p>
   }
   <Candidates
     aria-label="Possible sources"
-    candidates={found.candidates}
+    candidates={found.offers.map(offer => offer.candidate)}
     from={max(decision.entrance.cue_to - bars_previewed, 0)}
     to={decision.entrance.cue_to}
     used={decision.outcome.cue()?.source}
     purpose="as the source"
-    on.use={choose(decision.entrance, :source(desk.score.players[value.row].id, value.length))}
+    on.use={accept(decision.entrance, found.offers[value])}
   />
   <ol class="steps" aria-label="Rules tried">
     for i, step in found.steps key i { <li>{step}</li> }
@@ -128,6 +128,10 @@ view ByHand(decision: Decision) {
       <button class="link" on.click={choose(entrance, :no_cue)}>"Give no cue here"</button>
     }
   </div>
+}
+
+fn accept(entrance: Entrance, offer: Offer) {
+  choose(entrance, :source(desk.score.players[offer.candidate.row].id, offer.length))
 }
 
 fn choose(entrance: Entrance, choice: Choice?) {

@@ -72,7 +72,7 @@ pub view Results() {
   <Panel id="results" class="results">
     match @shown {
       :part => <Stand/>
-      :cue_sheet => <CueSheet on.open={open_part(value.row, value.leads_to - 1)}/>
+      :cue_sheet => <CueSheet on.open={open_part(value.row, value.leads_to)}/>
     }
   </Panel>
 }

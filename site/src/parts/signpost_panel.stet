@@ -124,7 +124,10 @@ view Sources(row: Int, from: Int, length: SignpostLength, candidates: [Candidate
       to={from + length}
       used={used}
       purpose="for the signpost"
-      on.use={set(row, from, SignpostChoice { source: desk.score.players[value.row].id, length })}
+      on.use={
+        source = desk.score.players[candidates[value].row].id
+        set(row, from, SignpostChoice { source, length })
+      }
     />
   }
 }

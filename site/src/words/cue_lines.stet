@@ -1,19 +1,21 @@
 // The cue sheet, which a copyist works down while writing the cues into the real parts.
 import csv
 import fields
+import ../music/cue { Cue }
 import ../music/entrance { Entrance }
 import ../music/part { Decision, Part }
+import ../music/score { Score }
 import ../music/show { Show }
 import ../music/signposts { Signpost }
 import ./bars { bar_span }
 
-// `bar` is the entrance's number, which counts from 1. `leads_to` is the same, except that a
-// signpost's line has the number of its own first bar there.
+// A line leads to the bar `leads_to` of `row`, which is the entrance's or the signpost's first, and
+// both count from 0. The other fields are its cells, as people read them, so `bar` counts from 1.
 pub data CueLine {
   row: Int,
+  leads_to: Int,
   part: Text,
   bar: Int,
-  leads_to: Int,
   rest: Int,
   source: Text,
   span: Text,
@@ -21,6 +23,16 @@ pub data CueLine {
 }
 
 pub CueLine is fields.Fields
+
+// The columns, in order, on the page and in the file. Each is named for the field that it shows.
+pub table Heading | label: Str {
+  part            | "Part"
+  bar             | "Enters at"
+  rest            | "Bars of rest"
+  source          | "Source"
+  span            | "Cue"
+  reason          | "Decided by"
+}
 
 pub const no_source = "No source"
 const by_hand = "Your choice"
@@ -34,7 +46,7 @@ pub fn cue_lines(show: Show, parts: [Part]) -> List<CueLine> {
         lines.push(signpost_line(show, decision.entrance, signpost))
       }
 
-      if line_for(show, decision) is some(line) { lines.push(line) }
+      if entrance_line(show, decision) is some(line) { lines.push(line) }
     }
   }
 
@@ -42,54 +54,42 @@ pub fn cue_lines(show: Show, parts: [Part]) -> List<CueLine> {
 }
 
 fn signpost_line(show: Show, entrance: Entrance, signpost: Signpost) -> CueLine {
-  cue = signpost.cue
   placer: Text = match signpost.placer {
     :by_rule(at, _) => show.rules[at].label()
     :by_hand => by_hand
   }
 
-  CueLine {
-    row: entrance.row,
-    part: show.score.players[entrance.row].label(),
-    bar: entrance.bar + 1,
-    leads_to: cue.from + 1,
-    rest: entrance.bars_rested(),
-    source: show.score.players[cue.source].label(),
-    span: bar_span(cue.from, cue.to),
-    reason: "{placer} (signpost)",
-  }
+  line_for(show.score, entrance, signpost.cue, "{placer} (signpost)", leads_to: signpost.cue.from)
 }
 
-fn line_for(show: Show, decision: Decision) -> CueLine? {
-  entrance = decision.entrance
-  reason: Text = match decision.outcome {
+fn entrance_line(show: Show, decision: Decision) -> CueLine? {
+  Decision { entrance, outcome, .. } = decision
+  reason: Text = match outcome {
     :not_needed => return none
     :by_rule(at, _) | :no_source(at) => show.rules[at].label()
     :by_hand(_) | :declined => by_hand
   }
 
-  var line = CueLine {
+  line = line_for(show.score, entrance, outcome.cue(), reason, leads_to: entrance.bar)
+  if outcome is :declined { CueLine { ..line, source: "No cue" } } else { line }
+}
+
+fn line_for(score: Score, entrance: Entrance, cue: Cue?, reason: Str, leads_to: Int) -> CueLine {
+  CueLine {
     row: entrance.row,
-    part: show.score.players[entrance.row].label(),
+    leads_to,
+    part: score.players[entrance.row].label(),
     bar: entrance.bar + 1,
-    leads_to: entrance.bar + 1,
     rest: entrance.bars_rested(),
-    source: if decision.outcome is :declined { "No cue" } else { no_source },
-    span: "",
+    source: cue.map(it => score.players[it.source].label()) else no_source,
+    span: cue.map(it => bar_span(it.from, it.to)) else "",
     reason,
   }
-
-  if decision.outcome.cue() is some(cue) {
-    line.source = show.score.players[cue.source].label()
-    line.span = bar_span(cue.from, cue.to)
-  }
-
-  line
 }
 
 pub fn as_csv(lines: [CueLine]) -> Text {
   var sheet = csv.Writer.for_people(',')
-  sheet.write_row(["Part", "Enters at", "Bars of rest", "Source", "Cue", "Decided by"])
+  sheet.write_row(Heading.all.map(heading => heading.label))
   for line in lines {
     sheet.write_row([line.part, "{line.bar}", "{line.rest}", line.source, line.span, line.reason])
   }

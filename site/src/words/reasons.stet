@@ -13,11 +13,14 @@ import ./clauses { condition_words, preference_words, run_up_reach }
 // This is the length of a cue that's chosen by hand where no rule asks for one.
 const usual_length = 2
 
-// Someone who sounds where a cue would end. Choosing them by hand asks for `length` bars.
-pub data Candidate { key row: Int, note: Text, length: BarCount }
+// Someone who could be the source of a cue or a signpost, with a note on how they fared.
+pub data Candidate { key row: Int, note: Text }
+
+// Someone who sounds where an entrance's cue would end. Choosing them asks for `length` bars.
+pub data Offer { candidate: Candidate, length: BarCount }
 
 // `run_up` says why the rule's cue reached back to a mark or tempo, or what kept it from one.
-pub data Reasons { steps: List<Text>, candidates: List<Candidate>, run_up: Text? }
+pub data Reasons { steps: List<Text>, offers: List<Offer>, run_up: Text? }
 
 pub fn verdict(outcome: Outcome, show: Show) -> Text {
   match outcome {
@@ -41,10 +44,10 @@ pub fn reasons_at(show: Show, row: Int, bar: Int) -> Reasons? {
   tried = if outcome is :by_rule(at, _) { at + 1 } else { show.rules.size }
   steps =
     show.rules[..tried].map(rule => "“{rule.label()}” {rule_step(rule, show.score, entrance)}.")
-  candidates = match outcome {
+  offers = match outcome {
     :by_rule(at, _) | :no_source(at) => judged(show.score, show.rules[at], entrance)
     else => rows_heard(show.score, entrance)
-      .map(it => Candidate { row: it, note: "", length: usual_length })
+      .map(it => Offer { candidate: Candidate { row: it, note: "" }, length: usual_length })
   }
 
   run_up = if outcome is :by_rule(at, _) {
@@ -53,7 +56,7 @@ pub fn reasons_at(show: Show, row: Int, bar: Int) -> Reasons? {
     none
   }
 
-  Reasons { steps, candidates, run_up }
+  Reasons { steps, offers, run_up }
 }
 
 fn run_up_words(score: Score, rule: Rule, entrance: Entrance) -> Text? {
@@ -98,13 +101,12 @@ fn rows_heard(score: Score, entrance: Entrance) -> List<Int> {
 }
 
 // Those who qualify come first, in order of merit.
-fn judged(score: Score, rule: Rule, entrance: Entrance) -> List<Candidate> {
+fn judged(score: Score, rule: Rule, entrance: Entrance) -> List<Offer> {
   proved require entrance.is_in(score)
 
   ranked = audition(score, rule, entrance)
-  var candidates = ranked.map(cue => Candidate {
-    row: cue.source,
-    note: placing(score, rule, entrance, cue, ranked[0]),
+  var offers = ranked.map(cue => Offer {
+    candidate: Candidate { row: cue.source, note: placing(score, rule, entrance, cue, ranked[0]) },
     length: cue.bar_count(),
   })
 
@@ -113,10 +115,11 @@ fn judged(score: Score, rule: Rule, entrance: Entrance) -> List<Candidate> {
     bar = longest_cue(score, entrance, row, rule.length, rule.requirements).from - 1
     reason =
       objection(score, rule.requirements, row, bar) else panic("something cut this cue short")
-    candidates.push(Candidate { row, note: objection_words(reason, bar), length: rule.length })
+    candidate = Candidate { row, note: objection_words(reason, bar) }
+    offers.push(Offer { candidate, length: rule.length })
   }
 
-  candidates
+  offers
 }
 
 pub fn placing(score: Score, rule: Rule, entrance: Entrance, cue: Cue, best: Cue) -> Text {

@@ -8,11 +8,11 @@ test "an explanation agrees with what the rules put in the part" (seed: u64) {
   for part in all_parts(Show { ..show, entrance_pins: [] }) {
     for i, decision in part.decisions {
       Entrance { rest_from, cue_to, bar, .. } = decision.entrance
-      Reasons { steps, candidates, run_up } =
+      Reasons { steps, offers, run_up } =
         reasons_at(show, part.row, bar) else panic("it's an entrance")
       for row, player in show.score.players {
         is_heard = rest_from < cue_to and player.levels[cue_to - 1] is not :rest
-        expect candidates.count(it => it.row == row) == if is_heard { 1 } else { 0 }
+        expect offers.count(it => it.candidate.row == row) == if is_heard { 1 } else { 0 }
       }
 
       giver = steps.find_where(step => step.ends_with("and finds a source."))
@@ -27,9 +27,8 @@ test "an explanation agrees with what the rules put in the part" (seed: u64) {
           expect says_it_did == (cue != chosen)
           expect says_it_did or (run_up?.starts_with("It can't") else true)
           expect giver == at and steps.size == at + 1
-          expect candidates[0] == Candidate {
-            row: cue.source,
-            note: "The rule's first choice",
+          expect offers[0] == Offer {
+            candidate: Candidate { row: cue.source, note: "The rule's first choice" },
             length: cue.to - chosen.from,
           }
         }

@@ -3,7 +3,7 @@ import ../music/audition { audition_signpost, first_fault }
 import ../music/cue { Cue }
 import ../music/entrance { Entrance }
 import ../music/part { Part }
-import ../music/rule { BarCount, Rule, Signposting }
+import ../music/rule { Rule, Signposting }
 import ../music/score { Score }
 import ../music/show { Show }
 import ../music/signposts { Count, Flag, Signpost, SignpostChoice, margin }
@@ -11,7 +11,7 @@ import ./bars { bar_count, bar_span }
 import ./reasons { Candidate, objection_words, placing }
 
 pub const no_room: Text =
-  "There's no room here with {margin} counted bars on each side and an " + "entrance to come"
+  "There's no room here with {margin} counted bars on each side and an entrance to come"
 
 pub fn signpost_verdict(signpost: Signpost, show: Show) -> Text {
   cue = signpost.cue
@@ -46,11 +46,7 @@ pub fn signpost_sources(show: Show, entrance: Entrance, signpost: Signpost) -> L
   :by_rule(at, _) = signpost.placer else return heard
   rule = show.rules[at]
   var candidates = audition_signpost(score, rule, entrance, cue.from, cue.bar_count())
-    .map(it => Candidate {
-      row: it.source,
-      note: placing(score, rule, entrance, it, cue),
-      length: cue.bar_count(),
-    })
+    .map(it => Candidate { row: it.source, note: placing(score, rule, entrance, it, cue) })
 
   for it in heard {
     (bar, reason) =
@@ -61,9 +57,9 @@ pub fn signpost_sources(show: Show, entrance: Entrance, signpost: Signpost) -> L
   candidates
 }
 
-pub fn sounding_throughout(score: Score, from: Int, length: BarCount) -> List<Candidate> {
+pub fn sounding_throughout(score: Score, from: Int, length: Int) -> List<Candidate> {
   List
-    .filled_by(score.players.size, row => Candidate { row, note: "", length })
+    .filled_by(score.players.size, row => Candidate { row, note: "" })
     .filter(it => Cue { source: it.row, from, to: from + length }.first_silent_bar(score) is none)
 }
 
