@@ -13,11 +13,6 @@
   --desk: light-dark(#efeae0, #1b1917);
 }
 
-/* As with a wide screen's pane, a scroll bar that comes or goes mustn't change the chart's width. */
-@media screen and (width < 960px) {
-  html { scrollbar-gutter: stable }
-}
-
 /* These are written the same way in the chart and in the parts. */
 .mark { padding: 0 4px; border: 1.5px solid; font: 700 0.85rem/1.15 var(--font-music) }
 .tempo { font: 700 0.85rem var(--font-music) }

@@ -5,9 +5,6 @@ main { outline: none }
 .paned { height: 100dvh }
 .paned main { flex: 1; min-height: 0 }
 
-/* The chart keeps its width when a longer or shorter part brings or takes away a scroll bar. */
-.paned :global(:has(> .workspace)) { scrollbar-gutter: stable }
-
 @media print {
   .app { display: block; height: auto; min-height: 0; background: none }
   .app > :global(:not(.printout)) { display: none !important }

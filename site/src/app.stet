@@ -2,9 +2,10 @@ import icons { Icon }
 import extra/panes { Pane, Panes }
 import widgets/toasts { ToastList }
 import widgets/tooltips { Tooltips }
-import ./chart/chart { Chart, hold_still_if_pressed }
+import ./chart/chart { Chart }
 import ./chart/clipboard { copy_on_shortcut, paste }
 import ./chart/players { PlayersButton }
+import ./chart/stillness { hold_still_if_pressed }
 import ./chart/tools { BarsPopover, ChartTools }
 import ./commands
 import ./desk
@@ -55,6 +56,7 @@ view Page() {
       copy_on_shortcut(event)
     }
     on.paste={if not event.in_text_field { paste(event.text) }}
+    // A number that a press on the chart takes, from any field, mustn't move the chart.
     on.change={hold_still_if_pressed()}
     on.focusout={desk.finish_typing()}
   >

@@ -1,5 +1,6 @@
 // What's selected in the chart. The part and the entrance that are on show follow from it.
 import extra/data_table/cells { Block, Cell, Move }
+import ./chart/stillness { scroll_unless_pressed }
 import ./desk
 import ./music/level { Level }
 
@@ -43,13 +44,8 @@ pub fn visit(row: Int, bar: Int, extend: Bool = false) {
   scroll_chart()
 }
 
-// A press on the grid first takes any number that's being typed in a field.
-pub fn is_grid_pressed() -> Bool { not Window.find("#grid:active", "id").is_empty() }
-
 pub fn scroll_chart() {
-  // That would put other bars under the pointer.
-  if is_grid_pressed() { return }
-  Window.scroll("chart", max(@cursor.column - bars_of_lead_in, 0) * narrowest_bar, 0)
+  scroll_unless_pressed(max(@cursor.column - bars_of_lead_in, 0) * narrowest_bar)
 }
 
 pub fn step(move: Move, extend: Bool) {

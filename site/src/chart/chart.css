@@ -1,6 +1,3 @@
-.anchored { position: relative }
-.strut { position: absolute; top: 0; width: 1px; height: calc(100dvh - var(--top)); visibility: hidden }
-
 .chart {
   --lane: 22px;
   --names: 6rem;

@@ -1,9 +1,9 @@
 // The chart of who plays each bar, in which the pointer and the keys select as in a spreadsheet.
-import page
 import extra/data_table/cells
 import ../desk
 import ../selection
 import ./lane { Lane, Ruler, Span }
+import ./stillness { HeldStill, hold_still }
 
 const ruler_lanes = 2
 
@@ -12,24 +12,8 @@ const shake = 3.0
 
 type Press = released | clicking(x: F64, y: F64) | dragging
 
-// How far down the window the chart was when it was last pointed at.
-var held_at: F64? = none
-
-fn hold_still() { @held_at = page.rect("#chart")?.y }
-
-// The number that a press takes can change the page's height too, before the grid hears the press.
-pub fn hold_still_if_pressed() {
-  if selection.is_grid_pressed() { hold_still() }
-}
-
-// Selecting changes the part that's on show, and so the page's height. If the page then ended above
-// the foot of the window, the browser would scroll it, and put other bars under the pointer. So a
-// strut reaches from the chart to where that foot was.
 pub view Chart() {
-  <div class="anchored">
-    <Rows/>
-    if @held_at is some(top) { <div class="strut" style.--top="{top}px"></div> }
-  </div>
+  <HeldStill><Rows/></HeldStill>
 }
 
 view Rows() {
