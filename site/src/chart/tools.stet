@@ -7,28 +7,7 @@ import ../music/rule { BarCount }
 import ../music/score { max_bars }
 import ../selection
 import ../words/bars { bar_count, bar_span, cut_words }
-
-// Each bar gets new fields for its mark and tempo, or the browser's own Undo could bring in another
-// bar's words. But the click that takes a bar number may be on one of those fields, which then has
-// to stay. So they're replaced on the way into a number's field, and not when it's taken.
-var numbers_begun = 0
-var typed_bar: Int? = none
-
-live landmarks_key = if @typed_bar == selection.block.left {
-  "number {@numbers_begun}"
-} else {
-  "bar {selection.block.left}"
-}
-
-fn begin_bar_number() {
-  @numbers_begun += 1
-  @typed_bar = selection.block.left
-}
-
-fn take_bars(first: Int, final: Int) {
-  selection.select_bars(first, final)
-  @typed_bar = selection.block.left
-}
+import ./landmark_fields { LandmarkFields }
 
 pub view ChartTools() {
   <div class="tools">
@@ -47,14 +26,14 @@ pub view ChartTools() {
         </button>
       }
     </div>
-    <Landmarks bar={selection.block.left} key={@landmarks_key}/>
+    <LandmarkFields/>
   </div>
 }
 
 view SelectedBars() {
   block = selection.block
 
-  <div class="group" on.focusin={begin_bar_number()}>
+  <div class="group" on.focusin={landmark_fields.renew()}>
     <strong class="selected-players">
       if block.top == block.bottom {
         {desk.score.players[block.top].label()}
@@ -81,31 +60,13 @@ view SelectedBars() {
   </div>
 }
 
+fn take_bars(first: Int, final: Int) {
+  selection.select_bars(first, final)
+  landmark_fields.keep()
+}
+
 // A number that's outside the score stands for the nearest bar.
 fn bar_numbered(number: Int) -> Int { number.clamp(1, desk.score.bars.size) - 1 }
-
-view Landmarks(bar: Int) {
-  <div class="group">
-    // Any bar's number takes the same room, or a click could wrap the tools and move the chart.
-    <span class="at-bar">
-      "At bar " <span style.width="{"{desk.score.bars.size}".size}ch">"{bar + 1}"</span>
-    </span>
-    <input
-      class="mark-field"
-      aria-label="Rehearsal mark"
-      placeholder="Mark"
-      value={desk.score.bars[bar].mark}
-      on.input={desk.change(show => show.score.set_mark(bar, value), field: "mark {bar}")}
-    />
-    <input
-      class="tempo-field"
-      aria-label="Tempo change"
-      placeholder="Tempo change"
-      value={desk.score.bars[bar].tempo}
-      on.input={desk.change(show => show.score.set_tempo(bar, value), field: "tempo {bar}")}
-    />
-  </div>
-}
 
 pub view BarsPopover() {
   var count: BarCount? = 4

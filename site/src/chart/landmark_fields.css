@@ -1,0 +1,3 @@
+.at-bar span { display: inline-block; font-variant-numeric: tabular-nums }
+.mark-field { width: 3.8rem }
+.tempo-field { width: 8rem }
