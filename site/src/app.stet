@@ -70,6 +70,7 @@ view Page() {
       if @is_wide {
         <Panes panes={columns}>
           view pane(index) {
+            // digits.stet expects the rules to be directly inside their pane.
             if index == 0 { <RuleList/> } else { <Workspace/> }
           }
         </Panes>

@@ -28,6 +28,7 @@ fn delete(id: Int) {
 }
 
 pub view RuleList() {
+  // digits.stet knows Cue rules by this id.
   <section id="rules" aria-label="Cue rules">
     <header class="heading">
       <h2>"Cue rules"</h2>
