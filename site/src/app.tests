@@ -1,5 +1,5 @@
 import test_tabs { css, open_blank_tab, open_tab }
-import ./helpers { open_show, select, with_three_flags }
+import ./helpers { open_show, select, with_horn_signpost, with_three_flags }
 import ./music/sample_names { horn, id_of, oboe }
 import ./music/signposts { SignpostChoice }
 
@@ -46,4 +46,18 @@ test "random clicks and keys break nothing with a signpost selected, and some co
   tab = open_show(show)
   select(tab, "Oboe", 22, 22)
   tab.run_random_steps(80)
+}
+
+test "when a button goes as it's pressed, the focus stays in the same place" {
+  tab = open_show(with_horn_signpost())
+  select(tab, "Oboe", 21, 21)
+  tab.click("Edit clauses of Long rests")
+  (button, place) = each(
+    ("Give no cue here", ".by-hand"),
+    ("Remove this signpost", ".signposts"),
+    ("Remove signposts", ".signposting"),
+    ("Remove condition 1", ".editor > ul"),
+  )
+  tab.press_in(button, "enter")
+  expect tab.count(css("{place}:focus-within")) == 1
 }

@@ -103,6 +103,8 @@ view ByHand(decision: Decision) {
   entrance = decision.entrance
   choice = desk.show.choice_at(entrance.row, entrance.bar)
 
+  // Each button here goes once it's pressed. With a tabindex this then gets the focus, so that a
+  // keyboard or a screen reader keeps its place.
   <div class="by-hand" tabindex="-1">
     if choice is some(:source(id, length)) {
       if decision.outcome is :by_hand(_) {

@@ -17,6 +17,8 @@ pub view SignpostPanel() {
 
   (row, bar) = (selection.part.row, selection.cursor.column)
 
+  // Placing or removing a signpost takes away the button that did it. With a tabindex this then
+  // gets the focus, so that a keyboard or a screen reader keeps its place.
   <div class="signposts" tabindex="-1">
     if @flag is some(it) { <p class="too-long">{flag_words(it, desk.show)}</p> }
     if selection.signpost is some(signpost) and signpost.placer is :by_rule(_, _) {

@@ -121,6 +121,8 @@ pub view RuleEditor(rule: Rule) {
 
 // A rule has this clause once at most.
 view Signposts(plan: Signposting?, on.change: Signposting?) {
+  // The buttons to add and to remove replace each other. With a tabindex this then gets the focus,
+  // so that a keyboard or a screen reader keeps its place.
   <div class="signposting" tabindex="-1">
     <header>
       <h4>"In long rests"</h4>
@@ -167,6 +169,8 @@ view Clauses<T: Owned + Copy + Equal>(
       }
     </Menu>
   </header>
+  // A clause's button may go when the clause is removed. With a tabindex the list then gets the
+  // focus, so that a keyboard or a screen reader keeps its place.
   <ul tabindex="-1">
     for at, item in clauses key at {
       <li>
