@@ -6,7 +6,7 @@ import widgets/dialog { AlertDialog }
 import widgets/menus { Menu, MenuItem }
 import widgets/toasts
 import ./desk
-import ./downloads { hand_over }
+import ./downloads { hand_over, json_name }
 import ./music/sample { blank, sample }
 import ./music/show { Show, read_show }
 import ./selection
@@ -20,9 +20,6 @@ var asking: Next? = none
 // The show in the file that this tab last saved or opened, as JSON.
 const filed_key = "filed"
 var filed = Storage.get(:tab, filed_key)
-
-// This much holds any 50 characters.
-const title_bytes_in_name = 200
 
 pub view FileButtons() {
   <Menu class="ghost">
@@ -97,7 +94,7 @@ action open_file(file: File) {
 
 fn download() {
   text = json.encode(desk.show)
-  hand_over(text, "{show_name().first_bytes(title_bytes_in_name)}.json")
+  hand_over(text, json_name(show_name()))
   remember_file(text)
 }
 
