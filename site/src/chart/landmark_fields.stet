@@ -1,8 +1,9 @@
 // The fields for the rehearsal mark and the tempo of the first bar that's selected.
 //
 // Each bar gets new fields, or the browser's own Undo could bring in another bar's words. But the
-// click that takes a bar number may be on one of these fields, which then has to stay. So tools.stet
-// calls `renew` on the way into a number's field, and `keep` once that number has been taken.
+// click that takes a bar number may be on one of these fields, which then has to stay. So
+// tools.stet calls `renew` on the way into a number's field, and `keep` once that number has been
+// taken.
 import ../desk
 import ../selection
 

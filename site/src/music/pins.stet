@@ -46,7 +46,7 @@ pub fn splice_pins<C: Plain + Equal>(edit pins: List<Pin<C>>, from: Int, to: Int
 
 // Of two pins for one place only the first counts, so the second goes even if the first does.
 pub fn drop_stray_pins<C: Sourced + Plain + Equal>(edit pins: List<Pin<C>>, score: Score) {
-  claim lack_just_strays(pins, old pins, score)
+  claim lack_just_strays(pins, old pins, score, choice => choice.source_id())
 
   var seen = Set<(Int, Int)>(), kept = List<Pin<C>>()
   for at, pin in pins {
@@ -116,16 +116,17 @@ pub spec fn are_spliced_from<C: Plain + Equal>(
 }
 
 // Every pin belongs in the score, and each player has the choices that they had before, except for
-// those whose source has gone.
+// those whose source has gone. It takes `source_of` so that a claim can check `source_id` too.
 pub spec fn lack_just_strays<C: Sourced + Plain + Equal>(
   pins: [Pin<C>],
   before: [Pin<C>],
   score: Score,
+  source_of: fn(C) -> Int?,
 ) -> Bool {
   every pin in pins { belongs_in(pin, score) } and every player in score.players {
     every bar in 0..score.bars.size {
       choice = pinned_at(before, player.id, bar)
-      if choice is some(it) and it.source_id() is some(id) and score.row_of(id) is none {
+      if choice is some(it) and source_of(it) is some(id) and score.row_of(id) is none {
         pinned_at(pins, player.id, bar) is none
       } else {
         pinned_at(pins, player.id, bar) == choice

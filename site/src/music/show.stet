@@ -194,6 +194,9 @@ spec fn Show.lacks_just(self, gone: Int, before: Show) -> Bool {
     and @score.players == without(before.score.players, gone)
     and @rules.size == before.rules.size
     and every at, rule in @rules { rule.lacks_just(:player(id), before.rules[at]) }
-    and lack_just_strays(@entrance_pins, before.entrance_pins, @score)
-    and lack_just_strays(@signpost_pins, before.signpost_pins, @score)
+    and lack_just_strays(@entrance_pins, before.entrance_pins, @score, choice => match choice {
+      :source(source, _) => some(source)
+      :no_cue => none
+    })
+    and lack_just_strays(@signpost_pins, before.signpost_pins, @score, choice => choice.source)
 }

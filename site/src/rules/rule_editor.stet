@@ -169,6 +169,7 @@ view Clauses<T: Owned + Copy + Equal>(
       }
     </Menu>
   </header>
+
   // A clause's button may go when the clause is removed. With a tabindex the list then gets the
   // focus, so that a keyboard or a screen reader keeps its place.
   <ul tabindex="-1">
