@@ -1,9 +1,28 @@
 import test_tabs { css, open_blank_tab, open_tab }
-import ./helpers { open_show, select, with_horn_signpost, with_three_flags }
+import ./helpers { cued_bars, open_show, read_all, select, with_horn_signpost, with_three_flags }
 import ./music/sample_names { horn, id_of, oboe }
 import ./music/signposts { SignpostChoice }
 
 with test_tabs
+
+test "README.md's example goes from a rule to a printed part" {
+  tab = open_tab("/")
+  expect read_all(tab, ".verdict") == ["Cued from Mara in bars 41–44, by “Long rests”."]
+  tab.click("Edit clauses of Long rests")
+  expect tab.value("Bars of cue") == "4"
+  tab.type("Bars of cue", "6")
+  tab.press("enter")
+  expect read_all(tab, ".verdict") == ["Cued from Mara in bars 39–44, by “Long rests”."]
+  tab.click("Print")
+  tab.click("Only Oboe")
+  tab.set_printing(true)
+  expect read_all(tab, ".sheet header > *") == ["Oboe", "No. 7, The Lighthouse Keeper"]
+  expect read_all(tab, ".count") == ["4", "8", "12", "5", "3", "2"]
+  expect cued_bars(tab) == ["39", "40", "41", "42", "43", "44"]
+  expect read_all(tab, ".source") == ["Mara"]
+  expect read_all(tab, ".measure:has(.play) .numbers") == ["45"]
+  expect read_all(tab, ".tally") == ["16 played + 34 counted + 6 cued = 56 bars"]
+}
 
 test "the page fits a phone, with the selected bar in view" {
   tab = open_tab("/")
