@@ -35,9 +35,9 @@ For a show of your own, choose **New** and then **Blank show**, and work in this
 
 ## What is proved, and what is only tested
 
-It's **proved**, for every chart and every set of rules, that a cue's source sounds in every bar of it, that grouped rests break at rehearsal marks and tempo changes, and that every part adds up to the score's number of bars. It's also proved that each choice that you make by hand is either used or listed as unused, and stays with its bar and player when bars or players are added, moved or removed.
+It's **proved**, for every chart and every set of rules, that a cue's source sounds in every bar of it, that grouped rests break at rehearsal marks and tempo changes, and that every part adds up to the score's number of bars. It's also proved that each choice that you make by hand is either used or listed as unused, and that it stays with its bar when other bars are added or cut.
 
-What each clause of a rule means, and which of the qualifying sources wins, are **only tested**. So is all that you see, click, print or save. [The rules](#the-rules) say which of them are proved, and [How it's checked](#how-its-checked) says where the proofs stop.
+What each clause of a rule means, and which of the qualifying sources wins, are **only tested**. So is all that you see, click, print or save. Each rule under [The rules](#the-rules) is marked if it's proved, and [How it's checked](#how-its-checked) says where the proofs stop.
 
 ## Known limits
 
